@@ -1,0 +1,1 @@
+// Plans a performance's camera shots on musical beats.
