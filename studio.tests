@@ -36,3 +36,24 @@ pub fn duo(beats: Size, cameras: Size) -> Show {
     models: Models(0),
   }
 }
+
+// Every picture is of middling quality, and only a change of framing takes time.
+pub data FakeCrew {
+  reframe_time: MoveTime = 1s,
+  // The exceptions, each of which is the view throughout one shot.
+  views: List<(Shot, View)> = [],
+}
+
+pub FakeCrew is Crew {
+  fn view(self, _models: Models, aim: Aim) -> View {
+    for (shot, view) in @views {
+      if shot.beats.has(aim.beat) and shot.aim_at(aim.beat) == aim { return view }
+    }
+
+    :clear(50)
+  }
+
+  fn move_time(self, _models: Models, from: Aim, to: Aim) -> MoveTime {
+    if from.framing == to.framing { 0s } else { @reframe_time }
+  }
+}
