@@ -1,0 +1,55 @@
+// Turns a running list into a cue card for each camera's operator.
+
+import ./rules { Move }
+import ./show { Shot, Show }
+
+pub data Cue {
+  // The shot's position in the running list.
+  number: Size,
+  shot: Shot,
+  on_air: Duration,
+  off_air: Duration,
+  // The move that leads to this shot. A camera's first shot is set up before the song, and has
+  // none.
+  move: Move?,
+}
+
+pub data CueCard { cues: List<Cue> }
+
+// The card has all of this camera's shots and no others, in order, each with its number and times.
+pub spec fn is_card_for(card: CueCard, camera: Int, show: Show, shots: [Shot]) -> Bool {
+  (every cue in card.cues { cue.shot.camera == camera and is_true_to(cue, show, shots) })
+    and (every at in 1..card.cues.size { card.cues[at - 1].number < card.cues[at].number })
+    and every number, shot in shots {
+      if shot.camera == camera {
+        any cue in card.cues { cue.number == number }
+      }
+    }
+}
+
+spec fn is_true_to(cue: Cue, show: Show, shots: [Shot]) -> Bool {
+  shots.get(cue.number) == cue.shot
+    and show.beat_times.get(cue.shot.beats.start) == cue.on_air
+    and show.beat_times.get(cue.shot.beats.end) == cue.off_air
+}
+
+pub fn for_each_camera(show: Show, shots: [Shot]) -> List<CueCard> {
+  claim result.size == show.cameras.size
+  claim every camera, card in result { is_card_for(card, camera, show, shots) }
+
+  List.filled_by(show.cameras.size, camera => card_for(camera, show, shots))
+}
+
+fn card_for(camera: Int, show: Show, shots: [Shot]) -> CueCard {
+  claim is_card_for(result, camera, show, shots)
+
+  var cues = List<Cue>()
+  for number, shot in shots {
+    if shot.camera != camera { continue }
+    move = cues.last().map(previous => rules.move_between(show, previous.shot, shot))
+    (on_air, off_air) = (show.beat_times[shot.beats.start], show.beat_times[shot.beats.end])
+    cues.push(Cue { number, shot, on_air, off_air, move })
+  }
+
+  CueCard { cues }
+}

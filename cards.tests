@@ -1,0 +1,28 @@
+import ./crew { Crew }
+import ./studio { FakeCrew, duo, mina, shot, wide, yuna }
+
+with Crew = FakeCrew {}
+
+const shots = [
+  shot(0, mina, 0, 2),
+  shot(2, wide, 2, 5),
+  shot(0, yuna, 5, 8),
+  shot(2, wide, 8, 10),
+  shot(0, yuna, 10, 12),
+]
+
+test "a card gives each shot's number and times" {
+  cues = for_each_camera(duo(12, 3), shots)[2].cues
+  expect cues.map(cue => Int(cue.number)) == [1, 3]
+  expect cues[0] == Cue { number: 1, shot: shots[1], on_air: 1s, off_air: 2.5s, move: none }
+}
+
+test "each move starts from the camera's latest shot" {
+  cues = for_each_camera(duo(12, 3), shots)[0].cues
+  expect cues[1].move == Move { needed: 1s, available: 1.5s }
+  expect cues[2].move == Move { needed: 0s, available: 1s }
+}
+
+test "a camera that's never on air has an empty card" {
+  expect for_each_camera(duo(12, 3), shots)[1].cues.is_empty()
+}
