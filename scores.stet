@@ -1,0 +1,75 @@
+// Scores shots. The crew's tool is asked about each view once, and any shot's score is then the
+// difference between two running totals.
+
+import ./crew { Aim, Crew }
+import ./show { Framing, Shot, Show, Span }
+import ./wishes { Wishes }
+
+// Scores are compared by their clear beats first, so no number of points can buy a blocked view.
+pub data Score { clear_beats: Int = 0, points: Int = 0 }
+
+pub Score is Ordered
+
+pub fn Score.plus(self, other: Score) -> Score {
+  Score { clear_beats: @clear_beats + other.clear_beats, points: @points + other.points }
+}
+
+// One framing of one camera.
+pub type Angle {
+  pub readonly camera: Size,
+  pub readonly framing: Size,
+  // What it would have scored before each beat, had it been on air from the start.
+  totals: List<Score>,
+}
+
+pub fn angles_of(show: Show, wishes: Wishes) -> List<Angle> {
+  var angles = List<Angle>()
+  for camera in 0..show.cameras.size {
+    for at, framing in show.cameras[camera].framings {
+      var totals: List<Score> = [Score {}]
+      for beat, bonus in bonuses(show, wishes, framing) {
+        gain = match Crew.view(show.models, Aim { camera, framing: at, beat }) {
+          :blocked => Score {}
+          :clear(quality) => Score { clear_beats: 1, points: quality + bonus }
+        }
+
+        totals.push(totals[beat].plus(gain))
+      }
+
+      angles.push(Angle { camera, framing: at, totals })
+    }
+  }
+
+  angles
+}
+
+// Returns what a framing earns at each beat by showing the singers and the key moves.
+fn bonuses(show: Show, wishes: Wishes, framing: Framing) -> List<Int> {
+  var points = List.filled(show.beat_count(), 0)
+  for line in show.lines {
+    if framing.features.has(line.member) { award(edit points, line.beats, wishes.singer_weight) }
+  }
+
+  if framing.is_wide {
+    for beats in show.key_moves { award(edit points, beats, wishes.key_move_weight) }
+  }
+
+  points
+}
+
+fn award(edit points: [Int], beats: Span, weight: Int) {
+  for beat in beats.start..beats.end { points[beat] += weight }
+}
+
+pub fn Angle.shot(self, beats: Span) -> Shot { Shot { camera: @camera, framing: @framing, beats } }
+
+// Scores a shot and the cut into it. That leaves out attention, which depends on the other shots.
+pub fn Angle.score(self, beats: Span, wishes: Wishes) -> Score {
+  (before, after) = (@totals[beats.start], @totals[beats.end])
+  drag = max(beats.length() - wishes.longest_shot, 0) * wishes.drag_weight
+  cut = if beats.start == 0 { 0 } else { wishes.cut_weight }
+  Score {
+    clear_beats: after.clear_beats - before.clear_beats,
+    points: after.points - before.points - drag - cut,
+  }
+}
