@@ -1,0 +1,58 @@
+// A draft is a plan for the first part of the song. Drafts that begin alike share those shots.
+
+import ./scores { Score }
+import ./show { Shot, Show }
+import ./wishes { Wishes }
+
+pub type Draft {
+  history: Frozen<History>?,
+  // Each camera's latest shot, which is where it has to move from.
+  pub readonly latest: List<Shot?>,
+  // How many more beats each member should be featured for.
+  owed: List<Int>,
+  // This leaves out attention, which `owed` accounts for.
+  score: Score,
+}
+
+type History { shot: Shot, earlier: Frozen<History>? }
+
+pub data ScoredShot { shot: Shot, score: Score }
+
+pub fn Draft.empty(show: Show, wishes: Wishes) -> Draft {
+  Draft {
+    history: none,
+    latest: List<Shot?>.filled(show.cameras.size, none),
+    // Nobody can be featured for longer than the song.
+    owed: List.filled(show.member_count, min(wishes.attention, show.beat_count())),
+    score: Score {},
+  }
+}
+
+pub fn Draft.followed_by(self, next: ScoredShot, show: Show) -> Draft {
+  var owed = copy @owed
+  for member in show.framing_of(next.shot).features {
+    owed[member] = max(owed[member] - next.score.clear_beats, 0)
+  }
+
+  var latest = copy @latest
+  latest[next.shot.camera] = next.shot
+  history = Frozen.of(History { shot: next.shot, earlier: @history })
+  Draft { history, latest, owed, score: @score.plus(next.score) }
+}
+
+// Says how good the draft would be with one more shot, without the cost of making that draft.
+pub fn Draft.merit_with(self, next: ScoredShot, show: Show, wishes: Wishes) -> Score {
+  features = show.framing_of(next.shot).features
+  owed = @owed.sum() - features.sum(member => min(@owed[member], next.score.clear_beats))
+  @score.plus(next.score).plus(Score { points: -owed * wishes.attention_weight })
+}
+
+pub fn Draft.shots(self) -> List<Shot> {
+  var shots = List<Shot>(), rest = @history
+  while rest is some(history) {
+    shots.push(history.shot)
+    rest = history.earlier
+  }
+
+  shots.reversed()
+}
