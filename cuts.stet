@@ -1,1 +1,51 @@
 // Plans a performance's camera shots on musical beats.
+
+import ./cards { CueCard }
+import ./mistakes { Mistake }
+import ./pins { Conflict }
+import ./rules
+import ./search { Unfilled }
+import ./show { Shot, Show }
+import ./wishes { UnmetWish, Wishes }
+
+pub data Plan {
+  // The running list.
+  shots: List<Shot>,
+  // A card for each camera.
+  cards: List<CueCard>,
+  unmet: List<UnmetWish>,
+}
+
+pub type NoPlan = mistake(Mistake) | conflict(Conflict) | unfilled(Unfilled)
+
+NoPlan is Shown {
+  fn text(self) -> Text {
+    match self {
+      :mistake(mistake) => "{mistake}"
+      :conflict(conflict) => "{conflict}"
+      :unfilled(unfilled) => "{unfilled}"
+    }
+  }
+}
+
+// Plans the show's shots, asking the crew's tool about views and moves as it goes.
+export fn plan(show: Show, wishes: Wishes, breadth: Size) -> Plan fails NoPlan {
+  claim if succeeds { rules.is_running_list(show, result.shots) }
+  claim if succeeds { rules.covers_every_beat_once(show, result.shots) }
+  claim if succeeds { rules.has_no_short_shot(show, result.shots) }
+  claim if succeeds { rules.lets_cameras_reposition(show, result.shots) }
+  claim if succeeds { rules.keeps_pins(show, result.shots) }
+  claim if succeeds {
+    result.cards.size == show.cameras.size
+      and every camera, card in result.cards { cards.is_card_for(card, camera, show, result.shots) }
+  }
+
+  mistakes.check(show) catch mistake { fail :mistake(mistake) }
+  ordered_pins = pins.in_order(show) catch conflict { fail :conflict(conflict) }
+  shots = search.best_shots(show, wishes, ordered_pins, breadth) catch gap { fail :unfilled(gap) }
+  if not rules.are_obeyed(show, shots) {
+    panic("the plan breaks a rule, as it can if the crew's tool changes its answers")
+  }
+
+  Plan { shots, cards: cards.for_each_camera(show, shots), unmet: wishes.unmet_by(show, shots) }
+}

@@ -1,0 +1,175 @@
+// Searches for a good sequence of shots.
+//
+// It walks through the song a beat at a time. At each beat it cuts to every angle from the best
+// drafts in which that camera is ready, and then, for every angle, finds the best few drafts that
+// end with it. Keeping a few for each angle, and not just the best overall, leaves room for a
+// weaker shot that frees a camera for a better one.
+
+import ./drafts { Draft, ScoredShot }
+import ./pins
+import ./rules
+import ./scores { Angle, Score }
+import ./show { Shot, Show, Span }
+import ./wishes { Wishes }
+
+// No sequence of shots was found for these beats, which lie between pins or the ends of the song.
+pub data Unfilled { beats: Span }
+
+Unfilled is Shown {
+  fn text(self) -> Text {
+    "no cameras were found that have time to cover beats {@beats.start} up to {@beats.end}"
+  }
+}
+
+type Search {
+  show: read Show,
+  wishes: Wishes,
+  pins: [Shot],
+  angles: [Angle],
+  // How many drafts to keep for each angle at each beat.
+  breadth: Size,
+}
+
+// A shot that has begun, and whose end isn't chosen yet.
+type Opening { before: Frozen<Draft>, start: Size }
+
+type Ranked { draft: Frozen<Draft>, merit: Score }
+
+// The pins have to be in order, with no conflicts.
+pub fn best_shots(show: Show, wishes: Wishes, ordered_pins: [Shot], breadth: Size) -> List<Shot>
+    fails Unfilled {
+  angles = scores.angles_of(show, wishes)
+  Search { show, wishes, pins: ordered_pins, angles, breadth }.run()
+}
+
+fn Search.run(self) -> List<Shot> fails Unfilled {
+  var best: List<Ranked> = [
+    Ranked { draft: Frozen.of(Draft.empty(@show, @wishes)), merit: Score {} },
+  ]
+  for at, gap in pins.gaps(@show, @pins) {
+    best = @fill(gap, best)
+    if best.is_empty() { fail Unfilled { beats: gap } }
+    if @pins.get(at) is some(pin) { best = @add_pin(pin, best) }
+  }
+
+  best[0].draft.shots()
+}
+
+// Every draft has the pin's camera ready, because of `can_reach_next_pin`.
+fn Search.add_pin(self, pin: Shot, best: [Ranked]) -> List<Ranked> {
+  angle =
+    @angles.first_where(angle => angle.shot(pin.beats) == pin) else panic("a pin has no angle")
+  best_first(best.map(ranked => @extend(ranked.draft.value, @scored(angle, pin.beats))))
+}
+
+// Takes drafts that end where the gap starts, and returns ones that end where it ends. Both lists
+// have their best first.
+fn Search.fill(self, gap: Span, take entering: List<Ranked>) -> List<Ranked> {
+  var best = entering, openings = @angles.map(_ => List<Opening>())
+  for beat in gap.start..gap.end {
+    var ended = List<Ranked>()
+    for at, angle in @angles {
+      if gap.end - beat >= @show.min_shot { openings[at].append(@open(angle, beat, best)) }
+      ended.append(@close(angle, beat + 1, gap, edit openings[at]))
+    }
+
+    best = best_first(ended)
+  }
+
+  best
+}
+
+// Cuts to an angle from the best drafts in which its camera has had time to reposition.
+fn Search.open(self, angle: Angle, start: Size, best: [Ranked]) -> List<Opening> {
+  shot = angle.shot(Span { start, end: start + @show.min_shot })
+
+  // Many drafts leave the camera in the same place, and the crew's tool may be slow to answer.
+  var fits_after = Map<Shot, Bool>(), opened = List<Opening>()
+  for ranked in best {
+    if ranked.draft.latest[angle.camera] is some(latest) {
+      fits =
+        fits_after.get_or_insert_by(latest, () => rules.move_between(@show, latest, shot).fits())
+      if not fits { continue }
+    }
+
+    opened.push(Opening { before: ranked.draft, start })
+    if opened.size == @breadth { break }
+  }
+
+  opened
+}
+
+// Returns the best drafts that end with an angle at `end`, and drops the openings that have fallen
+// too far behind to be among the best later.
+fn Search.close(
+  self,
+  angle: Angle,
+  end: Size,
+  gap: Span,
+  edit openings: List<Opening>,
+) -> List<Ranked> {
+  ripe = @ripe_by_merit(angle, end, openings)
+  openings.retain(opening => end - opening.start < @show.min_shot)
+  openings.append(@contenders(ripe, Span { start: end, end: gap.end }))
+
+  if ripe.is_empty() or not @can_reach_next_pin(angle.shot(ripe[0].until(end))) { return [] }
+  ripe.first_items(@breadth)
+    .map(opening => @extend(opening.before.value, @scored(angle, opening.until(end))))
+}
+
+// Returns the openings that are long enough to end at `end`, with the best first.
+fn Search.ripe_by_merit(self, angle: Angle, end: Size, openings: [Opening]) -> List<Opening> {
+  var ripe = List<(Score, Opening)>()
+  for opening in openings {
+    if end - opening.start < @show.min_shot { continue }
+    ripe.push(
+      (opening.before.merit_with(@scored(angle, opening.until(end)), @show, @wishes), opening)
+    )
+  }
+
+  ripe.sort_with((a, b) => a.0 > b.0)
+  ripe.map(((_, opening)) => opening)
+}
+
+// Openings on one angle gain alike over the beats that are `left`, until they start to drag. So one
+// can only overtake a better one that will drag sooner.
+fn Search.contenders(self, by_merit: [Opening], left: Span) -> List<Opening> {
+  var kept = List<Opening>(), rooms = List<Int>()
+  for opening in by_merit {
+    room = left.overlap(Span {
+      start: opening.start,
+      end: opening.start + min(@wishes.longest_shot, left.end),
+    })
+
+    if rooms.count(other => other >= room) >= @breadth { continue }
+    kept.push(opening)
+    rooms.push(room)
+  }
+
+  kept
+}
+
+// Whether a camera could go straight from this shot to its next pin in time.
+fn Search.can_reach_next_pin(self, shot: Shot) -> Bool {
+  pin = @pins.first_where(pin => pin.camera == shot.camera and pin.beats.start >= shot.beats.end)
+    else return true
+  rules.move_between(@show, shot, pin).fits()
+}
+
+fn Search.scored(self, angle: Angle, beats: Span) -> ScoredShot {
+  ScoredShot { shot: angle.shot(beats), score: angle.score(beats, @wishes) }
+}
+
+fn Search.extend(self, draft: Draft, next: ScoredShot) -> Ranked {
+  Ranked {
+    draft: Frozen.of(draft.followed_by(next, @show)),
+    merit: draft.merit_with(next, @show, @wishes),
+  }
+}
+
+fn Opening.until(self, end: Size) -> Span { Span { start: @start, end } }
+
+fn best_first(take ranked: List<Ranked>) -> List<Ranked> {
+  ranked.sort_with((a, b) => a.merit > b.merit)
+  ranked
+}
