@@ -55,3 +55,27 @@ test "there's no plan if no camera can cover for one that's moving between pins"
   show = Show { ..duo(12, 1), pins: [shot(0, mina, 0, 4), shot(0, yuna, 8, 12)] }
   expect shots_for(show) fails :unfilled(_)
 }
+
+test "the best picture can't avoid dragging by a cut to itself" {
+  with Crew = FakeCrew { views: [(shot(0, wide, 0, 18), :clear(80))] } {
+    shots = shots_for(duo(18, 2))
+    expect shots.size == 3 and shots[0] == shot(0, wide, 0, 8) and shots[2] == shot(0, wide, 10, 18)
+  }
+}
+
+test "a pin's cuts can be seen, however good its picture is" {
+  pin = shot(0, wide, 4, 8)
+  with Crew = FakeCrew { views: [(shot(0, wide, 0, 12), :clear(100))] } {
+    shots = shots_for(Show { ..duo(12, 2), pins: [pin] })
+    for at in 1..shots.size { expect not shots[at].looks_like(shots[at - 1]) }
+  }
+}
+
+test "a lone camera holds its pinned picture throughout, and the plan says so" {
+  planned = plan(Show { ..duo(12, 1), pins: [shot(0, yuna, 4, 9)] }, no_attention, 8)
+  expect planned.shots == [shot(0, yuna, 0, 4), shot(0, yuna, 4, 9), shot(0, yuna, 9, 12)]
+  expect planned.unmet == [
+    UnmetWish { kind: :visible_cut, subject: 1, beats: 5 },
+    UnmetWish { kind: :visible_cut, subject: 2, beats: 3 },
+  ]
+}

@@ -37,14 +37,22 @@ pub fn Draft.followed_by(self, next: ScoredShot, show: Show) -> Draft {
   var latest = copy @latest
   latest[next.shot.camera] = next.shot
   history = Frozen.of(History { shot: next.shot, earlier: @history })
-  Draft { history, latest, owed, score: @score.plus(next.score) }
+  Draft { history, latest, owed, score: @score_with(next) }
+}
+
+pub fn Draft.ends_like(self, shot: Shot) -> Bool {
+  @history is some(history) and history.shot.looks_like(shot)
+}
+
+fn Draft.score_with(self, next: ScoredShot) -> Score {
+  @score.plus(next.score).plus(Score { freshness: if @ends_like(next.shot) { -1 } else { 0 } })
 }
 
 // Says how good the draft would be with one more shot, without the cost of making that draft.
 pub fn Draft.merit_with(self, next: ScoredShot, show: Show, wishes: Wishes) -> Score {
   features = show.framing_of(next.shot).features
   owed = @owed.sum() - features.sum(member => min(@owed[member], next.score.clear_beats))
-  @score.plus(next.score).plus(Score { points: -owed * wishes.attention_weight })
+  @score_with(next).plus(Score { points: -owed * wishes.attention_weight })
 }
 
 pub fn Draft.shots(self) -> List<Shot> {

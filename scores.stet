@@ -5,13 +5,22 @@ import ./crew { Aim, Crew }
 import ./show { Framing, Shot, Show, Span }
 import ./wishes { Wishes }
 
-// Scores are compared by their clear beats first, so no number of points can buy a blocked view.
-pub data Score { clear_beats: Int = 0, points: Int = 0 }
+// Scores are compared field by field, so no number of points can buy a blocked view or a repeat.
+pub data Score {
+  clear_beats: Int = 0,
+  // This falls by one for each shot that repeats the picture before it.
+  freshness: Int = 0,
+  points: Int = 0,
+}
 
 pub Score is Ordered
 
 pub fn Score.plus(self, other: Score) -> Score {
-  Score { clear_beats: @clear_beats + other.clear_beats, points: @points + other.points }
+  Score {
+    clear_beats: @clear_beats + other.clear_beats,
+    freshness: @freshness + other.freshness,
+    points: @points + other.points,
+  }
 }
 
 // One framing of one camera.

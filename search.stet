@@ -69,7 +69,7 @@ fn Search.fill(self, gap: Span, take entering: List<Ranked>) -> List<Ranked> {
   for beat in gap.start..gap.end {
     var ended = List<Ranked>()
     for at, angle in @angles {
-      if gap.end - beat >= @show.min_shot { openings[at].append(@open(angle, beat, best)) }
+      if gap.end - beat >= @show.min_shot { openings[at].append(@open(angle, beat, gap, best)) }
       ended.append(@close(angle, beat + 1, gap, edit openings[at]))
     }
 
@@ -80,12 +80,14 @@ fn Search.fill(self, gap: Span, take entering: List<Ranked>) -> List<Ranked> {
 }
 
 // Cuts to an angle from the best drafts in which its camera has had time to reposition.
-fn Search.open(self, angle: Angle, start: Size, best: [Ranked]) -> List<Opening> {
+fn Search.open(self, angle: Angle, start: Size, gap: Span, best: [Ranked]) -> List<Opening> {
   shot = angle.shot(Span { start, end: start + @show.min_shot })
 
   // Many drafts leave the camera in the same place, and the crew's tool may be slow to answer.
   var fits_after = Map<Shot, Bool>(), opened = List<Opening>()
   for ranked in best {
+    // One longer shot does all that a repeat would, but a pin can't be made longer.
+    if start > gap.start and ranked.draft.ends_like(shot) { continue }
     if ranked.draft.latest[angle.camera] is some(latest) {
       fits =
         fits_after.get_or_insert_by(latest, () => rules.move_between(@show, latest, shot).fits())

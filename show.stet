@@ -49,6 +49,11 @@ pub fn Span.overlap(self, other: Span) -> Size {
 
 pub fn Shot.aim_at(self, beat: Size) -> Aim { Aim { camera: @camera, framing: @framing, beat } }
 
+// Whether a cut between these shots would change nothing on screen.
+pub fn Shot.looks_like(self, other: Shot) -> Bool {
+  @camera == other.camera and @framing == other.framing
+}
+
 pub fn Show.beat_count(self) -> Int { @beat_times.size - 1 }
 
 pub fn Show.framing_of(self, shot: Shot) -> read Framing {

@@ -24,6 +24,9 @@ pub data Wishes {
 pub type WishKind =
   // The subject is a shot whose view is blocked.
   | clear_view
+  // The subject is a shot that repeats the picture before it, and so hides a pin's first or last
+  // cut.
+  | visible_cut
   // The subject is a line whose singer isn't featured.
   | singer
   // The subject is a key move that isn't seen wide.
@@ -47,6 +50,12 @@ pub fn Wishes.unmet_by(self, show: Show, shots: [Shot]) -> List<UnmetWish> {
   var unmet = List<UnmetWish>()
   for at, shot in shots {
     note(edit unmet, :clear_view, at, missed(pictures, shot.beats, _ => true))
+  }
+
+  for at, shot in shots {
+    if at > 0 and shot.looks_like(shots[at - 1]) {
+      note(edit unmet, :visible_cut, at, shot.beats.length())
+    }
   }
 
   for at, line in show.lines {
