@@ -4,7 +4,7 @@ import ./cards { CueCard }
 import ./mistakes { Mistake }
 import ./pins { Conflict }
 import ./rules
-import ./search { Unfilled }
+import ./search { Effort, Unfilled }
 import ./show { Shot, Show }
 import ./wishes { UnmetWish, Wishes }
 
@@ -29,7 +29,7 @@ NoPlan is Shown {
 }
 
 // Plans the show's shots, asking the crew's tool about views and moves as it goes.
-export fn plan(show: Show, wishes: Wishes, breadth: Size) -> Plan fails NoPlan {
+export fn plan(show: Show, wishes: Wishes, effort: Effort = Effort {}) -> Plan fails NoPlan {
   claim if succeeds { rules.is_running_list(show, result.shots) }
   claim if succeeds { rules.covers_every_beat_once(show, result.shots) }
   claim if succeeds { rules.has_no_short_shot(show, result.shots) }
@@ -42,7 +42,7 @@ export fn plan(show: Show, wishes: Wishes, breadth: Size) -> Plan fails NoPlan {
 
   mistakes.check(show) catch mistake { fail :mistake(mistake) }
   ordered_pins = pins.in_order(show) catch conflict { fail :conflict(conflict) }
-  shots = search.best_shots(show, wishes, ordered_pins, breadth) catch gap { fail :unfilled(gap) }
+  shots = search.best_shots(show, wishes, ordered_pins, effort) catch gap { fail :unfilled(gap) }
   if not rules.are_obeyed(show, shots) {
     panic("the plan breaks a rule, as it can if the crew's tool changes its answers")
   }

@@ -1,13 +1,12 @@
 import ./crew { Crew }
+import ./show { Span }
 import ./studio { FakeCrew, duo, line, mina, shot, span, wide, yuna }
 
 with Crew = FakeCrew {}
 
 const no_attention = Wishes { attention: 0 }
 
-fn shots_for(show: Show, wishes: Wishes = no_attention) -> List<Shot> {
-  plan(show, wishes, 8).shots
-}
+fn shots_for(show: Show, wishes: Wishes = no_attention) -> List<Shot> { plan(show, wishes).shots }
 
 test "the plan follows the singers, and goes wide for a key move" {
   show = Show {
@@ -16,14 +15,14 @@ test "the plan follows the singers, and goes wide for a key move" {
     key_moves: [span(8, 12)],
   }
 
-  planned = plan(show, no_attention, 8)
+  planned = plan(show, no_attention)
   expect planned.shots.map(shot => (Int(shot.framing), shot.beats))
     == [(mina, span(0, 4)), (yuna, span(4, 8)), (wide, span(8, 12))]
   expect planned.unmet == [UnmetWish { kind: :singer, subject: 1, beats: 4 }]
 }
 
 test "a member who never sings still gets attention" {
-  planned = plan(Show { ..duo(16, 2), lines: [line(mina, 0, 16)] }, Wishes { attention: 4 }, 8)
+  planned = plan(Show { ..duo(16, 2), lines: [line(mina, 0, 16)] }, Wishes { attention: 4 })
   expect planned.unmet == [UnmetWish { kind: :singer, subject: 0, beats: 4 }]
 }
 
@@ -53,7 +52,10 @@ test "there's no plan for a show with a mistake, or with pins that conflict" {
 
 test "there's no plan if no camera can cover for one that's moving between pins" {
   show = Show { ..duo(12, 1), pins: [shot(0, mina, 0, 4), shot(0, yuna, 8, 12)] }
-  expect shots_for(show) fails :unfilled(_)
+  expect shots_for(show) fails :unfilled(Unfilled {
+    beats: Span { start: 4, end: 8 },
+    is_certain: true,
+  })
 }
 
 test "the best picture can't avoid dragging by a cut to itself" {
@@ -72,7 +74,7 @@ test "a pin's cuts can be seen, however good its picture is" {
 }
 
 test "a lone camera holds its pinned picture throughout, and the plan says so" {
-  planned = plan(Show { ..duo(12, 1), pins: [shot(0, yuna, 4, 9)] }, no_attention, 8)
+  planned = plan(Show { ..duo(12, 1), pins: [shot(0, yuna, 4, 9)] }, no_attention)
   expect planned.shots == [shot(0, yuna, 0, 4), shot(0, yuna, 4, 9), shot(0, yuna, 9, 12)]
   expect planned.unmet == [
     UnmetWish { kind: :visible_cut, subject: 1, beats: 5 },

@@ -12,12 +12,22 @@ import ./scores { Angle, Score }
 import ./show { Shot, Show, Span }
 import ./wishes { Wishes }
 
+// The breadth is how many drafts are kept for each angle at each beat, and the time that a search
+// takes grows with it. If a search finds no plan, it's run again twice as broad, up to the maximum.
+pub data Effort { breadth: Size = 8, max_breadth: Size = 128 } where 1 <= breadth <= max_breadth
+
 // No sequence of shots was found for these beats, which lie between pins or the ends of the song.
-pub data Unfilled { beats: Span }
+pub data Unfilled {
+  beats: Span,
+  // Whether every sequence was tried. If not, a higher `max_breadth` might find one.
+  is_certain: Bool,
+}
 
 Unfilled is Shown {
   fn text(self) -> Text {
-    "no cameras were found that have time to cover beats {@beats.start} up to {@beats.end}"
+    gap = "the gap between beats {@beats.start} and {@beats.end}"
+    if @is_certain { return "the cameras can't reposition in time to cover {gap}" }
+    "the search reached max_breadth without finding cameras to cover {gap}"
   }
 }
 
@@ -26,8 +36,9 @@ type Search {
   wishes: Wishes,
   pins: [Shot],
   angles: [Angle],
-  // How many drafts to keep for each angle at each beat.
   breadth: Size,
+  // Whether the breadth has made it pass over any sequence.
+  has_pruned: Bool = false,
 }
 
 // A shot that has begun, and whose end isn't chosen yet.
@@ -36,23 +47,47 @@ type Opening { before: Frozen<Draft>, start: Size }
 type Ranked { draft: Frozen<Draft>, merit: Score }
 
 // The pins have to be in order, with no conflicts.
-pub fn best_shots(show: Show, wishes: Wishes, ordered_pins: [Shot], breadth: Size) -> List<Shot>
+pub fn best_shots(show: Show, wishes: Wishes, ordered_pins: [Shot], effort: Effort) -> List<Shot>
     fails Unfilled {
   angles = scores.angles_of(show, wishes)
-  Search { show, wishes, pins: ordered_pins, angles, breadth }.run()
+  var breadth = effort.breadth
+  loop {
+    var search = Search { show, wishes, pins: ordered_pins, angles, breadth }
+    return search.run() catch unfilled {
+      if unfilled.is_certain or breadth == effort.max_breadth { fail unfilled }
+      breadth = min(2 * breadth, effort.max_breadth)
+      continue
+    }
+  }
 }
 
-fn Search.run(self) -> List<Shot> fails Unfilled {
-  var best: List<Ranked> = [
-    Ranked { draft: Frozen.of(Draft.empty(@show, @wishes)), merit: Score {} },
-  ]
+fn Search.run(edit self) -> List<Shot> fails Unfilled {
+  var best = @only_pins([])
   for at, gap in pins.gaps(@show, @pins) {
     best = @fill(gap, best)
-    if best.is_empty() { fail Unfilled { beats: gap } }
+    if best.is_empty() {
+      fail Unfilled { beats: gap, is_certain: not @has_pruned or @pins_rule_out(gap, at) }
+    }
+
     if @pins.get(at) is some(pin) { best = @add_pin(pin, best) }
   }
 
   best[0].draft.shots()
+}
+
+// Whether a gap can't be filled even by cameras that have had nothing to do but the earlier pins.
+// There are far fewer such sequences, so it's often possible to try them all.
+fn Search.pins_rule_out(self, gap: Span, earlier_pins: Size) -> Bool {
+  var trial = Search { ..self, has_pruned: false }
+  trial.fill(gap, @only_pins(@pins[..earlier_pins])).is_empty() and not trial.has_pruned
+}
+
+// Returns a single draft, which has these pins and no other shots.
+fn Search.only_pins(self, chosen: [Shot]) -> List<Ranked> {
+  empty = Frozen.of(Draft.empty(@show, @wishes))
+  var best: List<Ranked> = [Ranked { draft: empty, merit: Score {} }]
+  for pin in chosen { best = @add_pin(pin, best) }
+  best
 }
 
 // Every draft has the pin's camera ready, because of `can_reach_next_pin`.
@@ -64,7 +99,7 @@ fn Search.add_pin(self, pin: Shot, best: [Ranked]) -> List<Ranked> {
 
 // Takes drafts that end where the gap starts, and returns ones that end where it ends. Both lists
 // have their best first.
-fn Search.fill(self, gap: Span, take entering: List<Ranked>) -> List<Ranked> {
+fn Search.fill(edit self, gap: Span, take entering: List<Ranked>) -> List<Ranked> {
   var best = entering, openings = @angles.map(_ => List<Opening>())
   for beat in gap.start..gap.end {
     var ended = List<Ranked>()
@@ -80,7 +115,7 @@ fn Search.fill(self, gap: Span, take entering: List<Ranked>) -> List<Ranked> {
 }
 
 // Cuts to an angle from the best drafts in which its camera has had time to reposition.
-fn Search.open(self, angle: Angle, start: Size, gap: Span, best: [Ranked]) -> List<Opening> {
+fn Search.open(edit self, angle: Angle, start: Size, gap: Span, best: [Ranked]) -> List<Opening> {
   shot = angle.shot(Span { start, end: start + @show.min_shot })
 
   // Many drafts leave the camera in the same place, and the crew's tool may be slow to answer.
@@ -94,8 +129,12 @@ fn Search.open(self, angle: Angle, start: Size, gap: Span, best: [Ranked]) -> Li
       if not fits { continue }
     }
 
+    if opened.size == @breadth {
+      @has_pruned = true
+      break
+    }
+
     opened.push(Opening { before: ranked.draft, start })
-    if opened.size == @breadth { break }
   }
 
   opened
@@ -104,13 +143,14 @@ fn Search.open(self, angle: Angle, start: Size, gap: Span, best: [Ranked]) -> Li
 // Returns the best drafts that end with an angle at `end`, and drops the openings that have fallen
 // too far behind to be among the best later.
 fn Search.close(
-  self,
+  edit self,
   angle: Angle,
   end: Size,
   gap: Span,
   edit openings: List<Opening>,
 ) -> List<Ranked> {
   ripe = @ripe_by_merit(angle, end, openings)
+  if ripe.size > @breadth { @has_pruned = true }
   openings.retain(opening => end - opening.start < @show.min_shot)
   openings.append(@contenders(ripe, Span { start: end, end: gap.end }))
 

@@ -1,0 +1,50 @@
+import ./crew { Aim, Crew, Models, MoveTime }
+import ./studio { FakeCrew, duo, line, mina, shot, span, wide, yuna }
+
+with Crew = FakeCrew { reframe_time: 10s }
+
+// Camera 0 is moving between its pins from beat 12 to 32, so camera 1 has to cover for it. It's too
+// slow for that if it has followed the singer, and the search only learns that afterward.
+fn tempting_show() -> Show {
+  Show {
+    ..duo(36, 2),
+    lines: [line(yuna, 0, 8)],
+    pins: [shot(0, mina, 8, 12), shot(0, wide, 32, 36)],
+  }
+}
+
+// A camera that needs time after every shot, as a crane does to swing back.
+type CraneCrew {}
+
+CraneCrew is Crew {
+  forward view
+
+  fn move_time(self, _models: Models, from: Aim, to: Aim) -> MoveTime {
+    if from.camera == 0 and from.framing == to.framing { 0s } else { 10s }
+  }
+}
+
+test "a search that meets a dead end tries again, more broadly" with Crew = CraneCrew {} {
+  show = tempting_show()
+  expect best_shots(show, Wishes {}, show.pins, Effort {
+    breadth: 1,
+    max_breadth: 1,
+  }) fails Unfilled { beats: Span { start: 12, end: 32 }, is_certain: false }
+
+  expect best_shots(show, Wishes {}, show.pins, Effort { breadth: 1 })
+    == [shot(0, mina, 0, 8), show.pins[0], shot(1, yuna, 12, 32), show.pins[1]]
+}
+
+test "a gap that the pins rule out is certain, however late in the song it comes" {
+  ordered = [
+    shot(0, mina, 100, 104),
+    shot(1, mina, 104, 108),
+    shot(0, wide, 124, 128),
+    shot(1, wide, 128, 132),
+  ]
+  show = Show { ..duo(140, 2), pins: ordered }
+  expect best_shots(show, Wishes {}, ordered, Effort {
+    breadth: 8,
+    max_breadth: 8,
+  }) fails Unfilled { beats: Span { start: 108, end: 124 }, is_certain: true }
+}
