@@ -28,6 +28,13 @@ NoPlan is Shown {
   }
 }
 
+// Says why there's no plan, in words for the crew.
+export fn NoPlan.message(self) -> Text { "{self}" }
+
+// A C struct has no defaults, so a caller starts from these.
+export fn default_wishes() -> Wishes { Wishes {} }
+export fn default_effort() -> Effort { Effort {} }
+
 // Plans the show's shots, asking the crew's tool about views and moves as it goes.
 export fn plan(show: Show, wishes: Wishes, effort: Effort = Effort {}) -> Plan fails NoPlan {
   claim if succeeds { rules.is_running_list(show, result.shots) }

@@ -11,8 +11,9 @@ pub data Wishes {
   longest_shot: Size = 8,
   // Earned for each beat of a line that features its singer.
   singer_weight: u16 = 60,
-  // Earned for each beat of a key move that's seen wide.
-  key_move_weight: u16 = 150,
+  // Earned for each beat of a key move that's seen wide. By default it's more than a singer's and
+  // attention's together, since a member has other chances to be seen and a move doesn't.
+  key_move_weight: u16 = 200,
   // Earned for each beat that features a member, until they've had their attention.
   attention_weight: u16 = 120,
   // Paid for each beat that a shot drags.

@@ -1,0 +1,95 @@
+// The C++ interface. Beats, members, cameras and framings are known by their positions, from 0.
+// The plain structs come from the generated cuts.h, which documents their fields.
+#pragma once
+
+#include <chrono>
+#include <cstdint>
+#include <optional>
+#include <stdexcept>
+#include <string>
+#include <vector>
+
+// Otherwise gcc warns about each of the caller's classes that holds one of the library's structs.
+#ifndef STET_HIDES_NOTHING
+#define STET_HIDES_NOTHING
+#endif
+#include "cuts.h"
+
+namespace cuts {
+
+using Time = std::chrono::microseconds;
+using Span = cuts_Span;            // {start, end}, where the end isn't included
+using Line = cuts_Line;            // {member, beats}
+using Shot = cuts_Shot;            // {camera, framing, beats}
+using Aim = cuts_Aim;              // {camera, framing, beat}
+using UnmetWish = cuts_UnmetWish;  // {kind, subject, beats}
+
+struct Wishes : cuts_Wishes {
+  Wishes() : cuts_Wishes(cuts_default_wishes()) {}
+};
+
+struct Effort : cuts_Effort {
+  Effort() : cuts_Effort(cuts_default_effort()) {}
+};
+
+struct Framing {
+  std::vector<int64_t> features;  // The members whom it draws the eye to.
+  bool is_wide = false;           // Whether it shows the whole dance.
+};
+
+struct Camera {
+  std::vector<Framing> framings;
+};
+
+struct Show {
+  std::vector<Time> beat_times;  // When each beat begins, and then when the last one ends.
+  int64_t member_count = 0;
+  std::vector<Line> lines;
+  std::vector<Span> key_moves;
+  std::vector<Camera> cameras;
+  int64_t min_shot = 0;  // In beats. It has to be set.
+  std::vector<Shot> pins;
+};
+
+// The crew's choreography and camera models. During one call of `plan`, the same question has to
+// get the same answer. Questions come on the calling thread, and an exception ends the call.
+class Crew {
+ public:
+  virtual ~Crew() = default;
+
+  // The picture's quality, from 0 to 100, or nothing if the view is blocked.
+  virtual std::optional<int> view(const Aim &aim) const = 0;
+
+  // How long a camera needs between the last beat of one of its shots and the first of its next.
+  virtual Time move_time(const Aim &from, const Aim &to) const = 0;
+};
+
+struct Move {
+  Time needed, available;
+};
+
+struct Cue {
+  int64_t number;  // The shot's position in the running list.
+  Shot shot;
+  Time on_air, off_air;
+  std::optional<Move> move;  // A camera's first shot is set up before the song, and has none.
+};
+
+using CueCard = std::vector<Cue>;
+
+struct Plan {
+  std::vector<Shot> shots;     // The running list.
+  std::vector<CueCard> cards;  // One for each camera.
+  std::vector<UnmetWish> unmet;
+};
+
+struct NoPlan : std::runtime_error {
+  NoPlan(const std::string &message, cuts_NoPlan why) : std::runtime_error(message), reason(why) {}
+  cuts_NoPlan reason;
+};
+
+// Throws NoPlan if the show has a mistake or its pins can't be kept. Throws std::logic_error for a
+// bug, such as a negative position, a quality over 100 or a negative time to move.
+Plan plan(const Show &show, const Crew &crew, const Wishes &wishes = {}, const Effort &effort = {});
+
+}  // namespace cuts

@@ -1,0 +1,156 @@
+// Tests what only a C++ caller can see: how values, errors and exceptions cross the boundary.
+#include <cstdio>
+#include <cstdlib>
+#include <future>
+
+#include "cuts.hpp"
+
+using namespace std::chrono_literals;
+
+#define CHECK(...) check((__VA_ARGS__), #__VA_ARGS__, __LINE__)
+
+namespace {
+
+void check(bool holds, const char *text, int line) {
+  if (holds) return;
+  std::fprintf(stderr, "tests.cpp:%d: failed: %s\n", line, text);
+  std::exit(1);
+}
+
+// Each camera is only good at the framing that has its own number.
+struct FakeCrew : cuts::Crew {
+  std::optional<int> quality = 90;
+  cuts::Time time = 750ms;
+
+  std::optional<int> view(const cuts::Aim &aim) const override {
+    return aim.camera == aim.framing ? quality : std::nullopt;
+  }
+
+  cuts::Time move_time(const cuts::Aim &, const cuts::Aim &) const override { return time; }
+};
+
+// One member sings for 12 beats, with a key move that starts at beat 4.
+cuts::Show solo(int64_t move_end = 8) {
+  cuts::Show show;
+  for (int beat = 0; beat <= 12; beat++) show.beat_times.push_back(beat * 500ms);
+  show.member_count = 1;
+  show.lines = {{0, {0, 12}}};
+  show.key_moves = {{4, move_end}};
+  show.cameras.assign(2, cuts::Camera{{{{0}, false}, {{}, true}}});
+  show.min_shot = 2;
+  return show;
+}
+
+bool same(const cuts::Shot &a, const cuts::Shot &b) {
+  return a.camera == b.camera && a.framing == b.framing && a.beats.start == b.beats.start &&
+         a.beats.end == b.beats.end;
+}
+
+template <class Error>
+std::optional<Error> thrown(const cuts::Show &show, const cuts::Crew &crew,
+                            const cuts::Effort &effort = {}) {
+  try {
+    cuts::plan(show, crew, {}, effort);
+  } catch (const Error &error) {
+    return error;
+  }
+
+  return std::nullopt;
+}
+
+void a_plan_has_shots_cards_and_unmet_wishes() {
+  const cuts::Plan plan = cuts::plan(solo(), FakeCrew());
+  CHECK(plan.shots.size() == 3);
+  CHECK(same(plan.shots[0], {0, 0, {0, 4}}));
+  CHECK(same(plan.shots[1], {1, 1, {4, 8}}));
+  CHECK(same(plan.shots[2], {0, 0, {8, 12}}));
+
+  CHECK(plan.cards.size() == 2 && plan.cards[0].size() == 2 && !plan.cards[0][0].move);
+  const cuts::Cue &cue = plan.cards[0][1];
+  CHECK(cue.number == 2 && same(cue.shot, plan.shots[2]) && cue.on_air == 4s && cue.off_air == 6s);
+  CHECK(cue.move && cue.move->needed == 750ms && cue.move->available == 2s);
+
+  CHECK(plan.unmet.size() == 2);
+  CHECK(plan.unmet[0].kind == cuts_WishKind_singer && plan.unmet[0].beats == 4);
+  CHECK(plan.unmet[1].kind == cuts_WishKind_attention && plan.unmet[1].beats == 4);
+}
+
+void the_callers_wishes_are_used() {
+  cuts::Wishes wishes;
+  wishes.key_move_weight = 0;
+  wishes.longest_shot = 12;
+  CHECK(same(cuts::plan(solo(), FakeCrew(), wishes).shots[0], {0, 0, {0, 12}}));
+}
+
+void a_refusal_has_a_reason_and_a_message() {
+  cuts::Show show = solo();
+  show.pins = {{0, 0, {3, 6}}, {1, 1, {0, 4}}};
+  auto refusal = thrown<cuts::NoPlan>(show, FakeCrew());
+  CHECK(refusal && std::string(refusal->what()) == "pins 1 and 0 overlap");
+  CHECK(refusal->reason.kind == cuts_NoPlan_conflict);
+  CHECK(refusal->reason.conflict.overlap.earlier == 1);
+
+  FakeCrew slow;
+  slow.time = cuts::Time(1h);
+  show.pins = {{0, 0, {0, 4}}, {1, 1, {8, 12}}};
+  refusal = thrown<cuts::NoPlan>(show, slow);
+  CHECK(refusal && std::string(refusal->what()) ==
+                       "the cameras can't reposition in time to cover the gap between beats 4 and 8");
+
+  refusal = thrown<cuts::NoPlan>(cuts::Show(), FakeCrew());
+  CHECK(refusal && std::string(refusal->what()) == "the song has no beats");
+}
+
+void a_number_out_of_range_is_an_exception() {
+  cuts::Show show = solo();
+  show.pins = {{-1, 0, {0, 4}}};
+  CHECK(thrown<std::logic_error>(show, FakeCrew()).has_value());
+
+  cuts::Effort none;
+  none.breadth = 0;
+  CHECK(thrown<std::logic_error>(solo(), FakeCrew(), none).has_value());
+
+  FakeCrew too_good, too_quick;
+  too_good.quality = 101;
+  too_quick.time = -1us;
+  CHECK(thrown<std::logic_error>(solo(), too_good).has_value());
+  CHECK(thrown<std::logic_error>(solo(), too_quick).has_value());
+}
+
+void the_crews_exception_reaches_the_caller() {
+  struct Broken : FakeCrew {
+    cuts::Time move_time(const cuts::Aim &, const cuts::Aim &) const override { throw 7; }
+  };
+
+  for (int attempt = 0; attempt < 100; attempt++) CHECK(thrown<int>(solo(), Broken()) == 7);
+  CHECK(cuts::plan(solo(), FakeCrew()).shots.size() == 3);
+}
+
+void threads_plan_different_shows_at_once() {
+  std::vector<std::future<void>> threads;
+  for (int64_t end = 6; end <= 10; end++) {
+    threads.push_back(std::async(std::launch::async, [end] {
+      FakeCrew crew;
+      crew.time = end * 1ms;
+      for (int round = 0; round < 200; round++) {
+        const cuts::Plan plan = cuts::plan(solo(end), crew);
+        CHECK(same(plan.shots.at(1), {1, 1, {4, end}}));
+        CHECK(plan.cards[0].at(1).move.value().needed == crew.time);
+      }
+    }));
+  }
+
+  for (auto &thread : threads) thread.get();
+}
+
+}  // namespace
+
+int main() {
+  a_plan_has_shots_cards_and_unmet_wishes();
+  the_callers_wishes_are_used();
+  a_refusal_has_a_reason_and_a_message();
+  the_crews_exception_reaches_the_caller();
+  a_number_out_of_range_is_an_exception();
+  threads_plan_different_shows_at_once();
+  std::puts("The C++ tests passed.");
+}

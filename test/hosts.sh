@@ -1,0 +1,18 @@
+#!/bin/sh
+set -e
+# Builds the library for C, and runs the C++ tests, with a sanitizer to catch leaks.
+
+out=tmp/hosts
+stet build --lib c cuts.stet -o $out
+flags="-O1 -fsanitize=address,undefined -fno-sanitize-recover=all"
+for name in cuts_rt cuts_try; do cc $flags -fexceptions -c $out/$name.c -o $out/$name.o; done
+
+build() {
+  program=$1
+  shift
+  c++ -std=c++20 $flags -Wall -Wextra -Werror -I$out "$@" hosts/cpp/cuts.cpp \
+    $out/cuts_rt.o $out/cuts_try.o $out/libcuts.a -pthread -o $out/$program
+}
+
+build tests hosts/cpp/tests.cpp
+$out/tests
