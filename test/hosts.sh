@@ -16,3 +16,10 @@ build() {
 
 build tests hosts/cpp/tests.cpp
 $out/tests
+
+# The demo keeps its two pins, and owns up to the blocked view in the second.
+build demo hosts/cpp/demo.cpp
+$out/demo > $out/demo.txt
+grep -q 'beats  1-4   camera 1  wide' $out/demo.txt
+grep -q 'beats 61-64  camera 2  Yerin' $out/demo.txt
+grep -q 'is blocked for 2 beats' $out/demo.txt

@@ -1,0 +1,87 @@
+// Plans a short song for five members and four cameras, and prints the crew's paperwork. Shots,
+// cameras and beats are printed from 1, as a crew counts them.
+#include <cinttypes>
+#include <cstdio>
+
+#include "cuts.hpp"
+#include "rehearsal.hpp"
+
+namespace {
+
+// The framings' names. Those of the close-ups are also the members'.
+const char *const names[] = {"Haeun", "Jiwoo", "Sora", "Minseo", "Yerin", "wide"};
+
+double seconds(cuts::Time time) { return std::chrono::duration<double>(time).count(); }
+
+void print_running_list(const cuts::Plan &plan) {
+  std::puts("RUNNING LIST");
+  for (size_t number = 0; number < plan.shots.size(); number++) {
+    const cuts::Shot &shot = plan.shots[number];
+    std::printf("%3zu  beats %2" PRId64 "-%-2" PRId64 "  camera %" PRId64 "  %s\n", number + 1,
+                shot.beats.start + 1, shot.beats.end, shot.camera + 1, names[shot.framing]);
+  }
+}
+
+void print_card(size_t camera, const cuts::CueCard &card) {
+  std::printf("\nCAMERA %zu\n", camera + 1);
+  for (const cuts::Cue &cue : card) {
+    std::printf("%3" PRId64 "  %5.2f-%5.2f s  %-6s  ", cue.number + 1, seconds(cue.on_air),
+                seconds(cue.off_air), names[cue.shot.framing]);
+    if (cue.move) {
+      std::printf("move takes %.1f s of %.1f s\n", seconds(cue.move->needed),
+                  seconds(cue.move->available));
+    } else {
+      std::puts("set up before the song");
+    }
+  }
+}
+
+std::string describe(const cuts::UnmetWish &wish, const cuts::Show &show) {
+  const std::string number = std::to_string(wish.subject + 1);
+  switch (wish.kind) {
+    case cuts_WishKind_clear_view:
+      return "Shot " + number + " is blocked for";
+    case cuts_WishKind_visible_cut:
+      return "Shot " + number + " repeats the picture before it for";
+    case cuts_WishKind_singer:
+      return "Line " + number + " misses " + names[show.lines[wish.subject].member] + " for";
+    case cuts_WishKind_key_move:
+      return "Key move " + number + " isn't seen wide for";
+    case cuts_WishKind_attention:
+      return std::string(names[wish.subject]) + " is short of attention by";
+    case cuts_WishKind_pace:
+      return "Shot " + number + " drags for";
+  }
+
+  throw std::logic_error("an unknown kind of wish");
+}
+
+}  // namespace
+
+int main() {
+  const Rehearsal rehearsal(64, 5, 4);
+  cuts::Show show = rehearsal.show;
+
+  // The director wants to open wide, and to end on Yerin.
+  show.pins = {{.camera = 0, .framing = 5, .beats = {0, 4}},
+               {.camera = 1, .framing = 4, .beats = {60, 64}}};
+
+  cuts::Wishes wishes;
+  wishes.attention = 8;
+  try {
+    const cuts::Plan plan = cuts::plan(show, rehearsal, wishes);
+    print_running_list(plan);
+    for (size_t camera = 0; camera < plan.cards.size(); camera++) {
+      print_card(camera, plan.cards[camera]);
+    }
+
+    std::puts("\nUNMET WISHES");
+    for (const cuts::UnmetWish &wish : plan.unmet) {
+      std::printf("  %s %" PRId64 " %s\n", describe(wish, show).c_str(), wish.beats,
+                  wish.beats == 1 ? "beat" : "beats");
+    }
+  } catch (const cuts::NoPlan &refusal) {
+    std::fprintf(stderr, "No plan: %s\n", refusal.what());
+    return 1;
+  }
+}
