@@ -26,6 +26,11 @@ test "a member who never sings still gets attention" {
   expect planned.unmet == [UnmetWish { kind: :singer, subject: 0, beats: 4 }]
 }
 
+test "no singer is left for a member who'll be seen later anyway" {
+  show = Show { ..duo(96, 3), lines: [line(mina, 0, 64), line(yuna, 64, 96)] }
+  expect plan(show, Wishes {}).unmet.is_empty()
+}
+
 test "the plan cuts away from a blocked view, even to a worthless one" {
   show = Show { ..duo(8, 2), lines: [line(mina, 0, 8)] }
   var crew = FakeCrew { views: [(shot(0, mina, 3, 5), :blocked)] }

@@ -1,5 +1,6 @@
 // A draft is a plan for the first part of the song. Drafts that begin alike share those shots.
 
+import ./outlook { Outlook }
 import ./scores { Score }
 import ./show { Shot, Show }
 import ./wishes { Wishes }
@@ -29,11 +30,7 @@ pub fn Draft.empty(show: Show, wishes: Wishes) -> Draft {
 }
 
 pub fn Draft.followed_by(self, next: ScoredShot, show: Show) -> Draft {
-  var owed = copy @owed
-  for member in show.framing_of(next.shot).features {
-    owed[member] = max(owed[member] - next.score.clear_beats, 0)
-  }
-
+  owed = List.filled_by(@owed.size, member => @owed_with(next, member, show))
   var latest = copy @latest
   latest[next.shot.camera] = next.shot
   history = Frozen.of(History { shot: next.shot, earlier: @history })
@@ -48,11 +45,15 @@ fn Draft.score_with(self, next: ScoredShot) -> Score {
   @score.plus(next.score).plus(Score { freshness: if @ends_like(next.shot) { -1 } else { 0 } })
 }
 
+fn Draft.owed_with(self, next: ScoredShot, member: Size, show: Show) -> Int {
+  is_featured = show.framing_of(next.shot).features.has(member)
+  if is_featured { max(@owed[member] - next.score.clear_beats, 0) } else { @owed[member] }
+}
+
 // Says how good the draft would be with one more shot, without the cost of making that draft.
-pub fn Draft.merit_with(self, next: ScoredShot, show: Show, wishes: Wishes) -> Score {
-  features = show.framing_of(next.shot).features
-  owed = @owed.sum() - features.sum(member => min(@owed[member], next.score.clear_beats))
-  @score_with(next).plus(Score { points: -owed * wishes.attention_weight })
+pub fn Draft.merit_with(self, next: ScoredShot, show: Show, outlook: Outlook) -> Score {
+  cost = outlook.cost(next.shot.beats.end, member => @owed_with(next, member, show))
+  @score_with(next).plus(Score { points: -cost })
 }
 
 pub fn Draft.shots(self) -> List<Shot> {

@@ -4,8 +4,11 @@
 // drafts in which that camera is ready, and then, for every angle, finds the best few drafts that
 // end with it. Keeping a few for each angle, and not just the best overall, leaves room for a
 // weaker shot that frees a camera for a better one.
+//
+// It runs twice. A quick sketch shows who'll be seen anyway, which guides the full search.
 
 import ./drafts { Draft, ScoredShot }
+import ./outlook { Outlook }
 import ./pins
 import ./rules
 import ./scores { Angle, Score }
@@ -36,7 +39,8 @@ type Search {
   wishes: Wishes,
   pins: [Shot],
   angles: [Angle],
-  breadth: Size,
+  outlook: Outlook,
+  breadth: Size = 1,
   // Whether the breadth has made it pass over any sequence.
   has_pruned: Bool = false,
 }
@@ -50,18 +54,28 @@ type Ranked { draft: Frozen<Draft>, merit: Score }
 pub fn best_shots(show: Show, wishes: Wishes, ordered_pins: [Shot], effort: Effort) -> List<Shot>
     fails Unfilled {
   angles = scores.angles_of(show, wishes)
-  var breadth = effort.breadth
+  carefree = Outlook(show, Wishes { ..wishes, attention_weight: 0 }, [])
+  var search = Search { show, wishes, pins: ordered_pins, angles, outlook: carefree }
+  sketch = search.run_widening(Effort { ..effort, breadth: 1 })
+  search.outlook = Outlook(show, wishes, sketch)
+
+  // The sketch obeys every rule, so it will do if the wish for attention only leads to dead ends.
+  search.run_widening(effort) catch _ { sketch }
+}
+
+fn Search.run_widening(edit self, effort: Effort) -> List<Shot> fails Unfilled {
+  @breadth = effort.breadth
   loop {
-    var search = Search { show, wishes, pins: ordered_pins, angles, breadth }
-    return search.run() catch unfilled {
-      if unfilled.is_certain or breadth == effort.max_breadth { fail unfilled }
-      breadth = min(2 * breadth, effort.max_breadth)
+    return @run() catch unfilled {
+      if unfilled.is_certain or @breadth == effort.max_breadth { fail unfilled }
+      @breadth = min(2 * @breadth, effort.max_breadth)
       continue
     }
   }
 }
 
 fn Search.run(edit self) -> List<Shot> fails Unfilled {
+  @has_pruned = false
   var best = @only_pins([])
   for at, gap in pins.gaps(@show, @pins) {
     best = @fill(gap, best)
@@ -165,7 +179,7 @@ fn Search.ripe_by_merit(self, angle: Angle, end: Size, openings: [Opening]) -> L
   for opening in openings {
     if end - opening.start < @show.min_shot { continue }
     ripe.push(
-      (opening.before.merit_with(@scored(angle, opening.until(end)), @show, @wishes), opening)
+      (opening.before.merit_with(@scored(angle, opening.until(end)), @show, @outlook), opening)
     )
   }
 
@@ -173,8 +187,8 @@ fn Search.ripe_by_merit(self, angle: Angle, end: Size, openings: [Opening]) -> L
   ripe.map(((_, opening)) => opening)
 }
 
-// Openings on one angle gain alike over the beats that are `left`, until they start to drag. So one
-// can only overtake a better one that will drag sooner.
+// Openings on one angle gain alike over the beats that are `left`, until they start to drag. So,
+// attention aside, one can only overtake a better one that will drag sooner.
 fn Search.contenders(self, by_merit: [Opening], left: Span) -> List<Opening> {
   var kept = List<Opening>(), rooms = List<Int>()
   for opening in by_merit {
@@ -205,7 +219,7 @@ fn Search.scored(self, angle: Angle, beats: Span) -> ScoredShot {
 fn Search.extend(self, draft: Draft, next: ScoredShot) -> Ranked {
   Ranked {
     draft: Frozen.of(draft.followed_by(next, @show)),
-    merit: draft.merit_with(next, @show, @wishes),
+    merit: draft.merit_with(next, @show, @outlook),
   }
 }
 

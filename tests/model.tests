@@ -199,6 +199,17 @@ test "a broad search finds the best plan, and refuses only if there's none" (see
   }
 }
 
+test "a narrow search is never wrongly certain that there's no plan" (seed: u32) {
+  var rng = random.new(seed)
+  show = random_show(edit rng, 12, 2)
+  with Crew = RandomCrew { seed } {
+    _ = cuts.plan(show, Wishes {}, Effort { breadth: 1, max_breadth: 1 }) catch refusal {
+      if refusal is :unfilled(gap) and not gap.is_certain { return }
+      expect all_plans(show, []).is_empty()
+    }
+  }
+}
+
 test "the narrowest search obeys the rules and reports every miss, whatever the crew says" (
   seed: u32,
 ) {
