@@ -23,3 +23,6 @@ $out/demo > $out/demo.txt
 grep -q 'beats  1-4   camera 1  wide' $out/demo.txt
 grep -q 'beats 61-64  camera 2  Yerin' $out/demo.txt
 grep -q 'is blocked for 2 beats' $out/demo.txt
+
+build full_size hosts/cpp/full_size.cpp
+$out/full_size

@@ -1,0 +1,83 @@
+// Plans shows of real size and beyond, checks the hard rules on what C++ receives, and prints how
+// long each took.
+#include <cstdio>
+#include <map>
+#include <random>
+
+#include "cuts.hpp"
+#include "rehearsal.hpp"
+
+namespace {
+
+void require(bool holds, const char *rule) {
+  if (!holds) throw std::logic_error(rule);
+}
+
+cuts::Plan checked_plan(const cuts::Show &show, const cuts::Crew &crew,
+                        const cuts::Wishes &wishes = {}) {
+  const cuts::Plan plan = cuts::plan(show, crew, wishes);
+  std::map<int64_t, cuts::Shot> by_camera, by_start;
+  int64_t covered = 0;
+  for (const cuts::Shot &shot : plan.shots) {
+    require(shot.beats.start == covered, "a gap or an overlap");
+    require(shot.beats.end - covered >= show.min_shot, "a short shot");
+    if (by_camera.contains(shot.camera)) {
+      const cuts::Shot &last = by_camera[shot.camera];
+      const cuts::Time needed = crew.move_time({last.camera, last.framing, last.beats.end - 1},
+                                               {shot.camera, shot.framing, covered});
+      require(show.beat_times[last.beats.end] + needed <= show.beat_times[covered], "a late camera");
+    }
+
+    by_camera[shot.camera] = by_start[covered] = shot;
+    covered = shot.beats.end;
+  }
+
+  require(covered + 1 == std::ssize(show.beat_times), "an early end");
+  for (const cuts::Shot &pin : show.pins) {
+    const cuts::Shot &shot = by_start.at(pin.beats.start);
+    require(shot.camera == pin.camera && shot.framing == pin.framing, "a changed pin");
+    require(shot.beats.end == pin.beats.end, "a pin of the wrong length");
+  }
+
+  return plan;
+}
+
+void time_plan(int beats, int members, int cameras) {
+  const Rehearsal rehearsal(beats, members, cameras);
+  const auto start = std::chrono::steady_clock::now();
+  const cuts::Plan plan = checked_plan(rehearsal.show, rehearsal);
+  const std::chrono::duration<double> taken = std::chrono::steady_clock::now() - start;
+  std::printf("%d beats, %d members, %d cameras: %zu shots in %.2f s\n", beats, members, cameras,
+              plan.shots.size(), taken.count());
+  for (const cuts::UnmetWish &wish : plan.unmet) {
+    require(wish.kind != cuts_WishKind_clear_view, "a blocked view");
+    require(wish.kind != cuts_WishKind_attention, "a neglected member");
+  }
+}
+
+// Pins that are picked from a plan can all be kept, so the search has no excuse for giving up.
+// That plan cuts as fast as its few cameras can, to leave little slack.
+void keep_tight_pins(unsigned seed) {
+  std::mt19937 random(seed);
+  const Rehearsal rehearsal(200, 5 + seed % 4, 2 + seed % 3);
+  cuts::Wishes frantic;
+  frantic.longest_shot = 2;
+  frantic.attention = 30;
+  frantic.singer_weight = 0;
+
+  cuts::Show show = rehearsal.show;
+  const unsigned percent_pinned = 10 + random() % 80;
+  for (const cuts::Shot &shot : checked_plan(rehearsal.show, rehearsal, frantic).shots) {
+    if (random() % 100 < percent_pinned) show.pins.push_back(shot);
+  }
+
+  checked_plan(show, rehearsal);
+}
+
+}  // namespace
+
+int main() {
+  time_plan(500, 13, 12);
+  time_plan(20'000, 5, 4);
+  for (unsigned seed = 0; seed < 36; seed++) keep_tight_pins(seed);
+}
