@@ -22,7 +22,7 @@ pub data Effort { breadth: Size = 8, max_breadth: Size = 128 } where 1 <= breadt
 // No sequence of shots was found for these beats, which lie between pins or the ends of the song.
 pub data Unfilled {
   beats: Span,
-  // Whether every sequence was tried. If not, a higher `max_breadth` might find one.
+  // Whether there's known to be no plan. If not, a higher `max_breadth` might find one.
   is_certain: Bool,
 }
 
@@ -56,6 +56,10 @@ pub fn best_shots(show: Show, wishes: Wishes, ordered_pins: [Shot], effort: Effo
   angles = scores.angles_of(show, wishes)
   carefree = Outlook(show, Wishes { ..wishes, attention_weight: 0 }, [])
   var search = Search { show, wishes, pins: ordered_pins, angles, outlook: carefree }
+  for gap in pins.gaps(show, ordered_pins) {
+    if search.pins_rule_out(gap) { fail Unfilled { beats: gap, is_certain: true } }
+  }
+
   sketch = search.run_widening(Effort { ..effort, breadth: 1 })
   search.outlook = Outlook(show, wishes, sketch)
 
@@ -76,32 +80,15 @@ fn Search.run_widening(edit self, effort: Effort) -> List<Shot> fails Unfilled {
 
 fn Search.run(edit self) -> List<Shot> fails Unfilled {
   @has_pruned = false
-  var best = @only_pins([])
+  empty = Frozen.of(Draft.empty(@show, @wishes))
+  var best: List<Ranked> = [Ranked { draft: empty, merit: Score {} }]
   for at, gap in pins.gaps(@show, @pins) {
     best = @fill(gap, best)
-    if best.is_empty() {
-      fail Unfilled { beats: gap, is_certain: not @has_pruned or @pins_rule_out(gap, at) }
-    }
-
+    if best.is_empty() { fail Unfilled { beats: gap, is_certain: not @has_pruned } }
     if @pins.get(at) is some(pin) { best = @add_pin(pin, best) }
   }
 
   best[0].draft.shots()
-}
-
-// Whether a gap can't be filled even by cameras that have had nothing to do but the earlier pins.
-// There are far fewer such sequences, so it's often possible to try them all.
-fn Search.pins_rule_out(self, gap: Span, earlier_pins: Size) -> Bool {
-  var trial = Search { ..self, has_pruned: false }
-  trial.fill(gap, @only_pins(@pins[..earlier_pins])).is_empty() and not trial.has_pruned
-}
-
-// Returns a single draft, which has these pins and no other shots.
-fn Search.only_pins(self, chosen: [Shot]) -> List<Ranked> {
-  empty = Frozen.of(Draft.empty(@show, @wishes))
-  var best: List<Ranked> = [Ranked { draft: empty, merit: Score {} }]
-  for pin in chosen { best = @add_pin(pin, best) }
-  best
 }
 
 // Every draft has the pin's camera ready, because of `can_reach_next_pin`.
@@ -178,9 +165,8 @@ fn Search.ripe_by_merit(self, angle: Angle, end: Size, openings: [Opening]) -> L
   var ripe = List<(Score, Opening)>()
   for opening in openings {
     if end - opening.start < @show.min_shot { continue }
-    ripe.push(
-      (opening.before.merit_with(@scored(angle, opening.until(end)), @show, @outlook), opening)
-    )
+    next = @scored(angle, opening.until(end))
+    ripe.push((opening.before.merit_with(next, @show, @outlook), opening))
   }
 
   ripe.sort_with((a, b) => a.0 > b.0)
@@ -203,6 +189,36 @@ fn Search.contenders(self, by_merit: [Opening], left: Span) -> List<Opening> {
   }
 
   kept
+}
+
+// Whether a gap can't be filled even if each shot only has to suit its own camera's pins. That's
+// the usual reason for there being no plan, and a search would take far longer to give up.
+fn Search.pins_rule_out(self, gap: Span) -> Bool {
+  var earliest_starts = List<Size?>.filled(@angles.size, none), can_cut = true
+  for beat in gap.start..gap.end {
+    var can_end = false
+    for at, angle in @angles {
+      if can_cut and earliest_starts[at] is none {
+        shot = angle.shot(Span { start: beat, end: gap.end })
+        if @can_leave_last_pin(shot) { earliest_starts[at] = beat }
+      }
+
+      start = earliest_starts[at] else continue
+      shot = angle.shot(Span { start, end: beat + 1 })
+      can_end = can_end or (shot.beats.length() >= @show.min_shot and @can_reach_next_pin(shot))
+    }
+
+    can_cut = can_end
+  }
+
+  not can_cut
+}
+
+// Whether a camera could come straight from its last pin to this shot in time.
+fn Search.can_leave_last_pin(self, shot: Shot) -> Bool {
+  pin = @pins.last_where(pin => pin.camera == shot.camera and pin.beats.end <= shot.beats.start)
+    else return true
+  rules.move_between(@show, pin, shot).fits()
 }
 
 // Whether a camera could go straight from this shot to its next pin in time.

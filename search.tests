@@ -48,3 +48,12 @@ test "a gap that the pins rule out is certain, however late in the song it comes
     max_breadth: 8,
   }) fails Unfilled { beats: Span { start: 108, end: 124 }, is_certain: true }
 }
+
+test "a long gap is ruled out if every camera has to leave it for a pin" with Crew = CraneCrew {} {
+  var show = Show { ..duo(108, 3), pins: [shot(1, mina, 100, 104), shot(2, mina, 104, 108)] }
+  show.cameras[0].framings.clear()
+  expect best_shots(show, Wishes {}, show.pins, Effort {}) fails Unfilled {
+    beats: Span { start: 0, end: 100 },
+    is_certain: true,
+  }
+}
