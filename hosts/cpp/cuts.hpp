@@ -61,6 +61,7 @@ class Crew {
   virtual std::optional<int> view(const Aim &aim) const = 0;
 
   // How long a camera needs between the last beat of one of its shots and the first of its next.
+  // This is asked even if both have the same framing. Return Time::max() if it can't be done.
   virtual Time move_time(const Aim &from, const Aim &to) const = 0;
 };
 

@@ -101,6 +101,14 @@ void a_refusal_has_a_reason_and_a_message() {
   CHECK(refusal && std::string(refusal->what()) == "the song has no beats");
 }
 
+void a_move_can_be_impossible() {
+  FakeCrew stuck;
+  stuck.time = cuts::Time::max();
+
+  // The singer's camera could never come back after the key move, so it stays on air.
+  CHECK(same(cuts::plan(solo(), stuck).shots[0], {0, 0, {0, 12}}));
+}
+
 void a_number_out_of_range_is_an_exception() {
   cuts::Show show = solo();
   show.pins = {{-1, 0, {0, 4}}};
@@ -150,6 +158,7 @@ int main() {
   the_callers_wishes_are_used();
   a_refusal_has_a_reason_and_a_message();
   the_crews_exception_reaches_the_caller();
+  a_move_can_be_impossible();
   a_number_out_of_range_is_an_exception();
   threads_plan_different_shows_at_once();
   std::puts("The C++ tests passed.");
