@@ -16,3 +16,18 @@
 4. The director's pinned shots are kept, or there's no plan.
 5. An operator's cue card has all of that camera's shots, in order, and no others.
 6. The director is told of every wish that the plan doesn't meet.
+
+## Other rules
+- A detour is assumed to be no quicker than a direct move, so a camera only gets a shot from which
+  it could go straight to its next pin.
+- With very tight pins, the search can reach `max_breadth` and miss a plan that exists. Its refusal
+  then says that it isn't certain. A valid show with no pins always gets a plan, unless the song is
+  shorter than the minimum shot.
+- A blocked beat counts for no singer, key move or member.
+- Wishes count only the members that a framing lists, so a wide view needn't count as attention.
+- Lines or key moves that overlap each count, so a duet favors a framing with both singers.
+- A camera can follow itself on air only if the move takes no time. It repeats the same framing only
+  beside a pin, as a last resort, and that's reported.
+- A pinned shot is never reported as too long, but is reported if it's blocked.
+- The same shot pinned twice is one pin.
+- The same show, wishes, effort and answers always give the same plan.
