@@ -90,7 +90,6 @@ fn fills_song(show: Show, shots: [Shot]) -> Bool {
 
   var covered = 0
   for at, shot in shots {
-    invariant covered == if at == 0 { 0 } else { shots[at - 1].beats.end }
     invariant every beat in 0..show.beat_count() {
       times_covered(shots[..at], beat) == if beat < covered { 1 } else { 0 }
     }

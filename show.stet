@@ -40,8 +40,6 @@ pub data Show {
 
 pub fn Span.length(self) -> Int { @end - @start }
 
-pub fn Span.has(self, beat: Int) -> Bool { @start <= beat < @end }
-
 // Counts the beats that are in both spans.
 pub fn Span.overlap(self, other: Span) -> Size {
   max(min(@end, other.end) - max(@start, other.start), 0)

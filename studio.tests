@@ -47,7 +47,8 @@ pub data FakeCrew {
 pub FakeCrew is Crew {
   fn view(self, _models: Models, aim: Aim) -> View {
     for (shot, view) in @views {
-      if shot.beats.has(aim.beat) and shot.aim_at(aim.beat) == aim { return view }
+      is_during = shot.beats.start <= aim.beat < shot.beats.end
+      if is_during and shot.aim_at(aim.beat) == aim { return view }
     }
 
     :clear(50)
