@@ -10,6 +10,7 @@
 import ./drafts { Draft, ScoredShot }
 import ./outlook { Outlook }
 import ./pins
+import ./routes { Routes }
 import ./rules
 import ./scores { Angle, Score }
 import ./show { Shot, Show, Span }
@@ -38,6 +39,7 @@ type Search {
   show: read Show,
   wishes: Wishes,
   pins: [Shot],
+  routes: Routes,
   angles: [Angle],
   outlook: Outlook,
   breadth: Size = 1,
@@ -55,11 +57,12 @@ pub fn best_shots(show: Show, wishes: Wishes, ordered_pins: [Shot], effort: Effo
     fails Unfilled {
   angles = scores.angles_of(show, wishes)
   carefree = Outlook(show, Wishes { ..wishes, attention_weight: 0 }, [])
-  var search = Search { show, wishes, pins: ordered_pins, angles, outlook: carefree }
+  routes = Routes.direct(ordered_pins)
   for gap in pins.gaps(show, ordered_pins) {
-    if search.pins_rule_out(gap) { fail Unfilled { beats: gap, is_certain: true } }
+    if routes.rule_out(show, angles, gap) { fail Unfilled { beats: gap, is_certain: true } }
   }
 
+  var search = Search { show, wishes, pins: ordered_pins, routes, angles, outlook: carefree }
   sketch = search.run_widening(Effort { ..effort, breadth: 1 })
   search.outlook = Outlook(show, wishes, sketch)
 
@@ -155,7 +158,10 @@ fn Search.close(
   openings.retain(opening => end - opening.start < @show.min_shot)
   openings.append(@contenders(ripe, Span { start: end, end: gap.end }))
 
-  if ripe.is_empty() or not @can_reach_next_pin(angle.shot(ripe[0].until(end))) { return [] }
+  if ripe.is_empty() or not @routes.can_reach_next_pin(@show, angle.shot(ripe[0].until(end))) {
+    return []
+  }
+
   ripe.first_items(@breadth)
     .map(opening => @extend(opening.before.value, @scored(angle, opening.until(end))))
 }
@@ -189,43 +195,6 @@ fn Search.contenders(self, by_merit: [Opening], left: Span) -> List<Opening> {
   }
 
   kept
-}
-
-// Whether a gap can't be filled even if each shot only has to suit its own camera's pins. That's
-// the usual reason for there being no plan, and a search would take far longer to give up.
-fn Search.pins_rule_out(self, gap: Span) -> Bool {
-  var earliest_starts = List<Size?>.filled(@angles.size, none), can_cut = true
-  for beat in gap.start..gap.end {
-    var can_end = false
-    for at, angle in @angles {
-      if can_cut and earliest_starts[at] is none {
-        shot = angle.shot(Span { start: beat, end: gap.end })
-        if @can_leave_last_pin(shot) { earliest_starts[at] = beat }
-      }
-
-      start = earliest_starts[at] else continue
-      shot = angle.shot(Span { start, end: beat + 1 })
-      can_end = can_end or (shot.beats.length() >= @show.min_shot and @can_reach_next_pin(shot))
-    }
-
-    can_cut = can_end
-  }
-
-  not can_cut
-}
-
-// Whether a camera could come straight from its last pin to this shot in time.
-fn Search.can_leave_last_pin(self, shot: Shot) -> Bool {
-  pin = @pins.last_where(pin => pin.camera == shot.camera and pin.beats.end <= shot.beats.start)
-    else return true
-  rules.move_between(@show, pin, shot).fits()
-}
-
-// Whether a camera could go straight from this shot to its next pin in time.
-fn Search.can_reach_next_pin(self, shot: Shot) -> Bool {
-  pin = @pins.first_where(pin => pin.camera == shot.camera and pin.beats.start >= shot.beats.end)
-    else return true
-  rules.move_between(@show, shot, pin).fits()
 }
 
 fn Search.scored(self, angle: Angle, beats: Span) -> ScoredShot {

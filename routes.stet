@@ -1,0 +1,48 @@
+// Works out which shots a camera could take around its pins, if the other cameras are ignored.
+
+import ./rules
+import ./show { Shot, Show, Span }
+import ./scores { Angle }
+
+pub type Routes { pins: List<Shot> }
+
+// The pins have to be in order.
+pub fn Routes.direct(pins: [Shot]) -> Routes { Routes { pins } }
+
+// Whether a camera could come from its last pin to this shot in time.
+pub fn Routes.can_leave_last_pin(self, show: Show, shot: Shot) -> Bool {
+  pin = @pins.last_where(pin => pin.camera == shot.camera and pin.beats.end <= shot.beats.start)
+    else return true
+  rules.move_between(show, pin, shot).fits()
+}
+
+// Whether a camera could go from this shot to its next pin in time.
+pub fn Routes.can_reach_next_pin(self, show: Show, shot: Shot) -> Bool {
+  pin = @pins.first_where(pin => pin.camera == shot.camera and pin.beats.start >= shot.beats.end)
+    else return true
+  rules.move_between(show, shot, pin).fits()
+}
+
+// Whether a gap can't be filled even if each shot only has to suit its own camera's pins. That's
+// the usual reason for there being no plan, and a search would take far longer to give up.
+pub fn Routes.rule_out(self, show: Show, angles: [Angle], gap: Span) -> Bool {
+  var earliest_starts = List<Size?>.filled(angles.size, none), can_cut = true
+  for beat in gap.start..gap.end {
+    var can_end = false
+    for at, angle in angles {
+      if can_cut and earliest_starts[at] is none {
+        shot = angle.shot(Span { start: beat, end: gap.end })
+        if @can_leave_last_pin(show, shot) { earliest_starts[at] = beat }
+      }
+
+      start = earliest_starts[at] else continue
+      shot = angle.shot(Span { start, end: beat + 1 })
+      can_end =
+        can_end or (shot.beats.length() >= show.min_shot and @can_reach_next_pin(show, shot))
+    }
+
+    can_cut = can_end
+  }
+
+  not can_cut
+}
