@@ -18,8 +18,8 @@
 6. The director is told of every wish that the plan doesn't meet.
 
 ## Other rules
-- A detour is assumed to be no quicker than a direct move, so a camera only gets a shot from which
-  it could go straight to its next pin.
+- A plan in which every camera could go straight from each shot to its next pin is preferred, whatever
+  its score. Plans that need a detour through other shots are searched only if none of those is found.
 - With very tight pins, the search can reach `max_breadth` and miss a plan that exists. Its refusal
   then says that it isn't certain. A valid show with no pins always gets a plan, unless the song is
   shorter than the minimum shot.

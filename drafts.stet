@@ -1,6 +1,7 @@
 // A draft is a plan for the first part of the song. Drafts that begin alike share those shots.
 
 import ./outlook { Outlook }
+import ./rules
 import ./scores { Score }
 import ./show { Shot, Show }
 import ./wishes { Wishes }
@@ -39,6 +40,12 @@ pub fn Draft.followed_by(self, next: ScoredShot, show: Show) -> Draft {
 
 pub fn Draft.ends_like(self, shot: Shot) -> Bool {
   @history is some(history) and history.shot.looks_like(shot)
+}
+
+// Whether a shot's camera has had time to reposition for it.
+pub fn Draft.is_ready_for(self, shot: Shot, show: Show) -> Bool {
+  latest = @latest[shot.camera] else return true
+  rules.move_between(show, latest, shot).fits()
 }
 
 fn Draft.score_with(self, next: ScoredShot) -> Score {

@@ -1,5 +1,6 @@
 // Puts the director's pins in order, and finds the conflicts that no search could get around.
 
+import ./reach { Reach }
 import ./rules { Move }
 import ./show { Shot, Show, Span }
 
@@ -13,6 +14,7 @@ pub type Conflict =
   | overlap(PinPair)
   // These beats lie between pins or the ends of the song, and are too few for a shot.
   | short_gap(Span)
+  // A camera can't make this move between two of its pins, and no detour would get it there either.
   | rushed(RushedMove)
 
 Conflict is Shown {
@@ -40,7 +42,7 @@ pub fn in_order(show: Show) -> List<Shot> fails Conflict {
 
     if pins[..at].last_where(other => other.camera == pin.camera) is some(earlier) {
       move = rules.move_between(show, earlier, pin)
-      if not move.fits() {
+      if not move.fits() and not Reach.with_detours(show, earlier, :after).allows(show, pin) {
         fail :rushed(RushedMove { pins: pair_of(show, earlier, pin), move })
       }
     }

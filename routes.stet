@@ -1,26 +1,49 @@
 // Works out which shots a camera could take around its pins, if the other cameras are ignored.
 
-import ./rules
-import ./show { Shot, Show, Span }
+import ./reach { Reach }
 import ./scores { Angle }
+import ./show { Shot, Show, Span }
 
-pub type Routes { pins: List<Shot> }
+pub type Routes { pinned: List<Pinned> }
 
-// The pins have to be in order.
-pub fn Routes.direct(pins: [Shot]) -> Routes { Routes { pins } }
+type Pinned { pin: Shot, before: Reach, after: Reach }
+
+// Each camera moves straight to and from its pins, which have to be in order.
+pub fn Routes.direct(pins: [Shot]) -> Routes {
+  pinned = pins.map(pin => Pinned {
+    pin,
+    before: Reach.direct(pin, :before),
+    after: Reach.direct(pin, :after),
+  })
+
+  Routes { pinned }
+}
+
+// A camera may take other shots on its way to or from its pins, which have to be in order.
+pub fn Routes.with_detours(show: Show, pins: [Shot]) -> Routes {
+  pinned = pins.map(pin => Pinned {
+    pin,
+    before: Reach.with_detours(show, pin, :before),
+    after: Reach.with_detours(show, pin, :after),
+  })
+
+  Routes { pinned }
+}
 
 // Whether a camera could come from its last pin to this shot in time.
 pub fn Routes.can_leave_last_pin(self, show: Show, shot: Shot) -> Bool {
-  pin = @pins.last_where(pin => pin.camera == shot.camera and pin.beats.end <= shot.beats.start)
-    else return true
-  rules.move_between(show, pin, shot).fits()
+  last = @pinned.last_where(
+    each => each.pin.camera == shot.camera and each.pin.beats.end <= shot.beats.start
+  ) else return true
+  last.after.allows(show, shot)
 }
 
 // Whether a camera could go from this shot to its next pin in time.
 pub fn Routes.can_reach_next_pin(self, show: Show, shot: Shot) -> Bool {
-  pin = @pins.first_where(pin => pin.camera == shot.camera and pin.beats.start >= shot.beats.end)
-    else return true
-  rules.move_between(show, shot, pin).fits()
+  next = @pinned.first_where(
+    each => each.pin.camera == shot.camera and each.pin.beats.start >= shot.beats.end
+  ) else return true
+  next.before.allows(show, shot)
 }
 
 // Whether a gap can't be filled even if each shot only has to suit its own camera's pins. That's

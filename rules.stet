@@ -61,10 +61,14 @@ pub data Move { needed: Duration, available: Duration }
 pub fn Move.fits(self) -> Bool { @needed <= @available }
 
 pub fn move_between(show: Show, earlier: Shot, later: Shot) -> Move {
-  from = earlier.aim_at(earlier.beats.end - 1)
+  move_from(show, earlier.last_aim(), later.first_aim())
+}
+
+// The camera is on air throughout both aims' beats.
+pub fn move_from(show: Show, from: Aim, to: Aim) -> Move {
   Move {
-    needed: Crew.move_time(show.models, from, later.aim_at(later.beats.start)),
-    available: show.beat_times[later.beats.start] - show.beat_times[earlier.beats.end],
+    needed: Crew.move_time(show.models, from, to),
+    available: show.beat_times[to.beat] - show.beat_times[from.beat + 1],
   }
 }
 

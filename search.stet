@@ -56,12 +56,32 @@ type Ranked { draft: Frozen<Draft>, merit: Score }
 pub fn best_shots(show: Show, wishes: Wishes, ordered_pins: [Shot], effort: Effort) -> List<Shot>
     fails Unfilled {
   angles = scores.angles_of(show, wishes)
-  carefree = Outlook(show, Wishes { ..wishes, attention_weight: 0 }, [])
-  routes = Routes.direct(ordered_pins)
+
+  // Moving straight to and from each pin leads to far fewer dead ends, so that's tried first. But
+  // only a search that allows detours can tell that there's no plan.
+  direct = Routes.direct(ordered_pins)
+  if ordered_pins.all(pin => direct.can_leave_last_pin(show, pin)) {
+    {
+      return best_along(direct, show, wishes, ordered_pins, angles, effort)
+    } catch _ {}
+  }
+
+  best_along(Routes.with_detours(show, ordered_pins), show, wishes, ordered_pins, angles, effort)
+}
+
+fn best_along(
+  take routes: Routes,
+  show: Show,
+  wishes: Wishes,
+  ordered_pins: [Shot],
+  angles: [Angle],
+  effort: Effort,
+) -> List<Shot> fails Unfilled {
   for gap in pins.gaps(show, ordered_pins) {
     if routes.rule_out(show, angles, gap) { fail Unfilled { beats: gap, is_certain: true } }
   }
 
+  carefree = Outlook(show, Wishes { ..wishes, attention_weight: 0 }, [])
   var search = Search { show, wishes, pins: ordered_pins, routes, angles, outlook: carefree }
   sketch = search.run_widening(Effort { ..effort, breadth: 1 })
   search.outlook = Outlook(show, wishes, sketch)
@@ -85,20 +105,26 @@ fn Search.run(edit self) -> List<Shot> fails Unfilled {
   @has_pruned = false
   empty = Frozen.of(Draft.empty(@show, @wishes))
   var best: List<Ranked> = [Ranked { draft: empty, merit: Score {} }]
+
+  // If a camera isn't ready for one of several pins in a row, the gap before them all is to blame.
+  var last_gap = Span { start: 0, end: 0 }
   for at, gap in pins.gaps(@show, @pins) {
+    if gap.length() > 0 { last_gap = gap }
     best = @fill(gap, best)
-    if best.is_empty() { fail Unfilled { beats: gap, is_certain: not @has_pruned } }
     if @pins.get(at) is some(pin) { best = @add_pin(pin, best) }
+    if best.is_empty() {
+      fail Unfilled { beats: last_gap, is_certain: not @has_pruned }
+    }
   }
 
   best[0].draft.shots()
 }
 
-// Every draft has the pin's camera ready, because of `can_reach_next_pin`.
 fn Search.add_pin(self, pin: Shot, best: [Ranked]) -> List<Ranked> {
   angle =
     @angles.first_where(angle => angle.shot(pin.beats) == pin) else panic("a pin has no angle")
-  best_first(best.map(ranked => @extend(ranked.draft.value, @scored(angle, pin.beats))))
+  ready = best.filter(ranked => ranked.draft.is_ready_for(pin, @show))
+  best_first(ready.map(ranked => @extend(ranked.draft.value, @scored(angle, pin.beats))))
 }
 
 // Takes drafts that end where the gap starts, and returns ones that end where it ends. Both lists

@@ -47,6 +47,10 @@ pub fn Span.overlap(self, other: Span) -> Size {
 
 pub fn Shot.aim_at(self, beat: Size) -> Aim { Aim { camera: @camera, framing: @framing, beat } }
 
+pub fn Shot.first_aim(self) -> Aim { @aim_at(@beats.start) }
+
+pub fn Shot.last_aim(self) -> Aim { @aim_at(@beats.end - 1) }
+
 // Whether a cut between these shots would change nothing on screen.
 pub fn Shot.looks_like(self, other: Shot) -> Bool {
   @camera == other.camera and @framing == other.framing
@@ -63,4 +67,9 @@ pub fn Show.has_beats(self, beats: Span) -> Bool { beats.start < beats.end <= @b
 
 pub fn Show.has_framing(self, shot: Shot) -> Bool {
   shot.camera < @cameras.size and shot.framing < @cameras[shot.camera].framings.size
+}
+
+// Whether no pin has this beat.
+pub fn Show.is_free(self, beat: Size) -> Bool {
+  not @pins.any(pin => pin.beats.start <= beat < pin.beats.end)
 }

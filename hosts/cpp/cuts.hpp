@@ -62,6 +62,7 @@ class Crew {
 
   // How long a camera needs between the last beat of one of its shots and the first of its next.
   // This is asked even if both have the same framing. Return Time::max() if it can't be done.
+  // The times needn't be consistent: a detour through other shots may be quicker than a direct move.
   virtual Time move_time(const Aim &from, const Aim &to) const = 0;
 };
 
