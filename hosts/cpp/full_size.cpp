@@ -55,11 +55,21 @@ void time_plan(int beats, int members, int cameras) {
   }
 }
 
+// These cameras often move more slowly than the dancers, so many of their pins need a detour.
+struct SlowRehearsal : Rehearsal {
+  using Rehearsal::Rehearsal;
+
+  cuts::Time move_time(const cuts::Aim &from, const cuts::Aim &to) const override {
+    return 4 * Rehearsal::move_time(from, to);
+  }
+};
+
 // Pins that are picked from a plan can all be kept, so the search has no excuse for giving up.
 // That plan cuts as fast as its few cameras can, to leave little slack.
+template <class Models>
 void keep_tight_pins(unsigned seed) {
   std::mt19937 random(seed);
-  const Rehearsal rehearsal(200, 5 + seed % 4, 2 + seed % 3);
+  const Models rehearsal(200, 5 + seed % 4, 2 + seed % 3);
   cuts::Wishes frantic;
   frantic.longest_shot = 2;
   frantic.attention = 30;
@@ -79,5 +89,8 @@ void keep_tight_pins(unsigned seed) {
 int main() {
   time_plan(500, 13, 12);
   time_plan(20'000, 5, 4);
-  for (unsigned seed = 0; seed < 36; seed++) keep_tight_pins(seed);
+  for (unsigned seed = 0; seed < 36; seed++) {
+    keep_tight_pins<Rehearsal>(seed);
+    keep_tight_pins<SlowRehearsal>(seed);
+  }
 }
