@@ -1,5 +1,6 @@
 // Turns a running list into a cue card for each camera's operator.
 
+import ./crew { Aim, Crew }
 import ./rules { Move }
 import ./show { Shot, Show }
 
@@ -33,15 +34,49 @@ spec fn is_true_to(cue: Cue, show: Show, shots: [Shot]) -> Bool {
     and show.beat_times.get(cue.shot.beats.end) == cue.off_air
 }
 
+// The first cue has no move, and each other has the move from the cue above it.
+pub spec fn has_true_moves(card: CueCard, show: Show) -> Bool {
+  every at, cue in card.cues {
+    if at == 0 { cue.move is none } else { has_move_from(card.cues[at - 1], cue, show) }
+  }
+}
+
+spec fn has_move_from(above: Cue, cue: Cue, show: Show) -> Bool {
+  move = cue.move else return false
+  if above.shot.beats.end == 0 { return false }
+  from = Aim {
+    camera: above.shot.camera,
+    framing: above.shot.framing,
+    beat: above.shot.beats.end - 1,
+  }
+
+  to = Aim { camera: cue.shot.camera, framing: cue.shot.framing, beat: cue.shot.beats.start }
+  move.needed == Crew.move_time(show.models, from, to)
+    and move.available == cue.on_air - above.off_air
+}
+
+// An operator is never asked for a move that takes longer than the card allows.
+pub spec fn is_never_rushed(card: CueCard) -> Bool {
+  every cue in card.cues {
+    if cue.move is some(move) { move.needed <= move.available }
+  }
+}
+
 pub fn for_each_camera(show: Show, shots: [Shot]) -> List<CueCard> {
   claim result.size == show.cameras.size
   claim every camera, card in result { is_card_for(card, camera, show, shots) }
+  claim every card in result { has_true_moves(card, show) }
+  claim if rules.lets_cameras_reposition(show, shots) {
+    every card in result { is_never_rushed(card) }
+  }
 
   List.filled_by(show.cameras.size, camera => card_for(camera, show, shots))
 }
 
 fn card_for(camera: Int, show: Show, shots: [Shot]) -> CueCard {
   claim is_card_for(result, camera, show, shots)
+  claim has_true_moves(result, show)
+  claim if rules.lets_cameras_reposition(show, shots) { is_never_rushed(result) }
 
   var cues = List<Cue>()
   for number, shot in shots {

@@ -47,6 +47,12 @@ export fn plan(show: Show, wishes: Wishes, effort: Effort = Effort {}) -> Plan f
       and every camera, card in result.cards { cards.is_card_for(card, camera, show, result.shots) }
   }
 
+  claim if succeeds {
+    every card in result.cards {
+      cards.has_true_moves(card, show) and cards.is_never_rushed(card)
+    }
+  }
+
   mistakes.check(show) catch mistake { fail :mistake(mistake) }
   ordered_pins = pins.in_order(show) catch conflict { fail :conflict(conflict) }
   shots = search.best_shots(show, wishes, ordered_pins, effort) catch gap { fail :unfilled(gap) }
