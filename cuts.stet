@@ -53,6 +53,8 @@ export fn plan(show: Show, wishes: Wishes, effort: Effort = Effort {}) -> Plan f
     }
   }
 
+  claim if succeeds { wishes.is_full_report(result.unmet, show, result.shots) }
+
   mistakes.check(show) catch mistake { fail :mistake(mistake) }
   ordered_pins = pins.in_order(show) catch conflict { fail :conflict(conflict) }
   shots = search.best_shots(show, wishes, ordered_pins, effort) catch gap { fail :unfilled(gap) }

@@ -55,6 +55,13 @@ pub spec fn lets_cameras_reposition(show: Show, shots: [Shot]) -> Bool {
   }
 }
 
+pub proof fn shots_are_in_order(show: Show, shots: [Shot]) {
+  require is_running_list(show, shots)
+  claim every later in 0..shots.size {
+    every earlier in 0..later { shots[earlier].beats.end <= shots[later].beats.start }
+  }
+}
+
 // What a camera has to do while it's off air between two of its shots.
 pub data Move { needed: Duration, available: Duration }
 
