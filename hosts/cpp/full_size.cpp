@@ -86,11 +86,18 @@ void keep_tight_pins(unsigned seed) {
 
 }  // namespace
 
-int main() {
-  time_plan(500, 13, 12);
-  time_plan(20'000, 5, 4);
-  for (unsigned seed = 0; seed < 36; seed++) {
-    keep_tight_pins<Rehearsal>(seed);
-    keep_tight_pins<SlowRehearsal>(seed);
+int main(int count, char **arguments) {
+  const std::string part = count == 2 ? arguments[1] : "";
+  if (part == "long_songs") {
+    time_plan(500, 13, 12);
+    time_plan(20'000, 5, 4);
+  } else if (part == "tight_pins") {
+    for (unsigned seed = 0; seed < 36; seed++) {
+      keep_tight_pins<Rehearsal>(seed);
+      keep_tight_pins<SlowRehearsal>(seed);
+    }
+  } else {
+    std::fputs("usage: full_size long_songs | tight_pins\n", stderr);
+    return 2;
   }
 }
