@@ -55,6 +55,9 @@ export fn plan(show: Show, wishes: Wishes, effort: Effort = Effort {}) -> Plan f
 
   claim if succeeds { wishes.is_full_report(result.unmet, show, result.shots) }
 
+  // A show is refused for a mistake just when it has one, and that's the one that's named.
+  claim if fails :mistake(mistake) { mistake.is_true_of(show) } else { mistakes.has_none(show) }
+
   mistakes.check(show) catch mistake { fail :mistake(mistake) }
   ordered_pins = pins.in_order(show) catch conflict { fail :conflict(conflict) }
   shots = search.best_shots(show, wishes, ordered_pins, effort) catch gap { fail :unfilled(gap) }

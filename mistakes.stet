@@ -1,6 +1,7 @@
 // Refuses a show that contradicts itself, so that the other modules can rely on its positions.
 
-import ./show { Show }
+import ./rules
+import ./show { Show, Span }
 
 pub data FramingId { camera: Size, framing: Size }
 
@@ -31,12 +32,54 @@ Mistake is Shown {
   }
 }
 
+// What each mistake's message says.
+pub spec fn Mistake.is_true_of(self, show: Show) -> Bool {
+  match self {
+    :no_beats => show.beat_times.size < 2
+    :beat_time(at) => show.beat_times.get(at) is some(time)
+      and (time < 0s or (at > 0 and time <= show.beat_times[at - 1]))
+    :no_framings => every camera in show.cameras { camera.framings.size == 0 }
+    :framing(id) => show.cameras.get(id.camera) is some(camera)
+      and camera.framings.get(id.framing) is some(framing)
+      and not are_different_members(framing.features, show)
+    :line(at) => show.lines.get(at) is some(line)
+      and (line.member >= show.member_count or not is_in_song(line.beats, show))
+    :key_move(at) => show.key_moves.get(at) is some(beats) and not is_in_song(beats, show)
+    :pin(at) => show.pins.get(at) is some(pin) and not rules.is_possible(show, pin)
+    :zero_min_shot => show.min_shot == 0
+  }
+}
+
+spec fn is_in_song(beats: Span, show: Show) -> Bool {
+  beats.start < beats.end < show.beat_times.size
+}
+
+spec fn are_different_members(members: [Size], show: Show) -> Bool {
+  members.all_distinct(member => member) and every member in members { member < show.member_count }
+}
+
+pub spec fn has_none(show: Show) -> Bool {
+  every mistake: Mistake { not mistake.is_true_of(show) }
+}
+
+// The part of `has_none` that the other modules' proofs rely on.
+pub spec fn is_plannable(show: Show) -> Bool {
+  show.beat_times.size >= 2
+    and show.min_shot >= 1
+    and (any camera in show.cameras { camera.framings.size > 0 })
+    and every pin in show.pins { rules.is_possible(show, pin) }
+}
+
 pub fn check(show: Show) fails Mistake {
+  claim if fails Mistake(mistake) { mistake.is_true_of(show) }
+  claim if succeeds { has_none(show) and is_plannable(show) }
+
   if show.beat_count() < 1 { fail :no_beats }
   for at, time in show.beat_times {
     if time < 0s or (at > 0 and time <= show.beat_times[at - 1]) { fail :beat_time(at) }
   }
 
+  prove every at: Size { not Mistake.beat_time(at).is_true_of(show) }
   check_cameras(show)
   for at, line in show.lines {
     if line.member >= show.member_count or not show.has_beats(line.beats) { fail :line(at) }
@@ -51,9 +94,14 @@ pub fn check(show: Show) fails Mistake {
   }
 
   if show.min_shot == 0 { fail :zero_min_shot }
+  prove every mistake: Mistake { not mistake.is_true_of(show) } by { cases mistake }
 }
 
 fn check_cameras(show: Show) fails Mistake {
+  claim if succeeds {
+    every id: FramingId { not Mistake.framing(id).is_true_of(show) }
+  }
+
   if show.cameras.all(camera => camera.framings.is_empty()) { fail :no_framings }
   for camera in 0..show.cameras.size {
     for at, framing in show.cameras[camera].framings {

@@ -7,11 +7,13 @@ import ./show { Shot, Show }
 // The shots are in the order that they air, inside the song, and use framings that exist.
 pub spec fn is_running_list(show: Show, shots: [Shot]) -> Bool {
   (every at in 1..shots.size { shots[at - 1].beats.end == shots[at].beats.start })
-    and every shot in shots {
-      shot.beats.start < shot.beats.end < show.beat_times.size
-        and shot.camera < show.cameras.size
-        and shot.framing < show.cameras[shot.camera].framings.size
-    }
+    and every shot in shots { is_possible(show, shot) }
+}
+
+pub spec fn is_possible(show: Show, shot: Shot) -> Bool {
+  shot.beats.start < shot.beats.end < show.beat_times.size
+    and shot.camera < show.cameras.size
+    and shot.framing < show.cameras[shot.camera].framings.size
 }
 
 spec fn times_covered(shots: [Shot], beat: Int) -> Int {
