@@ -57,6 +57,7 @@ export fn plan(show: Show, wishes: Wishes, effort: Effort = Effort {}) -> Plan f
 
   // A show is refused for a mistake just when it has one, and that's the one that's named.
   claim if fails :mistake(mistake) { mistake.is_true_of(show) } else { mistakes.has_none(show) }
+  claim if fails :conflict(conflict) { conflict.is_true_of(show) }
 
   mistakes.check(show) catch mistake { fail :mistake(mistake) }
   ordered_pins = pins.in_order(show) catch conflict { fail :conflict(conflict) }
