@@ -1,6 +1,7 @@
 // A draft is a plan for the first part of the song. Drafts that begin alike share those shots.
 
 import ./outlook { Outlook }
+import ./plans
 import ./rules
 import ./scores { Score }
 import ./show { Shot, Show }
@@ -15,12 +16,25 @@ pub type Draft {
   // This leaves out attention, which `owed` accounts for.
   score: Score,
 }
+  claim every camera, shot in @latest {
+    shot == listed(@history).last_where(each => each.camera == camera)
+  }
 
 type History { shot: Shot, earlier: Frozen<History>? }
+
+spec fn listed(history: Frozen<History>?) -> [Shot] {
+  last = history else return []
+  listed(last.earlier) + [last.shot]
+}
+
+// What `shots` returns, for claims.
+pub spec fn Draft.list(self) -> [Shot] { listed(@history) }
 
 pub data ScoredShot { shot: Shot, score: Score }
 
 pub fn Draft.empty(show: Show, wishes: Wishes) -> Draft {
+  claim result.list() == [] and result.latest.size == show.cameras.size
+
   Draft {
     history: none,
     latest: List<Shot?>.filled(show.cameras.size, none),
@@ -31,6 +45,8 @@ pub fn Draft.empty(show: Show, wishes: Wishes) -> Draft {
 }
 
 pub fn Draft.followed_by(self, next: ScoredShot, show: Show) -> Draft {
+  claim result.list() == @list() + [next.shot] and result.latest.size == @latest.size
+
   owed = List.filled_by(@owed.size, member => @owed_with(next, member, show))
   var latest = copy @latest
   latest[next.shot.camera] = next.shot
@@ -44,6 +60,11 @@ pub fn Draft.ends_like(self, shot: Shot) -> Bool {
 
 // Whether a shot's camera has had time to reposition for it.
 pub fn Draft.is_ready_for(self, shot: Shot, show: Show) -> Bool {
+  claim if rules.is_running_list(show, @list()) and plans.end_of(@list()) <= shot.beats.start {
+    result == plans.is_ready_after(show, @list(), shot)
+  }
+
+  proof if rules.is_running_list(show, @list()) { rules.shots_are_in_order(show, @list()) }
   latest = @latest[shot.camera] else return true
   rules.move_between(show, latest, shot).fits()
 }
@@ -64,8 +85,12 @@ pub fn Draft.merit_with(self, next: ScoredShot, show: Show, outlook: Outlook) ->
 }
 
 pub fn Draft.shots(self) -> List<Shot> {
+  claim result == @list()
+
   var shots = List<Shot>(), rest = @history
   while rest is some(history) {
+    invariant listed(rest) + shots.reversed() == @list()
+
     shots.push(history.shot)
     rest = history.earlier
   }

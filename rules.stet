@@ -1,5 +1,5 @@
 // The rules that every plan obeys. Each is stated once in the spec's terms, for claims, and then
-// tested by `are_obeyed`, which is proved to accept nothing that breaks one.
+// tested by `are_obeyed`, which is proved to accept just the lists that obey them all.
 
 import ./crew { Aim, Crew }
 import ./show { Shot, Show }
@@ -16,7 +16,7 @@ pub spec fn is_possible(show: Show, shot: Shot) -> Bool {
     and shot.framing < show.cameras[shot.camera].framings.size
 }
 
-spec fn times_covered(shots: [Shot], beat: Int) -> Int {
+pub spec fn times_covered(shots: [Shot], beat: Int) -> Int {
   shots.count(shot => shot.beats.start <= beat < shot.beats.end)
 }
 
@@ -38,7 +38,7 @@ spec fn is_next_on_camera(shots: [Shot], earlier: Int, later: Int) -> Bool {
     and every between in earlier + 1..later { shots[between].camera != shots[later].camera }
 }
 
-spec fn has_time_between(show: Show, earlier: Shot, later: Shot) -> Bool {
+pub spec fn has_time_between(show: Show, earlier: Shot, later: Shot) -> Bool {
   (off_air, on_air) = (earlier.beats.end, later.beats.start)
   if not 1 <= off_air <= on_air < show.beat_times.size { return false }
   from = Aim { camera: earlier.camera, framing: earlier.framing, beat: off_air - 1 }
@@ -55,6 +55,14 @@ pub spec fn lets_cameras_reposition(show: Show, shots: [Shot]) -> Bool {
       }
     }
   }
+}
+
+pub spec fn is_plan(show: Show, shots: [Shot]) -> Bool {
+  is_running_list(show, shots)
+    and covers_every_beat_once(show, shots)
+    and has_no_short_shot(show, shots)
+    and keeps_pins(show, shots)
+    and lets_cameras_reposition(show, shots)
 }
 
 pub proof fn shots_are_in_order(show: Show, shots: [Shot]) {
@@ -87,6 +95,7 @@ pub fn are_obeyed(show: Show, shots: [Shot]) -> Bool {
   claim if result { has_no_short_shot(show, shots) }
   claim if result { keeps_pins(show, shots) }
   claim if result { lets_cameras_reposition(show, shots) }
+  claim if show.beat_times.size > 0 and is_plan(show, shots) { result }
 
   shots.all(shot => show.has_beats(shot.beats) and show.has_framing(shot))
     and fills_song(show, shots)
@@ -101,6 +110,13 @@ fn fills_song(show: Show, shots: [Shot]) -> Bool {
     every at in 1..shots.size { shots[at - 1].beats.end == shots[at].beats.start }
   }
 
+  claim if show.beat_times.size > 0
+      and is_running_list(show, shots)
+      and covers_every_beat_once(show, shots) {
+    result
+  }
+
+  proof if is_running_list(show, shots) { shots_are_in_order(show, shots) }
   var covered = 0
   for at, shot in shots {
     invariant every beat in 0..show.beat_count() {
@@ -116,6 +132,7 @@ fn fills_song(show: Show, shots: [Shot]) -> Bool {
 
 fn all_moves_fit(show: Show, shots: [Shot]) -> Bool {
   claim if result { lets_cameras_reposition(show, shots) }
+  claim if is_running_list(show, shots) and lets_cameras_reposition(show, shots) { result }
 
   for at in 0..shots.size {
     if not is_ready_for(show, shots, at) { return false }
@@ -132,6 +149,9 @@ fn is_ready_for(show: Show, shots: [Shot], at: Size) -> Bool {
     }
   }
 
+  claim if is_running_list(show, shots) and lets_cameras_reposition(show, shots) { result }
+
+  proof if is_running_list(show, shots) { shots_are_in_order(show, shots) }
   shot = shots[at]
   previous = shots[..at].last_where(other => other.camera == shot.camera) else return true
   previous.beats.end <= shot.beats.start and move_between(show, previous, shot).fits()
