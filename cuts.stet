@@ -58,13 +58,18 @@ export fn plan(show: Show, wishes: Wishes, effort: Effort = Effort {}) -> Plan f
   // A show is refused for a mistake just when it has one, and that's the one that's named.
   claim if fails :mistake(mistake) { mistake.is_true_of(show) } else { mistakes.has_none(show) }
   claim if fails :conflict(conflict) { conflict.is_true_of(show) }
+  claim if fails :unfilled(unfilled) { pins.is_gap(show, unfilled.beats) }
+
+  // The search's own shots obey the rules. They're checked in case the crew's answers change.
+  claim stop_at_broken_rule never called
 
   mistakes.check(show) catch mistake { fail :mistake(mistake) }
   ordered_pins = pins.in_order(show) catch conflict { fail :conflict(conflict) }
   shots = search.best_shots(show, wishes, ordered_pins, effort) catch gap { fail :unfilled(gap) }
-  if not rules.are_obeyed(show, shots) {
-    panic("the plan breaks a rule, as it can if the crew's tool changes its answers")
-  }
-
+  if not rules.are_obeyed(show, shots) { stop_at_broken_rule() }
   Plan { shots, cards: cards.for_each_camera(show, shots), unmet: wishes.unmet_by(show, shots) }
+}
+
+fn stop_at_broken_rule() -> never {
+  panic("the plan breaks a rule, as it can if the crew's tool changes its answers")
 }

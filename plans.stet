@@ -32,10 +32,24 @@ pub spec fn is_allowed(show: Show, shot: Shot) -> Bool {
     }
 }
 
+pub spec fn can_follow(show: Show, shots: [Shot], next: Shot) -> Bool {
+  is_start(show, shots)
+    and next.beats.start == end_of(shots)
+    and is_allowed(show, next)
+    and is_ready_after(show, shots, next)
+}
+
+pub proof fn start_has_no_later_shot(show: Show, shots: [Shot]) {
+  require is_start(show, shots)
+  claim every shot in shots { 1 <= shot.beats.end <= end_of(shots) < show.beat_times.size }
+
+  unfold is_start(show, shots)
+  rules.shots_are_in_order(show, shots)
+}
+
 pub proof fn one_more_shot(show: Show, shots: [Shot], next: Shot) {
   require mistakes.is_plannable(show)
-  require is_start(show, shots), next.beats.start == end_of(shots)
-  require is_allowed(show, next), is_ready_after(show, shots, next)
+  require can_follow(show, shots, next)
   claim is_start(show, shots + [next])
 
   unfold is_start(show, shots)

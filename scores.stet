@@ -31,7 +31,23 @@ pub type Angle {
   totals: List<Score>,
 }
 
+// There's an angle for each of the show's framings, and for nothing else.
+pub spec fn are_angles_of(angles: [Angle], show: Show) -> Bool {
+  (every angle in angles {
+    angle.camera < show.cameras.size and angle.framing < show.cameras[angle.camera].framings.size
+  })
+    and every camera in 0..show.cameras.size {
+      every framing in 0..show.cameras[camera].framings.size { has_angle(angles, camera, framing) }
+    }
+}
+
+spec fn has_angle(angles: [Angle], camera: Int, framing: Int) -> Bool {
+  any angle in angles { angle.camera == camera and angle.framing == framing }
+}
+
 pub fn angles_of(show: Show, wishes: Wishes) -> List<Angle> {
+  claim are_angles_of(result, show)
+
   var angles = List<Angle>()
   for camera in 0..show.cameras.size {
     for at, framing in show.cameras[camera].framings {

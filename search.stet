@@ -8,8 +8,10 @@
 // It runs twice. A quick sketch shows who'll be seen anyway, which guides the full search.
 
 import ./drafts { Draft, ScoredShot }
+import ./mistakes
 import ./outlook { Outlook }
 import ./pins
+import ./plans
 import ./routes { Routes }
 import ./rules
 import ./scores { Angle, Score }
@@ -46,15 +48,48 @@ type Search {
   // Whether the breadth has made it pass over any sequence.
   has_pruned: Bool = false,
 }
+  claim is_searchable(@show, @pins) and scores.are_angles_of(@angles, @show) and @breadth >= 1
+
+spec fn is_searchable(show: Show, ordered_pins: [Shot]) -> Bool {
+  mistakes.is_plannable(show) and pins.are_in_order(show, ordered_pins)
+}
 
 // A shot that has begun, and whose end isn't chosen yet.
 type Opening { before: Frozen<Draft>, start: Size }
 
 type Ranked { draft: Frozen<Draft>, merit: Score }
 
-// The pins have to be in order, with no conflicts.
+// Each draft obeys the rules so far, and ends at this beat.
+spec fn are_sound(best: [Ranked], show: Show, end: Int) -> Bool {
+  every ranked in best {
+    plans.is_start(show, ranked.draft.list()) and plans.end_of(ranked.draft.list()) == end
+  }
+}
+
+// The shots before it obey the rules, its camera is ready, and the gap has room for it.
+spec fn Opening.is_sound(self, show: Show, angle: Angle, gap: Span) -> Bool {
+  plans.is_start(show, @before.list())
+    and plans.end_of(@before.list()) == @start
+    and gap.start <= @start <= gap.end - show.min_shot
+    and plans.is_ready_after(show, @before.list(), angle.shot(@until(gap.end)))
+}
+
+spec fn all_are_sound(openings: [List<Opening>], show: Show, angles: [Angle], gap: Span) -> Bool {
+  openings.size == angles.size and every at, angle in angles {
+    every opening in openings[at] { opening.is_sound(show, angle, gap) }
+  }
+}
+
+spec fn is_among(opening: Opening, openings: [Opening]) -> Bool {
+  any other in openings { identical(other, opening) }
+}
+
 pub fn best_shots(show: Show, wishes: Wishes, ordered_pins: [Shot], effort: Effort) -> List<Shot>
     fails Unfilled {
+  proved require is_searchable(show, ordered_pins)
+  claim if succeeds { rules.is_plan(show, result) }
+  claim if fails Unfilled(unfilled) { pins.is_gap(show, unfilled.beats) }
+
   angles = scores.angles_of(show, wishes)
 
   // Moving straight to and from each pin leads to far fewer dead ends, so that's tried first. But
@@ -77,6 +112,10 @@ fn best_along(
   angles: [Angle],
   effort: Effort,
 ) -> List<Shot> fails Unfilled {
+  proved require is_searchable(show, ordered_pins) and scores.are_angles_of(angles, show)
+  claim if succeeds { rules.is_plan(show, result) }
+  claim if fails Unfilled(unfilled) { pins.is_gap(show, unfilled.beats) }
+
   for gap in pins.gaps(show, ordered_pins) {
     if routes.rule_out(show, angles, gap) { fail Unfilled { beats: gap, is_certain: true } }
   }
@@ -91,6 +130,9 @@ fn best_along(
 }
 
 fn Search.run_widening(edit self, effort: Effort) -> List<Shot> fails Unfilled {
+  claim if succeeds { rules.is_plan(@show, result) }
+  claim if fails Unfilled(unfilled) { pins.is_gap(@show, unfilled.beats) }
+
   @breadth = effort.breadth
   loop {
     return @run() catch unfilled {
@@ -102,13 +144,24 @@ fn Search.run_widening(edit self, effort: Effort) -> List<Shot> fails Unfilled {
 }
 
 fn Search.run(edit self) -> List<Shot> fails Unfilled {
+  claim if succeeds { rules.is_plan(@show, result) }
+  claim if fails Unfilled(unfilled) { pins.is_gap(@show, unfilled.beats) }
+
   @has_pruned = false
+  gaps = pins.gaps(@show, @pins)
   empty = Frozen.of(Draft.empty(@show, @wishes))
   var best: List<Ranked> = [Ranked { draft: empty, merit: Score {} }]
 
   // If a camera isn't ready for one of several pins in a row, the gap before them all is to blame.
-  var last_gap = Span { start: 0, end: 0 }
-  for at, gap in pins.gaps(@show, @pins) {
+  var last_gap = gaps[0]
+  for at, gap in gaps {
+    invariant are_sound(
+      best,
+      @show,
+      if at < gaps.size { gaps[at].start } else { @show.beat_count() },
+    )
+    invariant pins.is_gap(@show, last_gap)
+
     if gap.length() > 0 { last_gap = gap }
     best = @fill(gap, best)
     if @pins.get(at) is some(pin) { best = @add_pin(pin, best) }
@@ -117,10 +170,15 @@ fn Search.run(edit self) -> List<Shot> fails Unfilled {
     }
   }
 
+  proof plans.whole_start_is_plan(@show, best[0].draft.list())
   best[0].draft.shots()
 }
 
 fn Search.add_pin(self, pin: Shot, best: [Ranked]) -> List<Ranked> {
+  proved require @pins.has(pin)
+  claim if are_sound(best, @show, pin.beats.start) { are_sound(result, @show, pin.beats.end) }
+
+  prove plans.is_allowed(@show, pin)
   angle =
     @angles.first_where(angle => angle.shot(pin.beats) == pin) else panic("a pin has no angle")
   ready = best.filter(ranked => ranked.draft.is_ready_for(pin, @show))
@@ -130,10 +188,23 @@ fn Search.add_pin(self, pin: Shot, best: [Ranked]) -> List<Ranked> {
 // Takes drafts that end where the gap starts, and returns ones that end where it ends. Both lists
 // have their best first.
 fn Search.fill(edit self, gap: Span, take entering: List<Ranked>) -> List<Ranked> {
+  spec is_sound = are_sound(old entering, old @show, gap.start)
+
+  proved require pins.is_gap(@show, gap)
+  claim if is_sound { are_sound(result, @show, gap.end) }
+
   var best = entering, openings = @angles.map(_ => List<Opening>())
   for beat in gap.start..gap.end {
+    invariant if is_sound {
+      are_sound(best, @show, beat) and all_are_sound(openings, @show, @angles, gap)
+    }
+
     var ended = List<Ranked>()
     for at, angle in @angles {
+      invariant if is_sound {
+        are_sound(ended, @show, beat + 1) and all_are_sound(openings, @show, @angles, gap)
+      }
+
       if gap.end - beat >= @show.min_shot { openings[at].append(@open(angle, beat, gap, best)) }
       ended.append(@close(angle, beat + 1, gap, edit openings[at]))
     }
@@ -146,11 +217,28 @@ fn Search.fill(edit self, gap: Span, take entering: List<Ranked>) -> List<Ranked
 
 // Cuts to an angle from the best drafts in which its camera has had time to reposition.
 fn Search.open(edit self, angle: Angle, start: Size, gap: Span, best: [Ranked]) -> List<Opening> {
+  proved require gap.start <= start <= gap.end - @show.min_shot
+  claim if are_sound(best, @show, start) {
+    every opening in result { opening.is_sound(@show, angle, gap) }
+  }
+
   shot = angle.shot(Span { start, end: start + @show.min_shot })
 
   // Many drafts leave the camera in the same place, and the crew's tool may be slow to answer.
   var fits_after = Map<Shot, Bool>(), opened = List<Opening>()
   for ranked in best {
+    invariant every latest, fits in fits_after {
+      fits == rules.move_between(@show, latest, shot).fits()
+    }
+
+    invariant if are_sound(best, @show, start) {
+      every opening in opened { opening.is_sound(@show, angle, gap) }
+    }
+
+    proof if are_sound(best, @show, start) {
+      plans.start_has_no_later_shot(@show, ranked.draft.list())
+    }
+
     // One longer shot does all that a repeat would, but a pin can't be made longer.
     if start > gap.start and ranked.draft.ends_like(shot) { continue }
     if ranked.draft.latest[angle.camera] is some(latest) {
@@ -179,6 +267,14 @@ fn Search.close(
   gap: Span,
   edit openings: List<Opening>,
 ) -> List<Ranked> {
+  proved require pins.is_gap(@show, gap) and end <= gap.end
+  proved require angle.camera < @show.cameras.size
+    and angle.framing < @show.cameras[angle.camera].framings.size
+  claim every opening in openings { is_among(opening, old openings) }
+  claim if every opening in old openings { opening.is_sound(@show, angle, gap) } {
+    are_sound(result, @show, end)
+  }
+
   ripe = @ripe_by_merit(angle, end, openings)
   if ripe.size > @breadth { @has_pruned = true }
   openings.retain(opening => end - opening.start < @show.min_shot)
@@ -194,6 +290,10 @@ fn Search.close(
 
 // Returns the openings that are long enough to end at `end`, with the best first.
 fn Search.ripe_by_merit(self, angle: Angle, end: Size, openings: [Opening]) -> List<Opening> {
+  claim every opening in result {
+    is_among(opening, openings) and end - opening.start >= @show.min_shot
+  }
+
   var ripe = List<(Score, Opening)>()
   for opening in openings {
     if end - opening.start < @show.min_shot { continue }
@@ -208,6 +308,8 @@ fn Search.ripe_by_merit(self, angle: Angle, end: Size, openings: [Opening]) -> L
 // Openings on one angle gain alike over the beats that are `left`, until they start to drag. So,
 // attention aside, one can only overtake a better one that will drag sooner.
 fn Search.contenders(self, by_merit: [Opening], left: Span) -> List<Opening> {
+  claim every opening in result { is_among(opening, by_merit) }
+
   var kept = List<Opening>(), rooms = List<Int>()
   for opening in by_merit {
     room = left.overlap(Span {
@@ -228,6 +330,13 @@ fn Search.scored(self, angle: Angle, beats: Span) -> ScoredShot {
 }
 
 fn Search.extend(self, draft: Draft, next: ScoredShot) -> Ranked {
+  claim result.draft.list() == draft.list() + [next.shot]
+  claim if plans.can_follow(@show, draft.list(), next.shot) {
+    plans.is_start(@show, result.draft.list())
+  } by {
+    plans.one_more_shot(@show, draft.list(), next.shot)
+  }
+
   Ranked {
     draft: Frozen.of(draft.followed_by(next, @show)),
     merit: draft.merit_with(next, @show, @outlook),

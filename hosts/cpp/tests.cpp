@@ -1,4 +1,5 @@
 // Tests what only a C++ caller can see: how values, errors and exceptions cross the boundary.
+#include <climits>
 #include <cstdio>
 #include <cstdlib>
 #include <future>
@@ -134,6 +135,26 @@ void the_crews_exception_reaches_the_caller() {
   CHECK(cuts::plan(solo(), FakeCrew()).shots.size() == 3);
 }
 
+// The proofs assume steady answers, so the last check is all that stands in this crew's way.
+void a_crew_that_changes_its_answers_gets_no_plan() {
+  struct Fickle : FakeCrew {
+    mutable int asked = 0;
+    int steady_for = INT_MAX;
+
+    cuts::Time move_time(const cuts::Aim &, const cuts::Aim &) const override {
+      return asked++ < steady_for ? time : cuts::Time(1h);
+    }
+  };
+
+  Fickle steady, fickle;
+  cuts::plan(solo(), steady);
+
+  // After the search, the plan's one move is asked about by the check and then by its card.
+  fickle.steady_for = steady.asked - 2;
+  const auto error = thrown<std::logic_error>(solo(), fickle);
+  CHECK(error && std::string(error->what()).find("the plan breaks a rule") != std::string::npos);
+}
+
 void threads_plan_different_shows_at_once() {
   std::vector<std::future<void>> threads;
   for (int64_t end = 6; end <= 10; end++) {
@@ -160,6 +181,7 @@ int main() {
   the_crews_exception_reaches_the_caller();
   a_move_can_be_impossible();
   a_number_out_of_range_is_an_exception();
+  a_crew_that_changes_its_answers_gets_no_plan();
   threads_plan_different_shows_at_once();
   std::puts("The C++ tests passed.");
 }
