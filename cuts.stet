@@ -60,6 +60,8 @@ export fn plan(show: Show, wishes: Wishes, effort: Effort = Effort {}) -> Plan f
   claim if fails :conflict(conflict) { conflict.is_true_of(show) }
   claim if fails :unfilled(unfilled) { pins.is_gap(show, unfilled.beats) }
 
+  claim if mistakes.has_none(show) and pins.is_unconstrained(show) { succeeds }
+
   // The search's own shots obey the rules. They're checked in case the crew's answers change.
   claim stop_at_broken_rule never called
 

@@ -77,11 +77,17 @@ pub spec fn are_in_order(show: Show, pins: [Shot]) -> Bool {
     }
 }
 
+// Nothing is pinned and the song is long enough for a shot, so one shot throughout would do.
+pub spec fn is_unconstrained(show: Show) -> Bool {
+  show.pins.size == 0 and show.min_shot < show.beat_times.size
+}
+
 // Returns the pins in the order that they air. A shot that's pinned twice is listed once.
 pub fn in_order(show: Show) -> List<Shot> fails Conflict {
   proved require mistakes.is_plannable(show)
   claim if fails Conflict(conflict) { conflict.is_true_of(show) }
   claim if succeeds { are_in_order(show, result) }
+  claim if is_unconstrained(show) { succeeds }
 
   pins = sorted_once_each(show.pins)
   for at, pin in pins {

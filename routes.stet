@@ -8,6 +8,8 @@ pub type Routes { pinned: List<Pinned> }
 
 type Pinned { pin: Shot, before: Reach, after: Reach }
 
+pub spec fn Routes.pins(self) -> [Shot] { @pinned.map(each => each.pin) }
+
 // Each camera moves straight to and from its pins, which have to be in order.
 pub fn Routes.direct(pins: [Shot]) -> Routes {
   pinned = pins.map(pin => Pinned {
@@ -49,10 +51,24 @@ pub fn Routes.can_reach_next_pin(self, show: Show, shot: Shot) -> Bool {
 // Whether a gap can't be filled even if each shot only has to suit its own camera's pins. That's
 // the usual reason for there being no plan, and a search would take far longer to give up.
 pub fn Routes.rule_out(self, show: Show, angles: [Angle], gap: Span) -> Bool {
+  spec is_open = @pins().size == 0 and angles.size > 0
+
+  claim if is_open and gap.length() >= show.min_shot { not result }
+
   var earliest_starts = List<Size?>.filled(angles.size, none), can_cut = true
   for beat in gap.start..gap.end {
+    invariant if is_open and beat > gap.start { earliest_starts[0] == gap.start }
+    invariant if is_open and beat == gap.start { can_cut and earliest_starts[0] is none }
+    invariant if is_open and beat - gap.start >= show.min_shot { can_cut }
+
     var can_end = false
     for at, angle in angles {
+      invariant if is_open {
+        earliest_starts[0] == if beat > gap.start or at > 0 { some(gap.start) } else { none }
+      }
+
+      invariant if is_open and at > 0 and beat + 1 - gap.start >= show.min_shot { can_end }
+
       if can_cut and earliest_starts[at] is none {
         shot = angle.shot(Span { start: beat, end: gap.end })
         if @can_leave_last_pin(show, shot) { earliest_starts[at] = beat }

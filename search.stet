@@ -49,6 +49,7 @@ type Search {
   has_pruned: Bool = false,
 }
   claim is_searchable(@show, @pins) and scores.are_angles_of(@angles, @show) and @breadth >= 1
+  claim @routes.pins() == @pins
 
 spec fn is_searchable(show: Show, ordered_pins: [Shot]) -> Bool {
   mistakes.is_plannable(show) and pins.are_in_order(show, ordered_pins)
@@ -80,6 +81,8 @@ spec fn all_are_sound(openings: [List<Opening>], show: Show, angles: [Angle], ga
   }
 }
 
+spec fn has_empty_draft(best: [Ranked]) -> Bool { best.size > 0 and best[0].draft.list().size == 0 }
+
 spec fn is_among(opening: Opening, openings: [Opening]) -> Bool {
   any other in openings { identical(other, opening) }
 }
@@ -89,6 +92,7 @@ pub fn best_shots(show: Show, wishes: Wishes, ordered_pins: [Shot], effort: Effo
   proved require is_searchable(show, ordered_pins)
   claim if succeeds { rules.is_plan(show, result) }
   claim if fails Unfilled(unfilled) { pins.is_gap(show, unfilled.beats) }
+  claim if pins.is_unconstrained(show) { succeeds }
 
   angles = scores.angles_of(show, wishes)
 
@@ -113,8 +117,10 @@ fn best_along(
   effort: Effort,
 ) -> List<Shot> fails Unfilled {
   proved require is_searchable(show, ordered_pins) and scores.are_angles_of(angles, show)
+  proved require routes.pins() == ordered_pins
   claim if succeeds { rules.is_plan(show, result) }
   claim if fails Unfilled(unfilled) { pins.is_gap(show, unfilled.beats) }
+  claim if pins.is_unconstrained(show) { succeeds }
 
   for gap in pins.gaps(show, ordered_pins) {
     if routes.rule_out(show, angles, gap) { fail Unfilled { beats: gap, is_certain: true } }
@@ -132,6 +138,7 @@ fn best_along(
 fn Search.run_widening(edit self, effort: Effort) -> List<Shot> fails Unfilled {
   claim if succeeds { rules.is_plan(@show, result) }
   claim if fails Unfilled(unfilled) { pins.is_gap(@show, unfilled.beats) }
+  claim if pins.is_unconstrained(@show) { succeeds }
 
   @breadth = effort.breadth
   loop {
@@ -146,6 +153,7 @@ fn Search.run_widening(edit self, effort: Effort) -> List<Shot> fails Unfilled {
 fn Search.run(edit self) -> List<Shot> fails Unfilled {
   claim if succeeds { rules.is_plan(@show, result) }
   claim if fails Unfilled(unfilled) { pins.is_gap(@show, unfilled.beats) }
+  claim if pins.is_unconstrained(@show) { succeeds }
 
   @has_pruned = false
   gaps = pins.gaps(@show, @pins)
@@ -161,6 +169,7 @@ fn Search.run(edit self) -> List<Shot> fails Unfilled {
       if at < gaps.size { gaps[at].start } else { @show.beat_count() },
     )
     invariant pins.is_gap(@show, last_gap)
+    invariant if at == 0 { has_empty_draft(best) }
 
     if gap.length() > 0 { last_gap = gap }
     best = @fill(gap, best)
@@ -189,9 +198,14 @@ fn Search.add_pin(self, pin: Shot, best: [Ranked]) -> List<Ranked> {
 // have their best first.
 fn Search.fill(edit self, gap: Span, take entering: List<Ranked>) -> List<Ranked> {
   spec is_sound = are_sound(old entering, old @show, gap.start)
+  spec has_room_for_one_shot = is_sound
+    and has_empty_draft(old entering)
+    and old @pins.size == 0
+    and gap.length() >= old @show.min_shot
 
   proved require pins.is_gap(@show, gap)
   claim if is_sound { are_sound(result, @show, gap.end) }
+  claim if has_room_for_one_shot { result.size > 0 }
 
   var best = entering, openings = @angles.map(_ => List<Opening>())
   for beat in gap.start..gap.end {
@@ -199,8 +213,15 @@ fn Search.fill(edit self, gap: Span, take entering: List<Ranked>) -> List<Ranked
       are_sound(best, @show, beat) and all_are_sound(openings, @show, @angles, gap)
     }
 
+    invariant if has_room_for_one_shot and beat == gap.start { has_empty_draft(best) }
+    invariant if has_room_for_one_shot and beat > gap.start { openings[0].size > 0 }
+    invariant if has_room_for_one_shot and beat == gap.end { best.size > 0 }
+
     var ended = List<Ranked>()
     for at, angle in @angles {
+      invariant openings.size == @angles.size
+      invariant if has_room_for_one_shot and (beat > gap.start or at > 0) { openings[0].size > 0 }
+      invariant if has_room_for_one_shot and beat + 1 == gap.end and at > 0 { ended.size > 0 }
       invariant if is_sound {
         are_sound(ended, @show, beat + 1) and all_are_sound(openings, @show, @angles, gap)
       }
@@ -218,6 +239,7 @@ fn Search.fill(edit self, gap: Span, take entering: List<Ranked>) -> List<Ranked
 // Cuts to an angle from the best drafts in which its camera has had time to reposition.
 fn Search.open(edit self, angle: Angle, start: Size, gap: Span, best: [Ranked]) -> List<Opening> {
   proved require gap.start <= start <= gap.end - @show.min_shot
+  claim if start == gap.start and has_empty_draft(best) { result.size > 0 }
   claim if are_sound(best, @show, start) {
     every opening in result { opening.is_sound(@show, angle, gap) }
   }
@@ -271,6 +293,12 @@ fn Search.close(
   proved require angle.camera < @show.cameras.size
     and angle.framing < @show.cameras[angle.camera].framings.size
   claim every opening in openings { is_among(opening, old openings) }
+  claim if (old openings).size > 0 { openings.size > 0 }
+  claim if @pins.size == 0
+      and (old openings).any(opening => end - opening.start >= @show.min_shot) {
+    result.size > 0
+  }
+
   claim if every opening in old openings { opening.is_sound(@show, angle, gap) } {
     are_sound(result, @show, end)
   }
@@ -294,8 +322,18 @@ fn Search.ripe_by_merit(self, angle: Angle, end: Size, openings: [Opening]) -> L
     is_among(opening, openings) and end - opening.start >= @show.min_shot
   }
 
+  claim every opening in openings {
+    if end - opening.start >= @show.min_shot { is_among(opening, result) }
+  }
+
   var ripe = List<(Score, Opening)>()
-  for opening in openings {
+  for at, opening in openings {
+    invariant every done in openings[..at] {
+      if end - done.start >= @show.min_shot {
+        any pair in ripe { identical(pair.1, done) }
+      }
+    }
+
     if end - opening.start < @show.min_shot { continue }
     next = @scored(angle, opening.until(end))
     ripe.push((opening.before.merit_with(next, @show, @outlook), opening))
@@ -309,6 +347,7 @@ fn Search.ripe_by_merit(self, angle: Angle, end: Size, openings: [Opening]) -> L
 // attention aside, one can only overtake a better one that will drag sooner.
 fn Search.contenders(self, by_merit: [Opening], left: Span) -> List<Opening> {
   claim every opening in result { is_among(opening, by_merit) }
+  claim if by_merit.size > 0 { result.size > 0 }
 
   var kept = List<Opening>(), rooms = List<Int>()
   for opening in by_merit {
