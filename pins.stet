@@ -2,6 +2,7 @@
 
 import ./crew { Aim, Crew }
 import ./mistakes
+import ./plans
 import ./reach { Reach }
 import ./rules { Move }
 import ./show { Shot, Show, Span }
@@ -86,9 +87,11 @@ pub spec fn is_unconstrained(show: Show) -> Bool {
 pub fn in_order(show: Show) -> List<Shot> fails Conflict {
   proved require mistakes.is_plannable(show)
   claim if fails Conflict(conflict) { conflict.is_true_of(show) }
+  claim if fails { rules.has_no_plan(show) }
   claim if succeeds { are_in_order(show, result) }
   claim if is_unconstrained(show) { succeeds }
 
+  proof plans.pins_can_air(show)
   pins = sorted_once_each(show.pins)
   for at, pin in pins {
     invariant every later in 0..at {
@@ -101,6 +104,10 @@ pub fn in_order(show: Show) -> List<Shot> fails Conflict {
     }
 
     if pins[..at].last_where(other => other.camera == pin.camera) is some(earlier) {
+      prove every other in show.pins {
+        other.camera != pin.camera or not earlier.beats.end <= other.beats.start < pin.beats.start
+      }
+
       move = rules.move_between(show, earlier, pin)
       if not move.fits() and not Reach.with_detours(show, earlier, :after).allows(show, pin) {
         fail :rushed(RushedMove { pins: pair_of(show, earlier, pin), move })
@@ -110,7 +117,10 @@ pub fn in_order(show: Show) -> List<Shot> fails Conflict {
 
   prove are_in_order(show, pins)
   for gap in gaps(show, pins) {
-    if 0 < gap.length() < show.min_shot { fail :short_gap(gap) }
+    if 0 < gap.length() < show.min_shot {
+      proof plans.beat_can_air(show, gap.start)
+      fail :short_gap(gap)
+    }
   }
 
   pins
@@ -119,8 +129,9 @@ pub fn in_order(show: Show) -> List<Shot> fails Conflict {
 fn sorted_once_each(pins: [Shot]) -> List<Shot> {
   claim every pin in pins { result.has(pin) }
   claim every pin in result { pins.has(pin) }
-  claim every at in 1..result.size {
-    result[at - 1] != result[at] and result[at - 1].beats.start <= result[at].beats.start
+  claim every at in 1..result.size { result[at - 1] != result[at] }
+  claim every later in 0..result.size {
+    every earlier in 0..later { result[earlier].beats.start <= result[later].beats.start }
   }
 
   var sorted = pins.sorted_by(pin => pin.beats.start)

@@ -73,3 +73,103 @@ proof fn covers_up_to_end(show: Show, shots: [Shot]) {
 
   if shots.size > 0 { covers_up_to_end(show, shots[..shots.size - 1]) }
 }
+
+// Some plan for the show has this shot.
+pub spec fn can_air(show: Show, shot: Shot) -> Bool {
+  opaque
+  any shots: List<Shot> { rules.is_plan(show, shots) and shots.has(shot) }
+}
+
+pub proof fn aired_shot_is_allowed(show: Show, shot: Shot) {
+  about can_air(show, shot)
+  claim if can_air(show, shot) { is_allowed(show, shot) }
+
+  unfold can_air(show, shot)
+  prove every shots: List<Shot> {
+    if rules.is_plan(show, shots) and shots.has(shot) { is_allowed(show, shot) }
+  } by {
+    rules.shots_are_in_order(show, shots)
+  }
+}
+
+pub proof fn pins_can_air(show: Show) {
+  claim rules.has_no_plan(show) or every pin in show.pins { can_air(show, pin) }
+
+  unfold rules.has_no_plan(show)
+}
+
+pub proof fn beat_can_air(show: Show, beat: Size) {
+  require beat < show.beat_times.size - 1
+  claim rules.has_no_plan(show) or any shot: Shot {
+    can_air(show, shot) and shot.beats.start <= beat < shot.beats.end
+  }
+
+  unfold rules.has_no_plan(show)
+  prove every shots: List<Shot> {
+    if rules.is_plan(show, shots) {
+      any shot in shots {
+        can_air(show, shot) and shot.beats.start <= beat < shot.beats.end
+      }
+    }
+  } by {
+    prove rules.times_covered(shots, beat) == 1
+  }
+}
+
+// A shot after its camera's pin is reached from the pin, or from a shot between them.
+pub proof fn has_earlier_stop(show: Show, pin: Shot, shot: Shot) {
+  require show.pins.has(pin), can_air(show, shot)
+  require pin.camera == shot.camera, pin.beats.end <= shot.beats.start
+  claim any stop: Shot {
+    is_stop_between(show, pin, stop, shot) and rules.has_time_between(show, stop, shot)
+  }
+
+  unfold can_air(show, shot)
+  prove every shots: List<Shot> {
+    if rules.is_plan(show, shots) and shots.has(shot) {
+      any stop: Shot {
+        is_stop_between(show, pin, stop, shot) and rules.has_time_between(show, stop, shot)
+      }
+    }
+  } by {
+    rules.shots_are_in_order(show, shots)
+    if shots.find(shot) is some(at)
+        and shots[..at].last_where(other => other.camera == shot.camera) is some(stop) {
+      prove is_stop_between(show, pin, stop, shot)
+      prove rules.has_time_between(show, stop, shot)
+    }
+  }
+}
+
+// A shot before its camera's pin leads to the pin, or to a shot between them.
+pub proof fn has_later_stop(show: Show, pin: Shot, shot: Shot) {
+  require show.pins.has(pin), can_air(show, shot)
+  require pin.camera == shot.camera, shot.beats.end <= pin.beats.start
+  claim any stop: Shot {
+    is_stop_between(show, shot, stop, pin) and rules.has_time_between(show, shot, stop)
+  }
+
+  unfold can_air(show, shot)
+  prove every shots: List<Shot> {
+    if rules.is_plan(show, shots) and shots.has(shot) {
+      any stop: Shot {
+        is_stop_between(show, shot, stop, pin) and rules.has_time_between(show, shot, stop)
+      }
+    }
+  } by {
+    rules.shots_are_in_order(show, shots)
+    if shots.find(shot) is some(at)
+        and shots[at + 1..].first_where(other => other.camera == shot.camera) is some(stop) {
+      prove is_stop_between(show, shot, stop, pin)
+      prove rules.has_time_between(show, shot, stop)
+    }
+  }
+}
+
+// The stop is one of these two shots of a camera, or another that it could take between them.
+pub spec fn is_stop_between(show: Show, first: Shot, stop: Shot, last: Shot) -> Bool {
+  can_air(show, stop)
+    and stop.camera == first.camera
+    and (stop == first or first.beats.end <= stop.beats.start)
+    and (stop == last or stop.beats.end <= last.beats.start)
+}

@@ -3,7 +3,11 @@
 // A camera follows its dancer while it's on air, and may be carried further than it could have
 // repositioned in that time. So a detour through other shots can be quicker than a direct move.
 
-import ./crew { Aim }
+part proofs/reach
+
+import ./crew { Aim, Crew }
+import ./mistakes
+import ./plans
 import ./rules
 import ./show { Shot, Show }
 
@@ -16,6 +20,21 @@ pub type Reach {
   stops: List<Aim>,
 }
 
+// The reach allows every shot that any plan gives the camera on this side of its pin, as far as the
+// nearest of its other pins.
+pub spec fn Reach.is_complete(self, show: Show, pin: Shot, side: Side) -> Bool {
+  every shot: Shot {
+    if side.can_air(show, pin, shot) and side.is_within_room(show, pin, side.distance(pin, shot)) {
+      @has_way_for(show, shot)
+    }
+  }
+}
+
+// What `allows` returns, for claims.
+pub spec fn Reach.has_way_for(self, show: Show, shot: Shot) -> Bool {
+  @has_way_to(show, @side.near_aim(shot))
+}
+
 // The camera moves straight to or from its pin.
 pub fn Reach.direct(pin: Shot, side: Side) -> Reach {
   Reach { side, stops: [if side is :after { pin.last_aim() } else { pin.first_aim() }] }
@@ -23,31 +42,66 @@ pub fn Reach.direct(pin: Shot, side: Side) -> Reach {
 
 // The camera may take any shots on the way, on beats that aren't pinned.
 pub fn Reach.with_detours(show: Show, pin: Shot, side: Side) -> Reach {
+  proved require mistakes.is_plannable(show) and show.pins.has(pin)
+  claim result.is_complete(show, pin, side)
+
   var reach = Reach.direct(pin, side)
 
-  // The most beats in a row that each framing could have been on air for, walking away from the
-  // pin.
+  // Walking away from the pin, the most beats in a row that each framing could be on air for.
   var held = List.filled(show.cameras[pin.camera].framings.size, 0)
-  for step in 0..side.room(show, pin) {
+  room = side.room(show, pin)
+  for step in 0..room {
+    invariant every beats in held { beats >= 0 }
+    invariant reach.side == side and reach.has_stops_within(step, show, pin)
+    invariant every shot: Shot {
+      if side.can_air(show, pin, shot) { reach.has_followed(shot, step, held, pin) }
+    }
+
     beat = if side is :after { pin.beats.end + step } else { pin.beats.start - 1 - step }
     is_free = show.is_free(beat)
+    prove every shot: Shot {
+      if side.can_air(show, pin, shot) and shot.beats.start <= beat < shot.beats.end { is_free }
+    }
+
     for framing in 0..held.size {
+      invariant every beats in held { beats >= 0 }
+      invariant reach.side == side and reach.has_stops_within(step, show, pin)
+      invariant every shot: Shot {
+        if side.can_air(show, pin, shot) {
+          reach.has_followed(shot, step + Int(shot.framing < framing), held, pin)
+        }
+      }
+
+      proof stops_lead_on(reach, step, show, pin)
       aim = Aim { camera: pin.camera, framing, beat }
       can_air = is_free and (held[framing] > 0 or reach.connects_with(show, aim))
+      prove every shot: Shot {
+        if side.can_air(show, pin, shot)
+            and shot.framing == framing
+            and shot.beats.start <= beat < shot.beats.end {
+          can_air and held[framing] >= step - side.distance(pin, shot)
+        }
+      }
+
       held[framing] = if can_air { held[framing] + 1 } else { 0 }
       if held[framing] >= show.min_shot { reach.stops.push(aim) }
     }
   }
 
+  proof stops_lead_on(reach, room, show, pin)
   reach
 }
 
 // Whether the camera has time for both this shot and the pin, with none of its other pins between.
 pub fn Reach.allows(self, show: Show, shot: Shot) -> Bool {
+  claim result == @has_way_for(show, shot)
+
   @connects_with(show, if @side is :after { shot.first_aim() } else { shot.last_aim() })
 }
 
 fn Reach.connects_with(self, show: Show, aim: Aim) -> Bool {
+  claim result == @has_way_to(show, aim)
+
   @stops.any(stop => {
     (from, to) = if @side is :after { (stop, aim) } else { (aim, stop) }
     from.beat < to.beat and rules.move_from(show, from, to).fits()
@@ -56,6 +110,14 @@ fn Reach.connects_with(self, show: Show, aim: Aim) -> Bool {
 
 // Counts the beats from a pin to its camera's nearest pin on this side, or else to the song's edge.
 fn Side.room(self, show: Show, pin: Shot) -> Int {
+  proved require rules.is_possible(show, pin)
+  claim result >= 0 and @is_within_room(show, pin, result)
+  claim every shot: Shot {
+    if rules.is_possible(show, shot) and @is_within_room(show, pin, @distance(pin, shot)) {
+      @distance(pin, shot) <= result
+    }
+  }
+
   var room = if self is :after { show.beat_count() - pin.beats.end } else { pin.beats.start }
   for other in show.pins {
     (earlier, later) = if self is :after { (pin, other) } else { (other, pin) }

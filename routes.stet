@@ -1,5 +1,6 @@
 // Works out which shots a camera could take around its pins, if the other cameras are ignored.
 
+import ./mistakes
 import ./reach { Reach }
 import ./scores { Angle }
 import ./show { Shot, Show, Span }
@@ -23,6 +24,8 @@ pub fn Routes.direct(pins: [Shot]) -> Routes {
 
 // A camera may take other shots on its way to or from its pins, which have to be in order.
 pub fn Routes.with_detours(show: Show, pins: [Shot]) -> Routes {
+  proved require mistakes.is_plannable(show) and every pin in pins { show.pins.has(pin) }
+
   pinned = pins.map(pin => Pinned {
     pin,
     before: Reach.with_detours(show, pin, :before),

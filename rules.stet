@@ -65,6 +65,11 @@ pub spec fn is_plan(show: Show, shots: [Shot]) -> Bool {
     and lets_cameras_reposition(show, shots)
 }
 
+pub spec fn has_no_plan(show: Show) -> Bool {
+  opaque
+  every shots: List<Shot> { not is_plan(show, shots) }
+}
+
 pub proof fn shots_are_in_order(show: Show, shots: [Shot]) {
   require is_running_list(show, shots)
   claim every later in 0..shots.size {
