@@ -116,6 +116,29 @@ pub proof fn beat_can_air(show: Show, beat: Size) {
   }
 }
 
+pub spec fn can_cut_at(show: Show, beat: Int) -> Bool {
+  any shot: Shot { can_air(show, shot) and shot.beats.end == beat }
+}
+
+pub proof fn has_shot_before(show: Show, shot: Shot) {
+  require can_air(show, shot), shot.beats.start > 0
+  claim can_cut_at(show, shot.beats.start)
+
+  unfold can_air(show, shot)
+  prove every shots: List<Shot> {
+    if rules.is_plan(show, shots) and shots.has(shot) {
+      any before in shots {
+        can_air(show, before) and before.beats.end == shot.beats.start
+      }
+    }
+  } by {
+    rules.shots_are_in_order(show, shots)
+    prove rules.times_covered(shots, 0) == 1
+    prove shots[0].beats.start == 0
+    if shots.find(shot) is some(at) { prove can_air(show, shots[at - 1]) }
+  }
+}
+
 // A shot after its camera's pin is reached from the pin, or from a shot between them.
 pub proof fn has_earlier_stop(show: Show, pin: Shot, shot: Shot) {
   require show.pins.has(pin), can_air(show, shot)

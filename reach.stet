@@ -23,7 +23,7 @@ pub type Reach {
 // The reach allows every shot that any plan gives the camera on this side of its pin, as far as the
 // nearest of its other pins.
 pub spec fn Reach.is_complete(self, show: Show, pin: Shot, side: Side) -> Bool {
-  every shot: Shot {
+  @side == side and every shot: Shot {
     if side.can_air(show, pin, shot) and side.is_within_room(show, pin, side.distance(pin, shot)) {
       @has_way_for(show, shot)
     }

@@ -1,7 +1,10 @@
 // Works out which shots a camera could take around its pins, if the other cameras are ignored.
 
 import ./mistakes
+import ./pins { are_in_order, is_gap }
+import ./plans
 import ./reach { Reach }
+import ./rules
 import ./scores { Angle }
 import ./show { Shot, Show, Span }
 
@@ -10,6 +13,15 @@ pub type Routes { pinned: List<Pinned> }
 type Pinned { pin: Shot, before: Reach, after: Reach }
 
 pub spec fn Routes.pins(self) -> [Shot] { @pinned.map(each => each.pin) }
+
+// The routes rule out no shot of any plan.
+pub spec fn Routes.are_complete(self, show: Show) -> Bool {
+  opaque
+  mistakes.is_plannable(show) and are_in_order(show, @pins()) and every each in @pinned {
+    each.before.is_complete(show, each.pin, :before)
+      and each.after.is_complete(show, each.pin, :after)
+  }
+}
 
 // Each camera moves straight to and from its pins, which have to be in order.
 pub fn Routes.direct(pins: [Shot]) -> Routes {
@@ -24,7 +36,8 @@ pub fn Routes.direct(pins: [Shot]) -> Routes {
 
 // A camera may take other shots on its way to or from its pins, which have to be in order.
 pub fn Routes.with_detours(show: Show, pins: [Shot]) -> Routes {
-  proved require mistakes.is_plannable(show) and every pin in pins { show.pins.has(pin) }
+  proved require mistakes.is_plannable(show) and are_in_order(show, pins)
+  claim result.are_complete(show)
 
   pinned = pins.map(pin => Pinned {
     pin,
@@ -37,17 +50,49 @@ pub fn Routes.with_detours(show: Show, pins: [Shot]) -> Routes {
 
 // Whether a camera could come from its last pin to this shot in time.
 pub fn Routes.can_leave_last_pin(self, show: Show, shot: Shot) -> Bool {
-  last = @pinned.last_where(
-    each => each.pin.camera == shot.camera and each.pin.beats.end <= shot.beats.start
-  ) else return true
+  claim if @are_complete(show) and not result {
+    every aired: Shot {
+      not (plans.can_air(show, aired)
+        and aired.looks_like(shot)
+        and aired.beats.start == shot.beats.start)
+    }
+  }
+
+  proof unfold @are_complete(show)
+  last = @pinned.last_where(each => each.pin.camera == shot.camera and each.pin.is_before(shot))
+    else return true
+  prove if @are_complete(show) {
+    every pin in show.pins {
+      if pin.camera == shot.camera and last.pin.is_before(pin) and pin != last.pin {
+        not pin.is_before(shot)
+      }
+    }
+  }
+
   last.after.allows(show, shot)
 }
 
 // Whether a camera could go from this shot to its next pin in time.
 pub fn Routes.can_reach_next_pin(self, show: Show, shot: Shot) -> Bool {
-  next = @pinned.first_where(
-    each => each.pin.camera == shot.camera and each.pin.beats.start >= shot.beats.end
-  ) else return true
+  claim if @are_complete(show) and not result {
+    every aired: Shot {
+      not (plans.can_air(show, aired)
+        and aired.looks_like(shot)
+        and aired.beats.end == shot.beats.end)
+    }
+  }
+
+  proof unfold @are_complete(show)
+  next = @pinned.first_where(each => each.pin.camera == shot.camera and shot.is_before(each.pin))
+    else return true
+  prove if @are_complete(show) {
+    every pin in show.pins {
+      if pin.camera == shot.camera and pin.is_before(next.pin) and pin != next.pin {
+        not shot.is_before(pin)
+      }
+    }
+  }
+
   next.before.allows(show, shot)
 }
 
@@ -55,8 +100,21 @@ pub fn Routes.can_reach_next_pin(self, show: Show, shot: Shot) -> Bool {
 // the usual reason for there being no plan, and a search would take far longer to give up.
 pub fn Routes.rule_out(self, show: Show, angles: [Angle], gap: Span) -> Bool {
   spec is_open = @pins().size == 0 and angles.size > 0
+  spec is_complete = @are_complete(show)
 
+  proved require is_gap(show, gap)
+    and scores.are_angles_of(angles, show)
+    and mistakes.is_plannable(show)
+  claim if is_complete and result { rules.has_no_plan(show) }
   claim if is_open and gap.length() >= show.min_shot { not result }
+
+  prove every shot: Shot {
+    if plans.can_air(show, shot) {
+      any angle in angles { angle.has(shot) }
+    }
+  } by {
+    scores.shot_has_angle(angles, show, shot)
+  }
 
   var earliest_starts = List<Size?>.filled(angles.size, none), can_cut = true
   for beat in gap.start..gap.end {
@@ -64,8 +122,36 @@ pub fn Routes.rule_out(self, show: Show, angles: [Angle], gap: Span) -> Bool {
     invariant if is_open and beat == gap.start { can_cut and earliest_starts[0] is none }
     invariant if is_open and beat - gap.start >= show.min_shot { can_cut }
 
+    invariant if beat == gap.start { can_cut }
+    invariant every earliest in earliest_starts { (earliest else 0) <= beat }
+    invariant if is_complete and plans.can_cut_at(show, beat) { can_cut }
+    invariant if is_complete {
+      every k, each in angles {
+        is_early_enough(earliest_starts[k], show, each, gap.start, beat)
+      }
+    }
+
+    prove every shot: Shot {
+      if plans.can_air(show, shot) and shot.beats.start == beat and beat > 0 {
+        plans.can_cut_at(show, beat)
+      }
+    } by {
+      plans.has_shot_before(show, shot)
+    }
+
     var can_end = false
     for at, angle in angles {
+      invariant if is_complete {
+        every k, each in angles {
+          is_early_enough(earliest_starts[k], show, each, gap.start, beat + Int(k < at))
+        }
+      }
+
+      invariant every earliest in earliest_starts { (earliest else 0) <= beat }
+      invariant if is_complete and not can_end {
+        every k in 0..at { never_ends_at(show, angles[k], beat + 1) }
+      }
+
       invariant if is_open {
         earliest_starts[0] == if beat > gap.start or at > 0 { some(gap.start) } else { none }
       }
@@ -86,5 +172,21 @@ pub fn Routes.rule_out(self, show: Show, angles: [Angle], gap: Span) -> Bool {
     can_cut = can_end
   }
 
+  proof if gap.start < gap.end { plans.beat_can_air(show, gap.end - 1) }
   not can_cut
+}
+
+// No plan starts a shot on this angle from `from` up to `to`, unless it's at `earliest` or later.
+spec fn is_early_enough(earliest: Size?, show: Show, angle: Angle, from: Int, to: Int) -> Bool {
+  every shot: Shot {
+    if plans.can_air(show, shot) and angle.has(shot) and from <= shot.beats.start < to {
+      earliest is some(start) and start <= shot.beats.start
+    }
+  }
+}
+
+spec fn never_ends_at(show: Show, angle: Angle, end: Int) -> Bool {
+  every shot: Shot {
+    if plans.can_air(show, shot) and angle.has(shot) { shot.beats.end != end }
+  }
 }

@@ -45,6 +45,13 @@ spec fn has_angle(angles: [Angle], camera: Int, framing: Int) -> Bool {
   any angle in angles { angle.camera == camera and angle.framing == framing }
 }
 
+pub proof fn shot_has_angle(angles: [Angle], show: Show, shot: Shot) {
+  require are_angles_of(angles, show), show.has_framing(shot)
+  claim any angle in angles { angle.has(shot) }
+
+  prove has_angle(angles, shot.camera, shot.framing)
+}
+
 pub fn angles_of(show: Show, wishes: Wishes) -> List<Angle> {
   claim are_angles_of(result, show)
 
@@ -87,6 +94,10 @@ fn award(edit points: [Int], beats: Span, weight: Int) {
 }
 
 pub fn Angle.shot(self, beats: Span) -> Shot { Shot { camera: @camera, framing: @framing, beats } }
+
+pub spec fn Angle.has(self, shot: Shot) -> Bool {
+  shot.camera == @camera and shot.framing == @framing
+}
 
 // Scores a shot and the cut into it. That leaves out attention, which depends on the other shots.
 pub fn Angle.score(self, beats: Span, wishes: Wishes) -> Score {

@@ -51,6 +51,8 @@ pub fn Shot.first_aim(self) -> Aim { @aim_at(@beats.start) }
 
 pub fn Shot.last_aim(self) -> Aim { @aim_at(@beats.end - 1) }
 
+pub fn Shot.is_before(self, other: Shot) -> Bool { @beats.end <= other.beats.start }
+
 // Whether a cut between these shots would change nothing on screen.
 pub fn Shot.looks_like(self, other: Shot) -> Bool {
   @camera == other.camera and @framing == other.framing
