@@ -65,6 +65,15 @@ pub proof fn whole_start_is_plan(show: Show, shots: [Shot]) {
   covers_up_to_end(show, shots)
 }
 
+pub proof fn plan_is_whole(show: Show, shots: [Shot]) {
+  require rules.is_plan(show, shots), show.beat_times.size >= 2
+  claim shots.size > 0 and shots[0].beats.start == 0 and end_of(shots) == show.beat_times.size - 1
+
+  rules.shots_are_in_order(show, shots)
+  prove rules.times_covered(shots, 0) == 1
+  prove rules.times_covered(shots, show.beat_times.size - 2) == 1
+}
+
 proof fn covers_up_to_end(show: Show, shots: [Shot]) {
   require rules.is_running_list(show, shots), shots.size == 0 or shots[0].beats.start == 0
   claim every beat in 0..show.beat_times.size - 1 {
@@ -132,9 +141,7 @@ pub proof fn has_shot_before(show: Show, shot: Shot) {
       }
     }
   } by {
-    rules.shots_are_in_order(show, shots)
-    prove rules.times_covered(shots, 0) == 1
-    prove shots[0].beats.start == 0
+    plan_is_whole(show, shots)
     if shots.find(shot) is some(at) { prove can_air(show, shots[at - 1]) }
   }
 }

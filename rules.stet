@@ -32,7 +32,7 @@ pub spec fn keeps_pins(show: Show, shots: [Shot]) -> Bool {
   every pin in show.pins { shots.has(pin) }
 }
 
-spec fn is_next_on_camera(shots: [Shot], earlier: Int, later: Int) -> Bool {
+pub spec fn is_next_on_camera(shots: [Shot], earlier: Int, later: Int) -> Bool {
   0 <= earlier < later < shots.size
     and shots[earlier].camera == shots[later].camera
     and every between in earlier + 1..later { shots[between].camera != shots[later].camera }

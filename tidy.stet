@@ -1,0 +1,143 @@
+// A tidy plan only cuts to the same picture beside a pin. The search tries no others, and these
+// lemmas show that it loses nothing by that. Only proofs use them.
+
+import ./mistakes
+import ./plans { end_of }
+import ./rules
+import ./show { Shot, Show, Span }
+
+// These shots could be one, since no pin needs the cut between them.
+pub spec fn is_needless_cut(show: Show, before: Shot, after: Shot) -> Bool {
+  before.looks_like(after) and not show.pins.has(before) and not show.pins.has(after)
+}
+
+spec fn is_tidy_plan(show: Show, shots: [Shot]) -> Bool {
+  rules.is_plan(show, shots)
+    and every at in 1..shots.size { not is_needless_cut(show, shots[at - 1], shots[at]) }
+}
+
+// Some tidy plan begins with these shots.
+pub spec fn is_viable(show: Show, start: [Shot]) -> Bool {
+  opaque
+  any shots: List<Shot> { is_tidy_plan(show, shots) and start.is_prefix_of(shots) }
+}
+
+pub spec fn can_end_at(show: Show, end: Int) -> Bool {
+  any start: List<Shot> { is_viable(show, start) and end_of(start) == end }
+}
+
+// If there's any plan, a viable start reaches the end of each pin and of the song.
+pub proof fn passes_every_pin(show: Show, end: Size) {
+  require mistakes.is_plannable(show)
+  require end == show.beat_count() or any pin in show.pins { pin.beats.end == end }
+  claim rules.has_no_plan(show) or can_end_at(show, end)
+
+  unfold rules.has_no_plan(show)
+  prove every shots: List<Shot> {
+    if rules.is_plan(show, shots) { has_tidy_plan(show) }
+  } by {
+    tidy_up(show, shots)
+  }
+
+  prove every shots: List<Shot> {
+    if is_tidy_plan(show, shots) { can_end_at(show, end) }
+  } by {
+    plans.plan_is_whole(show, shots)
+    prove any shot in shots { shot.beats.end == end }
+    if shots.find_where(shot => shot.beats.end == end) is some(at) {
+      prove is_viable(show, shots[..at + 1]) and end_of(shots[..at + 1]) == end
+    }
+  }
+}
+
+// A viable start is a shorter one and a shot that the search would let follow it.
+pub proof fn last_step(show: Show, start: List<Shot>) {
+  require mistakes.is_plannable(show), is_viable(show, start), start.size > 0
+
+  (earlier, last) = (start[..start.size - 1], start[start.size - 1])
+  claim is_viable(show, earlier) and end_of(earlier) == last.beats.start
+  claim plans.can_air(show, last) and plans.is_ready_after(show, earlier, last)
+  claim if earlier.last() is some(before) { not is_needless_cut(show, before, last) }
+
+  unfold is_viable(show, start)
+  prove every shots: List<Shot> {
+    if is_tidy_plan(show, shots) and start.is_prefix_of(shots) {
+      is_viable(show, earlier)
+        and end_of(earlier) == last.beats.start
+        and plans.can_air(show, last)
+        and plans.is_ready_after(show, earlier, last)
+    }
+  } by {
+    plans.plan_is_whole(show, shots)
+  }
+}
+
+spec fn has_tidy_plan(show: Show) -> Bool {
+  any shots: List<Shot> { is_tidy_plan(show, shots) }
+}
+
+proof fn tidy_up(show: Show, shots: List<Shot>) {
+  require mistakes.is_plannable(show), rules.is_plan(show, shots), shots.size <= 1 << 48
+  decreases shots.size
+  claim has_tidy_plan(show)
+
+  prove every at in 1..shots.size {
+    if is_needless_cut(show, shots[at - 1], shots[at]) { has_tidy_plan(show) }
+  } by {
+    joining_keeps_rules(show, shots, at)
+    tidy_up(show, joined_at(shots, at))
+  }
+
+  prove has_tidy_plan(show) or is_tidy_plan(show, shots)
+}
+
+// Leaves out the cut before a shot.
+spec fn joined_at(shots: [Shot], at: Int) -> [Shot] {
+  opaque
+
+  require 1 <= at < shots.size
+  claim result.size == shots.size - 1
+  claim every k in 0..at - 1 { result[k] == shots[k] }
+  claim result[at - 1] == joined(shots[at - 1], shots[at])
+  claim every k in at..result.size { result[k] == shots[k + 1] }
+
+  shots[..at - 1] + [joined(shots[at - 1], shots[at])] + shots[at + 1..]
+}
+
+spec fn joined(before: Shot, after: Shot) -> Shot {
+  Shot { ..before, beats: Span { start: before.beats.start, end: after.beats.end } }
+}
+
+proof fn joining_keeps_rules(show: Show, shots: [Shot], at: Int) {
+  require mistakes.is_plannable(show), rules.is_plan(show, shots)
+  require 1 <= at < shots.size, is_needless_cut(show, shots[at - 1], shots[at])
+  claim rules.is_plan(show, joined_at(shots, at))
+
+  fewer = joined_at(shots, at)
+  plans.plan_is_whole(show, shots)
+  prove rules.is_running_list(show, fewer)
+  prove rules.has_no_short_shot(show, fewer)
+  prove rules.keeps_pins(show, fewer) by { unfold joined_at(shots, at) }
+  prove every later in 0..fewer.size {
+    every earlier in 0..later {
+      if rules.is_next_on_camera(fewer, earlier, later) {
+        rules.has_time_between(show, fewer[earlier], fewer[later])
+      }
+    }
+  } by {
+    joining_keeps_neighbors(shots, at, earlier, later)
+  }
+
+  prove plans.is_start(show, fewer) by { unfold plans.is_start(show, fewer) }
+  plans.whole_start_is_plan(show, fewer)
+}
+
+proof fn joining_keeps_neighbors(shots: [Shot], at: Int, earlier: Int, later: Int) {
+  require 1 <= at < shots.size, shots[at - 1].camera == shots[at].camera
+  require rules.is_next_on_camera(joined_at(shots, at), earlier, later)
+  claim rules.is_next_on_camera(shots, earlier + Int(earlier >= at - 1), later + Int(later >= at))
+
+  prove every k in 0..shots.size {
+    shots[k].camera == joined_at(shots, at)[k - Int(k >= at)].camera
+  }
+}
