@@ -59,6 +59,7 @@ export fn plan(show: Show, wishes: Wishes, effort: Effort = Effort {}) -> Plan f
   claim if fails :mistake(mistake) { mistake.is_true_of(show) } else { mistakes.has_none(show) }
   claim if fails :conflict(conflict) { conflict.is_true_of(show) and rules.has_no_plan(show) }
   claim if fails :unfilled(unfilled) { pins.is_gap(show, unfilled.beats) }
+  claim if fails :unfilled(unfilled) and unfilled.is_certain { rules.has_no_plan(show) }
 
   claim if mistakes.has_none(show) and pins.is_unconstrained(show) { succeeds }
 

@@ -7,6 +7,8 @@
 //
 // It runs twice. A quick sketch shows who'll be seen anyway, which guides the full search.
 
+part proofs/search
+
 import ./drafts { Draft, ScoredShot }
 import ./mistakes
 import ./outlook { Outlook }
@@ -16,6 +18,7 @@ import ./routes { Routes }
 import ./rules
 import ./scores { Angle, Score }
 import ./show { Shot, Show, Span }
+import ./tidy
 import ./wishes { Wishes }
 
 // The breadth is how many drafts are kept for each angle at each beat, and the time that a search
@@ -60,38 +63,12 @@ type Opening { before: Frozen<Draft>, start: Size }
 
 type Ranked { draft: Frozen<Draft>, merit: Score }
 
-// Each draft obeys the rules so far, and ends at this beat.
-spec fn are_sound(best: [Ranked], show: Show, end: Int) -> Bool {
-  every ranked in best {
-    plans.is_start(show, ranked.draft.list()) and plans.end_of(ranked.draft.list()) == end
-  }
-}
-
-// The shots before it obey the rules, its camera is ready, and the gap has room for it.
-spec fn Opening.is_sound(self, show: Show, angle: Angle, gap: Span) -> Bool {
-  plans.is_start(show, @before.list())
-    and plans.end_of(@before.list()) == @start
-    and gap.start <= @start <= gap.end - show.min_shot
-    and plans.is_ready_after(show, @before.list(), angle.shot(@until(gap.end)))
-}
-
-spec fn all_are_sound(openings: [List<Opening>], show: Show, angles: [Angle], gap: Span) -> Bool {
-  openings.size == angles.size and every at, angle in angles {
-    every opening in openings[at] { opening.is_sound(show, angle, gap) }
-  }
-}
-
-spec fn has_empty_draft(best: [Ranked]) -> Bool { best.size > 0 and best[0].draft.list().size == 0 }
-
-spec fn is_among(opening: Opening, openings: [Opening]) -> Bool {
-  any other in openings { identical(other, opening) }
-}
-
 pub fn best_shots(show: Show, wishes: Wishes, ordered_pins: [Shot], effort: Effort) -> List<Shot>
     fails Unfilled {
   proved require is_searchable(show, ordered_pins)
   claim if succeeds { rules.is_plan(show, result) }
   claim if fails Unfilled(unfilled) { pins.is_gap(show, unfilled.beats) }
+  claim if fails Unfilled(unfilled) and unfilled.is_certain { rules.has_no_plan(show) }
   claim if pins.is_unconstrained(show) { succeeds }
 
   angles = scores.angles_of(show, wishes)
@@ -120,6 +97,10 @@ fn best_along(
   proved require routes.pins() == ordered_pins
   claim if succeeds { rules.is_plan(show, result) }
   claim if fails Unfilled(unfilled) { pins.is_gap(show, unfilled.beats) }
+  claim if routes.are_complete(show) and fails Unfilled(unfilled) and unfilled.is_certain {
+    rules.has_no_plan(show)
+  }
+
   claim if pins.is_unconstrained(show) { succeeds }
 
   for gap in pins.gaps(show, ordered_pins) {
@@ -138,6 +119,10 @@ fn best_along(
 fn Search.run_widening(edit self, effort: Effort) -> List<Shot> fails Unfilled {
   claim if succeeds { rules.is_plan(@show, result) }
   claim if fails Unfilled(unfilled) { pins.is_gap(@show, unfilled.beats) }
+  claim if @routes.are_complete(@show) and fails Unfilled(unfilled) and unfilled.is_certain {
+    rules.has_no_plan(@show)
+  }
+
   claim if pins.is_unconstrained(@show) { succeeds }
 
   @breadth = effort.breadth
@@ -153,21 +138,28 @@ fn Search.run_widening(edit self, effort: Effort) -> List<Shot> fails Unfilled {
 fn Search.run(edit self) -> List<Shot> fails Unfilled {
   claim if succeeds { rules.is_plan(@show, result) }
   claim if fails Unfilled(unfilled) { pins.is_gap(@show, unfilled.beats) }
+  claim if @routes.are_complete(@show) and fails Unfilled(unfilled) and unfilled.is_certain {
+    rules.has_no_plan(@show)
+  }
+
   claim if pins.is_unconstrained(@show) { succeeds }
 
   @has_pruned = false
   gaps = pins.gaps(@show, @pins)
   empty = Frozen.of(Draft.empty(@show, @wishes))
   var best: List<Ranked> = [Ranked { draft: empty, merit: Score {} }]
+  proof tidy.last_steps(@show)
 
   // If a camera isn't ready for one of several pins in a row, the gap before them all is to blame.
   var last_gap = gaps[0]
   for at, gap in gaps {
-    invariant are_sound(
-      best,
-      @show,
-      if at < gaps.size { gaps[at].start } else { @show.beat_count() },
-    )
+    spec reached = if at < gaps.size { gaps[at].start } else { @show.beat_count() }
+
+    invariant are_sound(best, @show, reached)
+    invariant if @routes.are_complete(@show) and not @has_pruned {
+      are_complete(best, @show, reached)
+    }
+
     invariant pins.is_gap(@show, last_gap)
     invariant if at == 0 { has_empty_draft(best) }
 
@@ -175,6 +167,7 @@ fn Search.run(edit self) -> List<Shot> fails Unfilled {
     best = @fill(gap, best)
     if @pins.get(at) is some(pin) { best = @add_pin(pin, best) }
     if best.is_empty() {
+      proof tidy.passes_every_pin(@show, @pins.get(at)?.beats.end else gap.end)
       fail Unfilled { beats: last_gap, is_certain: not @has_pruned }
     }
   }
@@ -186,18 +179,34 @@ fn Search.run(edit self) -> List<Shot> fails Unfilled {
 fn Search.add_pin(self, pin: Shot, best: [Ranked]) -> List<Ranked> {
   proved require @pins.has(pin)
   claim if are_sound(best, @show, pin.beats.start) { are_sound(result, @show, pin.beats.end) }
+  claim if are_sound(best, @show, pin.beats.start) and are_complete(best, @show, pin.beats.start) {
+    are_complete(result, @show, pin.beats.end)
+  }
 
   prove plans.is_allowed(@show, pin)
   angle =
     @angles.first_where(angle => angle.shot(pin.beats) == pin) else panic("a pin has no angle")
-  ready = best.filter(ranked => ranked.draft.is_ready_for(pin, @show))
-  best_first(ready.map(ranked => @extend(ranked.draft.value, @scored(angle, pin.beats))))
+  var pinned = List<Ranked>()
+  for at, ranked in best {
+    invariant if are_sound(best, @show, pin.beats.start) {
+      are_sound(pinned, @show, pin.beats.end) and go_on_to(pin, best[..at], pinned, @show)
+    }
+
+    if not ranked.draft.is_ready_for(pin, @show) { continue }
+    pinned.push(@extend(ranked.draft.value, @scored(angle, pin.beats)))
+  }
+
+  proof pin_is_enough(pin, best, pinned, @show)
+  best_first(pinned)
 }
 
 // Takes drafts that end where the gap starts, and returns ones that end where it ends. Both lists
 // have their best first.
 fn Search.fill(edit self, gap: Span, take entering: List<Ranked>) -> List<Ranked> {
   spec is_sound = are_sound(old entering, old @show, gap.start)
+  spec is_complete = is_sound
+    and are_complete(old entering, old @show, gap.start)
+    and (old @routes).are_complete(old @show)
   spec has_room_for_one_shot = is_sound
     and has_empty_draft(old entering)
     and old @pins.size == 0
@@ -206,6 +215,8 @@ fn Search.fill(edit self, gap: Span, take entering: List<Ranked>) -> List<Ranked
   proved require pins.is_gap(@show, gap)
   claim if is_sound { are_sound(result, @show, gap.end) }
   claim if has_room_for_one_shot { result.size > 0 }
+  claim if is_complete and not @has_pruned { are_complete(result, @show, gap.end) }
+  claim if old @has_pruned { @has_pruned }
 
   var best = entering, openings = @angles.map(_ => List<Opening>())
   for beat in gap.start..gap.end {
@@ -216,6 +227,10 @@ fn Search.fill(edit self, gap: Span, take entering: List<Ranked>) -> List<Ranked
     invariant if has_room_for_one_shot and beat == gap.start { has_empty_draft(best) }
     invariant if has_room_for_one_shot and beat > gap.start { openings[0].size > 0 }
     invariant if has_room_for_one_shot and beat == gap.end { best.size > 0 }
+    invariant if is_complete and not @has_pruned {
+      are_complete(best, @show, beat)
+        and every k, each in @angles { are_all_open(openings[k], @show, each, gap, beat) }
+    }
 
     var ended = List<Ranked>()
     for at, angle in @angles {
@@ -226,10 +241,22 @@ fn Search.fill(edit self, gap: Span, take entering: List<Ranked>) -> List<Ranked
         are_sound(ended, @show, beat + 1) and all_are_sound(openings, @show, @angles, gap)
       }
 
+      invariant if is_complete and not @has_pruned {
+        every k, each in @angles {
+          are_all_open(openings[k], @show, each, gap, beat + Int(k < at))
+        }
+      }
+
+      invariant if is_complete and not @has_pruned {
+        are_complete(best, @show, beat)
+          and every each in @angles[..at] { are_complete_for(each, ended, @show, beat + 1) }
+      }
+
       if gap.end - beat >= @show.min_shot { openings[at].append(@open(angle, beat, gap, best)) }
       ended.append(@close(angle, beat + 1, gap, edit openings[at]))
     }
 
+    proof angles_are_enough(@angles, ended, @show, beat + 1)
     best = best_first(ended)
   }
 
@@ -238,17 +265,31 @@ fn Search.fill(edit self, gap: Span, take entering: List<Ranked>) -> List<Ranked
 
 // Cuts to an angle from the best drafts in which its camera has had time to reposition.
 fn Search.open(edit self, angle: Angle, start: Size, gap: Span, best: [Ranked]) -> List<Opening> {
-  proved require gap.start <= start <= gap.end - @show.min_shot
+  proved require pins.is_gap(@show, gap) and gap.start <= start <= gap.end - @show.min_shot
   claim if start == gap.start and has_empty_draft(best) { result.size > 0 }
   claim if are_sound(best, @show, start) {
     every opening in result { opening.is_sound(@show, angle, gap) }
   }
 
+  claim if old @has_pruned { @has_pruned }
+  claim if are_sound(best, @show, start) and are_complete(best, @show, start) and not @has_pruned {
+    are_open_at(start, result, @show, angle)
+  }
+
+  proof tidy.last_steps(@show)
   shot = angle.shot(Span { start, end: start + @show.min_shot })
 
   // Many drafts leave the camera in the same place, and the crew's tool may be slow to answer.
   var fits_after = Map<Shot, Bool>(), opened = List<Opening>()
-  for ranked in best {
+  for at, ranked in best {
+    invariant if are_sound(best, @show, start) {
+      every done in best[..at] {
+        if may_cut_to(shot, done.draft.list(), @show, gap) {
+          has_opening(opened, done.draft.list(), start)
+        }
+      }
+    }
+
     invariant every latest, fits in fits_after {
       fits == rules.move_between(@show, latest, shot).fits()
     }
@@ -289,7 +330,7 @@ fn Search.close(
   gap: Span,
   edit openings: List<Opening>,
 ) -> List<Ranked> {
-  proved require pins.is_gap(@show, gap) and end <= gap.end
+  proved require pins.is_gap(@show, gap) and gap.start < end <= gap.end
   proved require angle.camera < @show.cameras.size
     and angle.framing < @show.cameras[angle.camera].framings.size
   claim every opening in openings { is_among(opening, old openings) }
@@ -303,6 +344,15 @@ fn Search.close(
     are_sound(result, @show, end)
   }
 
+  claim if old @has_pruned { @has_pruned }
+  claim @has_pruned or every opening in old openings { is_among(opening, openings) }
+  claim if @routes.are_complete(@show)
+      and are_all_open(old openings, @show, angle, gap, end)
+      and not @has_pruned {
+    are_complete_for(angle, result, @show, end)
+  }
+
+  proof tidy.last_steps(@show)
   ripe = @ripe_by_merit(angle, end, openings)
   if ripe.size > @breadth { @has_pruned = true }
   openings.retain(opening => end - opening.start < @show.min_shot)
@@ -348,6 +398,7 @@ fn Search.ripe_by_merit(self, angle: Angle, end: Size, openings: [Opening]) -> L
 fn Search.contenders(self, by_merit: [Opening], left: Span) -> List<Opening> {
   claim every opening in result { is_among(opening, by_merit) }
   claim if by_merit.size > 0 { result.size > 0 }
+  claim if by_merit.size <= @breadth { identical(result, by_merit) }
 
   var kept = List<Opening>(), rooms = List<Int>()
   for opening in by_merit {

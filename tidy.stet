@@ -50,15 +50,31 @@ pub proof fn passes_every_pin(show: Show, end: Size) {
   }
 }
 
-// A viable start is a shorter one and a shot that the search would let follow it.
-pub proof fn last_step(show: Show, start: List<Shot>) {
+// The start is a shorter one that's viable, and then a shot that the search would let follow it.
+pub spec fn has_good_last_step(show: Show, start: [Shot]) -> Bool {
+  last = start.last() else return true
+  earlier = start[..start.size - 1]
+  is_viable(show, earlier)
+    and end_of(earlier) == last.beats.start
+    and plans.can_air(show, last)
+    and plans.is_ready_after(show, earlier, last)
+    and not (earlier.last() is some(before) and is_needless_cut(show, before, last))
+}
+
+pub proof fn last_steps(show: Show) {
+  require mistakes.is_plannable(show)
+  claim every start: List<Shot> {
+    if is_viable(show, start) { has_good_last_step(show, start) }
+  } by {
+    if start.size > 0 { last_step(show, start) }
+  }
+}
+
+proof fn last_step(show: Show, start: List<Shot>) {
   require mistakes.is_plannable(show), is_viable(show, start), start.size > 0
+  claim has_good_last_step(show, start)
 
   (earlier, last) = (start[..start.size - 1], start[start.size - 1])
-  claim is_viable(show, earlier) and end_of(earlier) == last.beats.start
-  claim plans.can_air(show, last) and plans.is_ready_after(show, earlier, last)
-  claim if earlier.last() is some(before) { not is_needless_cut(show, before, last) }
-
   unfold is_viable(show, start)
   prove every shots: List<Shot> {
     if is_tidy_plan(show, shots) and start.is_prefix_of(shots) {
