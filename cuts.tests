@@ -86,3 +86,33 @@ test "a lone camera holds its pinned picture throughout, and the plan says so" {
     UnmetWish { kind: :visible_cut, subject: 2, beats: 3 },
   ]
 }
+
+fn message(refusal: NoPlan) -> Text { refusal.message() }
+
+test message {
+  :mistake(:no_beats)      => "the song has no beats"
+  :mistake(:beat_time(3))  => "beat time 3 is negative, or isn't later than the one before"
+  :mistake(:no_framings)   => "no camera has a framing"
+  :mistake(:line(3))       => "line 3 has an unknown singer, has no beats or runs past the song"
+  :mistake(:key_move(3))   => "key move 3 has no beats or runs past the song"
+  :mistake(:zero_min_shot) => "the minimum shot has to be at least one beat"
+  :conflict(:short_pin(3)) => "pin 3 is shorter than the minimum shot"
+}
+
+test "a message puts each number in its place" {
+  expect message(:mistake(:pin(3)))
+    == "pin 3 has an unknown camera or framing, has no beats or runs past the song"
+  expect message(:mistake(:framing(mistakes.FramingId { camera: 1, framing: 2 })))
+    == "framing 2 of camera 1 features an unknown member, or one twice"
+  expect message(:conflict(:overlap(pins.PinPair { earlier: 2, later: 1 })))
+    == "pins 2 and 1 overlap"
+  expect message(:conflict(:short_gap(span(4, 5))))
+    == "the minimum shot doesn't fit between beats 4 and 5"
+}
+
+test "a message only says that a gap can't be covered if that's certain" {
+  expect message(:unfilled(Unfilled { beats: span(4, 8), is_certain: true }))
+    == "the cameras can't reposition in time to cover the gap between beats 4 and 8"
+  expect message(:unfilled(Unfilled { beats: span(4, 8), is_certain: false }))
+    == "the search reached max_breadth without finding cameras to cover the gap between beats 4 and 8"
+}

@@ -1,0 +1,82 @@
+// The claims say nothing about a call that panics, so these try to make one panic.
+
+import /crew { Crew, MoveTime }
+import /cuts
+import /search { Effort }
+import /show { Camera, Framing, Show }
+import /studio { FakeCrew, duo, line, mina, shot, span, wide, yuna }
+import /wishes { Wishes }
+
+with Crew = FakeCrew {}
+
+const largest_size = 1 << 56
+
+fn busy_show() -> Show {
+  Show {
+    ..duo(12, 2),
+    lines: [line(mina, 0, 12), line(yuna, 11, 12)],
+    key_moves: [span(0, 12), span(0, 1)],
+    pins: [shot(0, wide, 4, 8)],
+  }
+}
+
+test "any wishes and any time to reframe get a plan" (wishes: Wishes, reframe_time: MoveTime) {
+  with Crew = FakeCrew { reframe_time } { expect cuts.plan(busy_show(), wishes) succeeds }
+}
+
+test "the smallest and largest wishes get a plan" {
+  weight: u16 = each(0, 65_535)
+  wishes = Wishes {
+    attention: each(0, largest_size),
+    longest_shot: each(0, largest_size),
+    singer_weight: weight,
+    key_move_weight: weight,
+    attention_weight: weight,
+    drag_weight: weight,
+    cut_weight: weight,
+  }
+
+  effort = Effort { breadth: each(1, largest_size), max_breadth: largest_size }
+  expect cuts.plan(busy_show(), wishes, effort) succeeds
+}
+
+test "the minimum may be the whole song, and no more" {
+  expect cuts.plan(Show { ..duo(12, 2), min_shot: 12 }, Wishes {}).shots.size == 1
+  too_long = Show { ..duo(12, 2), min_shot: each(13, largest_size) }
+  expect cuts.plan(too_long, Wishes {}) fails :conflict(:short_gap(_))
+}
+
+test "one beat, no members and idle cameras are enough for a plan" {
+  (idle, working) = (Camera { framings: [] }, Camera { framings: [Framing {}] })
+  show = Show { ..duo(1, 0), member_count: 0, min_shot: 1, cameras: [idle, working, idle] }
+  expect cuts.plan(show, Wishes {}).shots == [shot(1, 0, 0, 1)]
+}
+
+type Slip =
+  | beat_time(Duration)
+  | last_beat_time(Duration)
+  | line(Size, Size, Size)
+  | key_move(Size, Size)
+  | pin(Size, Size, Size, Size)
+  | feature(Size)
+  | min_shot(Size)
+
+test "a show with any one number slipped in is planned or refused" (slip: Slip) {
+  var show = busy_show()
+  match slip {
+    :beat_time(time) => show.beat_times[0] = time
+    :last_beat_time(time) => show.beat_times.push(time)
+    :line(member, start, end) => show.lines.push(line(member, start, end))
+    :key_move(start, end) => show.key_moves.push(span(start, end))
+    :pin(camera, framing, start, end) => show.pins.push(shot(camera, framing, start, end))
+    :feature(member) => show.cameras[1].framings[mina].features.push(member)
+    :min_shot(beats) => show.min_shot = beats
+  }
+
+  planned = cuts.plan(show, Wishes {}) catch refusal {
+    expect not refusal.message().is_empty()
+    return
+  }
+
+  expect planned.shots.has(show.pins[0])
+}
