@@ -89,6 +89,7 @@ pub fn Draft.shots(self) -> List<Shot> {
 
   var shots = List<Shot>(), rest = @history
   while rest is some(history) {
+    decreases listed(rest).size
     invariant listed(rest) + shots.reversed() == @list()
 
     shots.push(history.shot)

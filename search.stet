@@ -124,9 +124,12 @@ fn Search.run_widening(edit self, effort: Effort) -> List<Shot> fails Unfilled {
   }
 
   claim if pins.is_unconstrained(@show) { succeeds }
+  claim terminates
 
   @breadth = effort.breadth
   loop {
+    decreases effort.max_breadth - @breadth
+
     return @run() catch unfilled {
       if unfilled.is_certain or @breadth == effort.max_breadth { fail unfilled }
       @breadth = min(2 * @breadth, effort.max_breadth)
