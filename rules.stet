@@ -124,6 +124,8 @@ fn fills_song(show: Show, shots: [Shot]) -> Bool {
   proof if is_running_list(show, shots) { shots_are_in_order(show, shots) }
   var covered = 0
   for at, shot in shots {
+    invariant covered == if at == 0 { 0 } else { shots[at - 1].beats.end }
+    invariant every done in 1..at { shots[done - 1].beats.end == shots[done].beats.start }
     invariant every beat in 0..show.beat_count() {
       times_covered(shots[..at], beat) == if beat < covered { 1 } else { 0 }
     }
