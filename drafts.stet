@@ -64,7 +64,6 @@ pub fn Draft.is_ready_for(self, shot: Shot, show: Show) -> Bool {
     result == plans.is_ready_after(show, @list(), shot)
   }
 
-  proof if rules.is_running_list(show, @list()) { rules.shots_are_in_order(show, @list()) }
   latest = @latest[shot.camera] else return true
   rules.move_between(show, latest, shot).fits()
 }

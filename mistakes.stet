@@ -79,7 +79,6 @@ pub fn check(show: Show) fails Mistake {
     if time < 0s or (at > 0 and time <= show.beat_times[at - 1]) { fail :beat_time(at) }
   }
 
-  prove every at: Size { not Mistake.beat_time(at).is_true_of(show) }
   check_cameras(show)
   for at, line in show.lines {
     if line.member >= show.member_count or not show.has_beats(line.beats) { fail :line(at) }
@@ -94,7 +93,6 @@ pub fn check(show: Show) fails Mistake {
   }
 
   if show.min_shot == 0 { fail :zero_min_shot }
-  prove every mistake: Mistake { not mistake.is_true_of(show) } by { cases mistake }
 }
 
 fn check_cameras(show: Show) fails Mistake {

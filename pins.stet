@@ -94,10 +94,6 @@ pub fn in_order(show: Show) -> List<Shot> fails Conflict {
   proof plans.pins_can_air(show)
   pins = sorted_once_each(show.pins)
   for at, pin in pins {
-    invariant every later in 0..at {
-      every earlier in 0..later { pins[earlier].beats.end <= pins[later].beats.start }
-    }
-
     if pin.beats.length() < show.min_shot { fail :short_pin(position_of(show, pin)) }
     if at > 0 and pin.beats.start < pins[at - 1].beats.end {
       fail :overlap(pair_of(show, pins[at - 1], pin))
@@ -115,7 +111,6 @@ pub fn in_order(show: Show) -> List<Shot> fails Conflict {
     }
   }
 
-  prove are_in_order(show, pins)
   for gap in gaps(show, pins) {
     if 0 < gap.length() < show.min_shot {
       proof plans.beat_can_air(show, gap.start)

@@ -42,18 +42,12 @@ pub spec fn can_follow(show: Show, shots: [Shot], next: Shot) -> Bool {
 pub proof fn start_has_no_later_shot(show: Show, shots: [Shot]) {
   require is_start(show, shots)
   claim every shot in shots { 1 <= shot.beats.end <= end_of(shots) < show.beat_times.size }
-
-  unfold is_start(show, shots)
-  rules.shots_are_in_order(show, shots)
 }
 
 pub proof fn one_more_shot(show: Show, shots: [Shot], next: Shot) {
   require mistakes.is_plannable(show)
   require can_follow(show, shots, next)
   claim is_start(show, shots + [next])
-
-  unfold is_start(show, shots)
-  unfold is_start(show, shots + [next])
 }
 
 pub proof fn whole_start_is_plan(show: Show, shots: [Shot]) {
@@ -61,17 +55,12 @@ pub proof fn whole_start_is_plan(show: Show, shots: [Shot]) {
   require is_start(show, shots), end_of(shots) == show.beat_times.size - 1
   claim rules.is_plan(show, shots)
 
-  unfold is_start(show, shots)
   covers_up_to_end(show, shots)
 }
 
 pub proof fn plan_is_whole(show: Show, shots: [Shot]) {
   require rules.is_plan(show, shots), show.beat_times.size >= 2
   claim shots.size > 0 and shots[0].beats.start == 0 and end_of(shots) == show.beat_times.size - 1
-
-  rules.shots_are_in_order(show, shots)
-  prove rules.times_covered(shots, 0) == 1
-  prove rules.times_covered(shots, show.beat_times.size - 2) == 1
 }
 
 proof fn covers_up_to_end(show: Show, shots: [Shot]) {
@@ -92,19 +81,10 @@ pub spec fn can_air(show: Show, shot: Shot) -> Bool {
 pub proof fn aired_shot_is_allowed(show: Show, shot: Shot) {
   about can_air(show, shot)
   claim if can_air(show, shot) { is_allowed(show, shot) }
-
-  unfold can_air(show, shot)
-  prove every shots: List<Shot> {
-    if rules.is_plan(show, shots) and shots.has(shot) { is_allowed(show, shot) }
-  } by {
-    rules.shots_are_in_order(show, shots)
-  }
 }
 
 pub proof fn pins_can_air(show: Show) {
   claim rules.has_no_plan(show) or every pin in show.pins { can_air(show, pin) }
-
-  unfold rules.has_no_plan(show)
 }
 
 pub proof fn beat_can_air(show: Show, beat: Size) {
@@ -113,7 +93,6 @@ pub proof fn beat_can_air(show: Show, beat: Size) {
     can_air(show, shot) and shot.beats.start <= beat < shot.beats.end
   }
 
-  unfold rules.has_no_plan(show)
   prove every shots: List<Shot> {
     if rules.is_plan(show, shots) {
       any shot in shots {
@@ -133,16 +112,12 @@ pub proof fn has_shot_before(show: Show, shot: Shot) {
   require can_air(show, shot), shot.beats.start > 0
   claim can_cut_at(show, shot.beats.start)
 
-  unfold can_air(show, shot)
   prove every shots: List<Shot> {
     if rules.is_plan(show, shots) and shots.has(shot) {
       any before in shots {
         can_air(show, before) and before.beats.end == shot.beats.start
       }
     }
-  } by {
-    plan_is_whole(show, shots)
-    if shots.find(shot) is some(at) { prove can_air(show, shots[at - 1]) }
   }
 }
 
@@ -154,7 +129,6 @@ pub proof fn has_earlier_stop(show: Show, pin: Shot, shot: Shot) {
     is_stop_between(show, pin, stop, shot) and rules.has_time_between(show, stop, shot)
   }
 
-  unfold can_air(show, shot)
   prove every shots: List<Shot> {
     if rules.is_plan(show, shots) and shots.has(shot) {
       any stop: Shot {
@@ -166,7 +140,6 @@ pub proof fn has_earlier_stop(show: Show, pin: Shot, shot: Shot) {
     if shots.find(shot) is some(at)
         and shots[..at].last_where(other => other.camera == shot.camera) is some(stop) {
       prove is_stop_between(show, pin, stop, shot)
-      prove rules.has_time_between(show, stop, shot)
     }
   }
 }

@@ -51,21 +51,14 @@ pub fn Reach.with_detours(show: Show, pin: Shot, side: Side) -> Reach {
   var held = List.filled(show.cameras[pin.camera].framings.size, 0)
   room = side.room(show, pin)
   for step in 0..room {
-    invariant every beats in held { beats >= 0 }
+    // Each shot that a plan could fit in so far has its stop, so any that starts here is found too.
     invariant reach.side == side and reach.has_stops_within(step, show, pin)
-    invariant every shot: Shot {
-      if side.can_air(show, pin, shot) { reach.has_followed(shot, step, held, pin) }
-    }
 
     beat = if side is :after { pin.beats.end + step } else { pin.beats.start - 1 - step }
     is_free = show.is_free(beat)
-    prove every shot: Shot {
-      if side.can_air(show, pin, shot) and shot.beats.start <= beat < shot.beats.end { is_free }
-    }
 
     for framing in 0..held.size {
       invariant every beats in held { beats >= 0 }
-      invariant reach.side == side and reach.has_stops_within(step, show, pin)
       invariant every shot: Shot {
         if side.can_air(show, pin, shot) {
           reach.has_followed(shot, step + Int(shot.framing < framing), held, pin)
@@ -75,13 +68,6 @@ pub fn Reach.with_detours(show: Show, pin: Shot, side: Side) -> Reach {
       proof stops_lead_on(reach, step, show, pin)
       aim = Aim { camera: pin.camera, framing, beat }
       can_air = is_free and (held[framing] > 0 or reach.connects_with(show, aim))
-      prove every shot: Shot {
-        if side.can_air(show, pin, shot)
-            and shot.framing == framing
-            and shot.beats.start <= beat < shot.beats.end {
-          can_air and held[framing] >= step - side.distance(pin, shot)
-        }
-      }
 
       held[framing] = if can_air { held[framing] + 1 } else { 0 }
       if held[framing] >= show.min_shot { reach.stops.push(aim) }

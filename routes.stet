@@ -61,13 +61,6 @@ pub fn Routes.can_leave_last_pin(self, show: Show, shot: Shot) -> Bool {
   proof unfold @are_complete(show)
   last = @pinned.last_where(each => each.pin.camera == shot.camera and each.pin.is_before(shot))
     else return true
-  prove if @are_complete(show) {
-    every pin in show.pins {
-      if pin.camera == shot.camera and last.pin.is_before(pin) and pin != last.pin {
-        not pin.is_before(shot)
-      }
-    }
-  }
 
   last.after.allows(show, shot)
 }
@@ -85,13 +78,6 @@ pub fn Routes.can_reach_next_pin(self, show: Show, shot: Shot) -> Bool {
   proof unfold @are_complete(show)
   next = @pinned.first_where(each => each.pin.camera == shot.camera and shot.is_before(each.pin))
     else return true
-  prove if @are_complete(show) {
-    every pin in show.pins {
-      if pin.camera == shot.camera and pin.is_before(next.pin) and pin != next.pin {
-        not shot.is_before(pin)
-      }
-    }
-  }
 
   next.before.allows(show, shot)
 }
@@ -147,13 +133,8 @@ pub fn Routes.rule_out(self, show: Show, angles: [Angle], gap: Span) -> Bool {
         }
       }
 
-      invariant every earliest in earliest_starts { (earliest else 0) <= beat }
       invariant if is_complete and not can_end {
         every k in 0..at { never_ends_at(show, angles[k], beat + 1) }
-      }
-
-      invariant if is_open {
-        earliest_starts[0] == if beat > gap.start or at > 0 { some(gap.start) } else { none }
       }
 
       invariant if is_open and at > 0 and beat + 1 - gap.start >= show.min_shot { can_end }

@@ -121,11 +121,9 @@ fn fills_song(show: Show, shots: [Shot]) -> Bool {
     result
   }
 
-  proof if is_running_list(show, shots) { shots_are_in_order(show, shots) }
   var covered = 0
   for at, shot in shots {
     invariant covered == if at == 0 { 0 } else { shots[at - 1].beats.end }
-    invariant every done in 1..at { shots[done - 1].beats.end == shots[done].beats.start }
     invariant every beat in 0..show.beat_count() {
       times_covered(shots[..at], beat) == if beat < covered { 1 } else { 0 }
     }
@@ -158,7 +156,6 @@ fn is_ready_for(show: Show, shots: [Shot], at: Size) -> Bool {
 
   claim if is_running_list(show, shots) and lets_cameras_reposition(show, shots) { result }
 
-  proof if is_running_list(show, shots) { shots_are_in_order(show, shots) }
   shot = shots[at]
   previous = shots[..at].last_where(other => other.camera == shot.camera) else return true
   previous.beats.end <= shot.beats.start and move_between(show, previous, shot).fits()

@@ -48,8 +48,6 @@ spec fn has_angle(angles: [Angle], camera: Int, framing: Int) -> Bool {
 pub proof fn shot_has_angle(angles: [Angle], show: Show, shot: Shot) {
   require are_angles_of(angles, show), show.has_framing(shot)
   claim any angle in angles { angle.has(shot) }
-
-  prove has_angle(angles, shot.camera, shot.framing)
 }
 
 pub fn angles_of(show: Show, wishes: Wishes) -> List<Angle> {

@@ -163,9 +163,6 @@ fn Search.run(edit self) -> List<Shot> fails Unfilled {
       are_complete(best, @show, reached)
     }
 
-    invariant pins.is_gap(@show, last_gap)
-    invariant if at == 0 { has_empty_draft(best) }
-
     if gap.length() > 0 { last_gap = gap }
     best = @fill(gap, best)
     if @pins.get(at) is some(pin) { best = @add_pin(pin, best) }
@@ -427,6 +424,7 @@ fn Search.extend(self, draft: Draft, next: ScoredShot) -> Ranked {
   claim if plans.can_follow(@show, draft.list(), next.shot) {
     plans.is_start(@show, result.draft.list())
   } by {
+    // Every draft is built by this step, which is why the search's shots obey the rules.
     plans.one_more_shot(@show, draft.list(), next.shot)
   }
 

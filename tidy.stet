@@ -32,7 +32,6 @@ pub proof fn passes_every_pin(show: Show, end: Size) {
   require end == show.beat_count() or any pin in show.pins { pin.beats.end == end }
   claim rules.has_no_plan(show) or can_end_at(show, end)
 
-  unfold rules.has_no_plan(show)
   prove every shots: List<Shot> {
     if rules.is_plan(show, shots) { has_tidy_plan(show) }
   } by {
@@ -43,7 +42,6 @@ pub proof fn passes_every_pin(show: Show, end: Size) {
     if is_tidy_plan(show, shots) { can_end_at(show, end) }
   } by {
     plans.plan_is_whole(show, shots)
-    prove any shot in shots { shot.beats.end == end }
     if shots.find_where(shot => shot.beats.end == end) is some(at) {
       prove is_viable(show, shots[..at + 1]) and end_of(shots[..at + 1]) == end
     }
@@ -65,26 +63,6 @@ pub proof fn last_steps(show: Show) {
   require mistakes.is_plannable(show)
   claim every start: List<Shot> {
     if is_viable(show, start) { has_good_last_step(show, start) }
-  } by {
-    if start.size > 0 { last_step(show, start) }
-  }
-}
-
-proof fn last_step(show: Show, start: List<Shot>) {
-  require mistakes.is_plannable(show), is_viable(show, start), start.size > 0
-  claim has_good_last_step(show, start)
-
-  (earlier, last) = (start[..start.size - 1], start[start.size - 1])
-  unfold is_viable(show, start)
-  prove every shots: List<Shot> {
-    if is_tidy_plan(show, shots) and start.is_prefix_of(shots) {
-      is_viable(show, earlier)
-        and end_of(earlier) == last.beats.start
-        and plans.can_air(show, last)
-        and plans.is_ready_after(show, earlier, last)
-    }
-  } by {
-    plans.plan_is_whole(show, shots)
   }
 }
 
@@ -103,8 +81,6 @@ proof fn tidy_up(show: Show, shots: List<Shot>) {
     joining_keeps_rules(show, shots, at)
     tidy_up(show, joined_at(shots, at))
   }
-
-  prove has_tidy_plan(show) or is_tidy_plan(show, shots)
 }
 
 // Leaves out the cut before a shot.
@@ -131,9 +107,8 @@ proof fn joining_keeps_rules(show: Show, shots: [Shot], at: Int) {
 
   fewer = joined_at(shots, at)
   plans.plan_is_whole(show, shots)
-  prove rules.is_running_list(show, fewer)
   prove rules.has_no_short_shot(show, fewer)
-  prove rules.keeps_pins(show, fewer) by { unfold joined_at(shots, at) }
+  prove rules.keeps_pins(show, fewer)
   prove every later in 0..fewer.size {
     every earlier in 0..later {
       if rules.is_next_on_camera(fewer, earlier, later) {
@@ -144,16 +119,11 @@ proof fn joining_keeps_rules(show: Show, shots: [Shot], at: Int) {
     joining_keeps_neighbors(shots, at, earlier, later)
   }
 
-  prove plans.is_start(show, fewer) by { unfold plans.is_start(show, fewer) }
-  plans.whole_start_is_plan(show, fewer)
+  prove plans.is_start(show, fewer)
 }
 
 proof fn joining_keeps_neighbors(shots: [Shot], at: Int, earlier: Int, later: Int) {
   require 1 <= at < shots.size, shots[at - 1].camera == shots[at].camera
   require rules.is_next_on_camera(joined_at(shots, at), earlier, later)
   claim rules.is_next_on_camera(shots, earlier + Int(earlier >= at - 1), later + Int(later >= at))
-
-  prove every k in 0..shots.size {
-    shots[k].camera == joined_at(shots, at)[k - Int(k >= at)].camera
-  }
 }

@@ -123,8 +123,6 @@ pub fn Wishes.unmet_by(self, show: Show, shots: [Shot]) -> List<UnmetWish> {
   pictures = pictures_of(show, shots)
   var unmet = List<UnmetWish>()
   for at, kind in WishKind.all {
-    invariant @is_report_up_to(at, 0, unmet, show, shots)
-
     for subject in 0..kind.subject_count(show, shots) {
       invariant @is_report_up_to(at, subject, unmet, show, shots)
 
@@ -216,7 +214,6 @@ fn pictures_of(show: Show, shots: [Shot]) -> List<Framing?> {
 
     for beat in shot.beats.start..shot.beats.end {
       invariant pictures.size == beat
-      invariant every done, picture in pictures { picture == on_screen(show, shots, done) }
 
       is_blocked = Crew.view(show.models, shot.aim_at(beat)) is :blocked
       pictures.push(if is_blocked { none } else { show.framing_of(shot) })

@@ -97,7 +97,6 @@ proof fn angles_are_enough(angles: [Angle], best: [Ranked], show: Show, end: Int
       any angle in angles { angle.has(start[start.size - 1]) }
     }
   } by {
-    tidy.last_steps(show)
     scores.shot_has_angle(angles, show, start[start.size - 1])
   }
 }
@@ -117,9 +116,4 @@ proof fn pin_is_enough(pin: Shot, best: [Ranked], pinned: [Ranked], show: Show) 
   }
 
   tidy.last_steps(show)
-  prove every start: List<Shot> {
-    if tidy.is_viable(show, start) and plans.end_of(start) == pin.beats.end {
-      start.size > 0 and start == start[..start.size - 1] + [pin]
-    }
-  }
 }
