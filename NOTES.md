@@ -14,12 +14,14 @@
 2. No shot is shorter than the minimum.
 3. A camera is never put on air before it has had time to reposition.
 4. The director's pinned shots are kept, or there's no plan.
-5. An operator's cue card has all of that camera's shots, in order, and no others.
+5. An operator's cue card has all of that camera's shots, in order, and no others, with the time
+   that each move needs and the time that it has.
 6. The director is told of every wish that the plan doesn't meet.
+7. A refusal's reason is true, and a show that has a plan is never told for certain that it has none.
 
 ## Other rules
-- A plan in which every camera could go straight from each shot to its next pin is preferred, whatever
-  its score. Plans that need a detour through other shots are searched only if none of those is found.
+- A plan in which each camera could go straight from every shot to its next pin is preferred, even
+  to a better one. Detours through other shots are searched for only if no such plan is found.
 - With very tight pins, the search can reach `max_breadth` and miss a plan that exists. Its refusal
   then says that it isn't certain. A valid show with no pins always gets a plan, unless the song is
   shorter than the minimum shot.
