@@ -56,11 +56,12 @@ void time_plan(int beats, int members, int cameras) {
 }
 
 // These cameras often move more slowly than the dancers, so many of their pins need a detour.
+template <int slowness>
 struct SlowRehearsal : Rehearsal {
   using Rehearsal::Rehearsal;
 
   cuts::Time move_time(const cuts::Aim &from, const cuts::Aim &to) const override {
-    return 4 * Rehearsal::move_time(from, to);
+    return slowness * Rehearsal::move_time(from, to);
   }
 };
 
@@ -84,6 +85,40 @@ void keep_tight_pins(unsigned seed) {
   checked_plan(show, rehearsal);
 }
 
+// Cuts at random to cameras that are ready, with no help from the planner.
+std::vector<cuts::Shot> random_plan(const Rehearsal &rehearsal, std::mt19937 &random) {
+  const cuts::Show &show = rehearsal.show;
+  std::vector<cuts::Shot> shots;
+  std::map<int64_t, cuts::Aim> left_at;
+  for (int64_t beat = 0; beat + 1 < std::ssize(show.beat_times); beat += show.min_shot) {
+    const int64_t camera = random() % show.cameras.size();
+    const int64_t framing = random() % show.cameras[camera].framings.size();
+    const bool is_ready = !left_at.contains(camera) ||
+                          rehearsal.move_time(left_at[camera], {camera, framing, beat}) <=
+                              show.beat_times[beat] - show.beat_times[left_at[camera].beat + 1];
+    if (is_ready) shots.push_back({camera, framing, {beat, beat}});
+
+    cuts::Shot &on_air = shots.back();
+    on_air.beats.end += show.min_shot;
+    left_at[on_air.camera] = {on_air.camera, on_air.framing, on_air.beats.end - 1};
+  }
+
+  return shots;
+}
+
+// These pins aren't shots that the planner would choose, so its favorite drafts often miss them.
+void keep_random_pins(unsigned seed) {
+  std::mt19937 random(seed);
+  const SlowRehearsal<8> rehearsal(400, 4 + seed % 5, 2 + seed / 5 % 5);
+  cuts::Show show = rehearsal.show;
+  const unsigned percent_pinned = 10 + random() % 80;
+  for (const cuts::Shot &shot : random_plan(rehearsal, random)) {
+    if (random() % 100 < percent_pinned) show.pins.push_back(shot);
+  }
+
+  checked_plan(show, rehearsal);
+}
+
 }  // namespace
 
 int main(int count, char **arguments) {
@@ -94,10 +129,12 @@ int main(int count, char **arguments) {
   } else if (part == "tight_pins") {
     for (unsigned seed = 0; seed < 36; seed++) {
       keep_tight_pins<Rehearsal>(seed);
-      keep_tight_pins<SlowRehearsal>(seed);
+      keep_tight_pins<SlowRehearsal<4>>(seed);
     }
+  } else if (part == "slow_cameras") {
+    for (unsigned seed = 0; seed < 60; seed++) keep_random_pins(seed);
   } else {
-    std::fputs("usage: full_size long_songs | tight_pins\n", stderr);
+    std::fputs("usage: full_size long_songs | tight_pins | slow_cameras\n", stderr);
     return 2;
   }
 }
