@@ -3,7 +3,8 @@
 // It walks through the song a beat at a time. At each beat it cuts to every angle from the best
 // drafts in which that camera is ready, and then, for every angle, finds the best few drafts that
 // end with it. Keeping a few for each angle, and not just the best overall, leaves room for a
-// weaker shot that frees a camera for a better one.
+// weaker shot that frees a camera for a better one. Among those few, it prefers drafts that leave
+// the other cameras in different places.
 //
 // It runs twice. A quick sketch shows who'll be seen anyway, which guides the full search.
 
@@ -19,6 +20,7 @@ import ./rules
 import ./scores { Angle, Score }
 import ./show { Shot, Show, Span }
 import ./tidy
+import ./variety { Emphasis, Variety }
 import ./wishes { Wishes }
 
 // The breadth is how many drafts are kept for each angle at each beat, and the time that a search
@@ -48,6 +50,7 @@ type Search {
   angles: [Angle],
   outlook: Outlook,
   breadth: Size = 1,
+  emphasis: Emphasis = :places,
   // Whether the breadth has made it pass over any sequence.
   has_pruned: Bool = false,
 }
@@ -127,12 +130,14 @@ fn Search.run_widening(edit self, effort: Effort) -> List<Shot> fails Unfilled {
   claim terminates
 
   @breadth = effort.breadth
+  @emphasis = :places
   loop {
     decreases effort.max_breadth - @breadth
 
     return @run() catch unfilled {
       if unfilled.is_certain or @breadth == effort.max_breadth { fail unfilled }
       @breadth = min(2 * @breadth, effort.max_breadth)
+      @emphasis = @emphasis.other()
       continue
     }
   }
@@ -281,6 +286,7 @@ fn Search.open(edit self, angle: Angle, start: Size, gap: Span, best: [Ranked]) 
 
   // Many drafts leave the camera in the same place, and the crew's tool may be slow to answer.
   var fits_after = Map<Shot, Bool>(), opened = List<Opening>()
+  var others = Variety(angle.camera, @emphasis)
   for at, ranked in best {
     invariant if are_sound(best, @show, start) {
       every done in best[..at] {
@@ -310,14 +316,16 @@ fn Search.open(edit self, angle: Angle, start: Size, gap: Span, best: [Ranked]) 
       if not fits { continue }
     }
 
-    if opened.size == @breadth {
+    if others.new_count == @breadth {
       @has_pruned = true
       break
     }
 
-    opened.push(Opening { before: ranked.draft, start })
+    opened.insert(others.add(ranked.draft.value), Opening { before: ranked.draft, start })
   }
 
+  if opened.size > @breadth { @has_pruned = true }
+  opened.truncate(@breadth)
   opened
 }
 
@@ -353,7 +361,7 @@ fn Search.close(
   }
 
   proof tidy.last_steps(@show)
-  ripe = @ripe_by_merit(angle, end, openings)
+  ripe = @varied_first(angle, @ripe_by_merit(angle, end, openings))
   if ripe.size > @breadth { @has_pruned = true }
   openings.retain(opening => end - opening.start < @show.min_shot)
   openings.append(@contenders(ripe, Span { start: end, end: gap.end }))
@@ -393,15 +401,24 @@ fn Search.ripe_by_merit(self, angle: Angle, end: Size, openings: [Opening]) -> L
   ripe.map(((_, opening)) => opening)
 }
 
+fn Search.varied_first(self, angle: Angle, by_merit: [Opening]) -> List<Opening> {
+  claim every opening in result { is_among(opening, by_merit) }
+  claim every opening in by_merit { is_among(opening, result) }
+
+  var varied = List<Opening>(), others = Variety(angle.camera, @emphasis)
+  for opening in by_merit { varied.insert(others.add(opening.before.value), opening) }
+  varied
+}
+
 // Openings on one angle gain alike over the beats that are `left`, until they start to drag. So,
 // attention aside, one can only overtake a better one that will drag sooner.
-fn Search.contenders(self, by_merit: [Opening], left: Span) -> List<Opening> {
-  claim every opening in result { is_among(opening, by_merit) }
-  claim if by_merit.size > 0 { result.size > 0 }
-  claim if by_merit.size <= @breadth { identical(result, by_merit) }
+fn Search.contenders(self, ripe: [Opening], left: Span) -> List<Opening> {
+  claim every opening in result { is_among(opening, ripe) }
+  claim if ripe.size > 0 { result.size > 0 }
+  claim if ripe.size <= @breadth { identical(result, ripe) }
 
   var kept = List<Opening>(), rooms = List<Int>()
-  for opening in by_merit {
+  for opening in ripe {
     room = left.overlap(Span {
       start: opening.start,
       end: opening.start + min(@wishes.longest_shot, left.end),
