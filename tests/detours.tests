@@ -10,11 +10,12 @@ import /studio { duo, mina, shot }
 import /wishes { Wishes }
 
 // Each beat's aim, as the time that it takes to pan there from where the dancer began.
-type PanningCrew { aims: List<Duration> }
+type PanningCrew { aims: List<Duration>, blocked: List<Aim> = [] }
 
 PanningCrew is Crew {
   // Camera 0 has the worst picture, so only its pins could get it on air.
   fn view(self, _models: Models, aim: Aim) -> View {
+    if @blocked.has(aim) { return :blocked }
     :clear(if aim.camera == 0 { 0 } else { 100 })
   }
 
@@ -76,5 +77,13 @@ test "if two cameras need the same beats for their detours, the refusal names th
       beats: Span { start: 4, end: 6 },
       is_certain: true,
     })
+  }
+}
+
+test "a camera takes a detour to keep a blocked view off the air" {
+  pins = [close_up(1, 2, 4), close_up(0, 6, 8)]
+  blocked = [Aim { camera: 1, framing: mina, beat: 0 }]
+  with Crew = PanningCrew { aims: [0s, 0s, 0s, 0s, 0s, 5s, 5s, 5s], blocked } {
+    expect shots_for(8, 2, pins) == [close_up(0, 0, 2), pins[0], close_up(0, 4, 6), pins[1]]
   }
 }
