@@ -8,6 +8,7 @@ import /search { Effort }
 import /show { Camera, Framing, Line, Shot, Show, Span }
 import /studio
 import /wishes { UnmetWish, WishKind, Wishes }
+import ./refusals { JumpyCrew, has_detour, pinned_show }
 
 // Each framing is at some distance from the others, and drifts as the dancers move. An erratic crew
 // gives unrelated times instead, so that a detour may be quicker than a direct move.
@@ -95,9 +96,8 @@ fn may_follow(show: Show, shots: [Shot], next: Shot) -> Bool {
 // Lists every plan that obeys the rules and begins with these shots.
 fn all_plans(show: Show, shots: List<Shot>) -> List<List<Shot>> {
   start = shots.last()?.beats.end else 0
-  if start == show.beat_times.size - 1 {
-    return if show.pins.all(pin => shots.has(pin)) { [shots] } else { [] }
-  }
+  if show.pins.any(pin => pin.beats.start < start and not shots.has(pin)) { return [] }
+  if start == show.beat_times.size - 1 { return [shots] }
 
   var plans = List<List<Shot>>()
   for camera in 0..show.cameras.size {
@@ -197,6 +197,40 @@ test "a broad search finds the best plan, and refuses only if there's none" (see
     expect plans.has(planned.shots)
     expect badness(show, wishes, planned.shots) == least
   }
+}
+
+test "a broad search only airs a blocked view or a repeat if no detour would avoid it" {
+  set_time_limit(120s)
+  for seed in u32(0)..1_000 {
+    var rng = random.new(seed)
+    (show, wishes) = (pinned_show(seed), random_wishes(edit rng))
+    with Crew = JumpyCrew { seed } {
+      plans = all_plans(show, [])
+      least = plans.map(shots => badness(show, wishes, shots)).min() else continue
+      planned = cuts.plan(show, wishes, Effort { breadth: 100_000, max_breadth: 100_000 })
+      found = badness(show, wishes, planned.shots)
+      expect (found.0, found.1) == (least.0, least.1)
+      expect plans.all(shots => has_detour(show, shots) or found <= badness(show, wishes, shots))
+    }
+  }
+}
+
+test "more effort and a wish for attention never make a plan worse than the quickest" {
+  set_time_limit(120s)
+  var worse = List<u32>()
+  for seed in u32(0)..3_000 {
+    var rng = random.new(seed)
+    show = Show { ..random_show(edit rng, 40, 1 + rng.below(3)), pins: [] }
+    wishes = Wishes { ..random_wishes(edit rng), attention: 20 }
+    with Crew = RandomCrew { seed, is_erratic: true } {
+      quick = cuts.plan(show, Wishes { ..wishes, attention_weight: 0 }, Effort { breadth: 1 })
+      if badness(show, wishes, cuts.plan(show, wishes).shots) > badness(show, wishes, quick.shots) {
+        worse.push(seed)
+      }
+    }
+  }
+
+  expect worse == []
 }
 
 test "a narrow search is never wrongly certain that there's no plan" (seed: u32) {

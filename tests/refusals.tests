@@ -10,7 +10,7 @@ import /studio { duo, shot }
 import /wishes { Wishes }
 
 // A third of all moves are instant, so many detours are quicker than the direct move.
-type JumpyCrew { seed: u32 }
+pub data JumpyCrew { seed: u32 }
 
 fn JumpyCrew.roll(self, aims: [Aim], sides: Int) -> Int {
   var key = Int(@seed)
@@ -22,8 +22,11 @@ fn JumpyCrew.roll(self, aims: [Aim], sides: Int) -> Int {
   rng.below(sides)
 }
 
-JumpyCrew is Crew {
-  fn view(self, _models: Models, aim: Aim) -> View { :clear(@roll([aim], 101)) }
+pub JumpyCrew is Crew {
+  fn view(self, _models: Models, aim: Aim) -> View {
+    roll = @roll([aim], 120)
+    if roll > 100 { :blocked } else { :clear(roll) }
+  }
 
   fn move_time(self, _models: Models, from: Aim, to: Aim) -> MoveTime {
     if from.camera != to.camera or from.beat >= to.beat { panic("no camera makes this move") }
@@ -32,7 +35,7 @@ JumpyCrew is Crew {
 }
 
 // Cuts the song into shots that are long enough, and pins about half of them.
-fn pinned_show(seed: u32) -> Show {
+pub fn pinned_show(seed: u32) -> Show {
   var rng = random.new(seed)
   min_shot = 1 + rng.below(3)
   var show = Show { ..duo(0, 1 + rng.below(3)), min_shot }, start = 0
@@ -80,7 +83,7 @@ fn has_plan(show: Show, shots: List<Shot>) -> Bool {
 }
 
 // Whether a camera has a shot from which it couldn't go straight to its next pin.
-fn has_detour(show: Show, shots: [Shot]) -> Bool {
+pub fn has_detour(show: Show, shots: [Shot]) -> Bool {
   for at, from in shots {
     pin = shots[at + 1..].first_where(to => to.camera == from.camera and show.pins.has(to))
       else continue
