@@ -8,6 +8,8 @@
   the minimum get no plan.
 - **Where do the cameras start?** Each sets up its first shot before the song, so that shot needs no
   time to reposition.
+- **Is a detour worth looking for just to gain points?** No. With the demo's models at full size it
+  gained about 0.1%, for twice the time and up to 60 times the questions to the crew's tool.
 
 ## Rules that must always hold
 1. Every beat of the song is in exactly one shot.
@@ -20,8 +22,9 @@
 7. A refusal's reason is true, and a show that has a plan is never told for certain that it has none.
 
 ## Other rules
-- A plan in which each camera could go straight from every shot to its next pin is preferred, even
-  to a better one. Detours through other shots are searched for only if no such plan is found.
+- Plans in which each camera could go straight from every shot to its next pin are searched first.
+  Detours through other shots are searched if none is found, or if the one that's found has a repeat
+  or a blocked view that isn't pinned. The better plan wins.
 - With very tight pins, the search can reach `max_breadth` and miss a plan that exists. Its refusal
   then says that it isn't certain. A valid show with no pins always gets a plan, unless the song is
   shorter than the minimum shot.

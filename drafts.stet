@@ -83,6 +83,11 @@ pub fn Draft.merit_with(self, next: ScoredShot, show: Show, outlook: Outlook) ->
   @score_with(next).plus(Score { points: -cost })
 }
 
+// Says how good a draft of the whole song is.
+pub fn Draft.final_merit(self, wishes: Wishes) -> Score {
+  @score.plus(Score { points: -@owed.sum() * wishes.attention_weight })
+}
+
 pub fn Draft.shots(self) -> List<Shot> {
   claim result == @list()
 

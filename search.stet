@@ -79,13 +79,35 @@ pub fn best_shots(show: Show, wishes: Wishes, ordered_pins: [Shot], effort: Effo
   // Moving straight to and from each pin leads to far fewer dead ends, so that's tried first. But
   // only a search that allows detours can tell that there's no plan.
   direct = Routes.direct(ordered_pins)
+  var found: Frozen<Draft>? = none
   if ordered_pins.all(pin => direct.can_leave_last_pin(show, pin)) {
-    {
-      return best_along(direct, show, wishes, ordered_pins, angles, effort)
-    } catch _ {}
+    found = best_along(direct, show, wishes, ordered_pins, angles, effort) catch _ { none }
   }
 
-  best_along(Routes.with_detours(show, ordered_pins), show, wishes, ordered_pins, angles, effort)
+  if found is some(draft) and not is_worth_detours(show, wishes, draft.shots()) {
+    return draft.shots()
+  }
+
+  detours = Routes.with_detours(show, ordered_pins)
+  straight =
+    found else return best_along(detours, show, wishes, ordered_pins, angles, effort).shots()
+
+  // With a plan in hand, a dead end isn't worth a broader search.
+  narrow = Effort { ..effort, max_breadth: effort.breadth }
+  other = best_along(detours, show, wishes, ordered_pins, angles, narrow) catch _ { straight }
+  better(straight, other, wishes).shots()
+}
+
+// A search with detours can ask the crew's tool many times as many questions, and seldom gains many
+// points. So it only tries to improve on a plan that has had to use a last resort.
+fn is_worth_detours(show: Show, wishes: Wishes, shots: [Shot]) -> Bool {
+  proved require rules.is_running_list(show, shots) and rules.covers_every_beat_once(show, shots)
+
+  not show.pins.is_empty() and wishes.unmet_by(show, shots).any(wish => match wish.kind {
+    :clear_view => not show.pins.has(shots[wish.subject])
+    :visible_cut => true
+    :singer | :key_move | :attention | :pace => false
+  })
 }
 
 fn best_along(
@@ -95,10 +117,10 @@ fn best_along(
   ordered_pins: [Shot],
   angles: [Angle],
   effort: Effort,
-) -> List<Shot> fails Unfilled {
+) -> Frozen<Draft> fails Unfilled {
   proved require is_searchable(show, ordered_pins) and scores.are_angles_of(angles, show)
   proved require routes.pins() == ordered_pins
-  claim if succeeds { rules.is_plan(show, result) }
+  claim if succeeds { rules.is_plan(show, result.list()) }
   claim if fails Unfilled(unfilled) { pins.is_gap(show, unfilled.beats) }
   claim if routes.are_complete(show) and fails Unfilled(unfilled) and unfilled.is_certain {
     rules.has_no_plan(show)
@@ -113,14 +135,20 @@ fn best_along(
   carefree = Outlook(show, Wishes { ..wishes, attention_weight: 0 }, [])
   var search = Search { show, wishes, pins: ordered_pins, routes, angles, outlook: carefree }
   sketch = search.run_widening(Effort { ..effort, breadth: 1 })
-  search.outlook = Outlook(show, wishes, sketch)
+  search.outlook = Outlook(show, wishes, sketch.shots())
 
   // The sketch obeys every rule, so it will do if the wish for attention only leads to dead ends.
-  search.run_widening(effort) catch _ { sketch }
+  full = search.run_widening(effort) catch _ { return sketch }
+  better(full, sketch, wishes)
 }
 
-fn Search.run_widening(edit self, effort: Effort) -> List<Shot> fails Unfilled {
-  claim if succeeds { rules.is_plan(@show, result) }
+// Chooses between two drafts of the whole song. The first wins a tie.
+fn better(first: Frozen<Draft>, second: Frozen<Draft>, wishes: Wishes) -> Frozen<Draft> {
+  if second.final_merit(wishes) > first.final_merit(wishes) { second } else { first }
+}
+
+fn Search.run_widening(edit self, effort: Effort) -> Frozen<Draft> fails Unfilled {
+  claim if succeeds { rules.is_plan(@show, result.list()) }
   claim if fails Unfilled(unfilled) { pins.is_gap(@show, unfilled.beats) }
   claim if @routes.are_complete(@show) and fails Unfilled(unfilled) and unfilled.is_certain {
     rules.has_no_plan(@show)
@@ -143,8 +171,8 @@ fn Search.run_widening(edit self, effort: Effort) -> List<Shot> fails Unfilled {
   }
 }
 
-fn Search.run(edit self) -> List<Shot> fails Unfilled {
-  claim if succeeds { rules.is_plan(@show, result) }
+fn Search.run(edit self) -> Frozen<Draft> fails Unfilled {
+  claim if succeeds { rules.is_plan(@show, result.list()) }
   claim if fails Unfilled(unfilled) { pins.is_gap(@show, unfilled.beats) }
   claim if @routes.are_complete(@show) and fails Unfilled(unfilled) and unfilled.is_certain {
     rules.has_no_plan(@show)
@@ -178,7 +206,7 @@ fn Search.run(edit self) -> List<Shot> fails Unfilled {
   }
 
   proof plans.whole_start_is_plan(@show, best[0].draft.list())
-  best[0].draft.shots()
+  best[0].draft
 }
 
 fn Search.add_pin(self, pin: Shot, best: [Ranked]) -> List<Ranked> {
