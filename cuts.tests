@@ -31,6 +31,14 @@ test "no singer is left for a member who'll be seen later anyway" {
   expect plan(show, Wishes {}).unmet.is_empty()
 }
 
+test "a member whose pinned close-up is blocked gets attention elsewhere" {
+  pin = shot(2, yuna, 48, 64)
+  show = Show { ..duo(64, 3), lines: [line(mina, 0, 48)], pins: [pin] }
+  with Crew = FakeCrew { views: [(pin, :blocked)] } {
+    expect plan(show, Wishes {}).unmet.filter(wish => wish.kind is :attention) == []
+  }
+}
+
 test "the plan cuts away from a blocked view, even to a worthless one" {
   show = Show { ..duo(8, 2), lines: [line(mina, 0, 8)] }
   var crew = FakeCrew { views: [(shot(0, mina, 3, 5), :blocked)] }
