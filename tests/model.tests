@@ -264,3 +264,29 @@ test "the narrowest search obeys the rules and reports every miss, whatever the 
       == misses
   }
 }
+
+// A crew for which one camera's view is always blocked.
+type ScreenedCrew { others: RandomCrew, camera: Size }
+
+ScreenedCrew is Crew {
+  fn view(self, models: Models, aim: Aim) -> View {
+    if aim.camera == @camera { :blocked } else { @others.view(models, aim) }
+  }
+
+  fn move_time(self, models: Models, from: Aim, to: Aim) -> MoveTime {
+    @others.move_time(models, from, to)
+  }
+}
+
+test "whom a blocked picture would have featured makes no difference to the plan" (seed: u32) {
+  var rng = random.new(seed), show = random_show(edit rng, 40, 2)
+  (camera, start) = (show.cameras.size, 2 + rng.below(27))
+  show.cameras.push(Camera { framings: [Framing {}] })
+  show.pins = [Shot { camera, framing: 0, beats: Span { start, end: start + 10 } }]
+  wishes = Wishes { ..random_wishes(edit rng), attention: rng.below(30) }
+  with Crew = ScreenedCrew { others: RandomCrew { seed }, camera } {
+    of_nobody = cuts.plan(show, wishes)
+    show.cameras[camera].framings[0] = Framing { features: [0, 1, 2], is_wide: true }
+    expect cuts.plan(show, wishes) == of_nobody
+  }
+}
