@@ -1,6 +1,7 @@
 // Estimates what the attention that a draft still owes will cost by the end of the song. Without
 // this, a search would cut away from the first singer to members whose own lines are still to come.
 
+import ./crew { Crew }
 import ./show { Shot, Show }
 import ./wishes { Wishes }
 
@@ -20,6 +21,7 @@ pub fn Outlook.new(show: Show, wishes: Wishes, sketch: [Shot]) -> Outlook {
   for shot in reverse sketch {
     for beat in reverse shot.beats.start..shot.beats.end {
       coming[beat] = coming[beat + 1]
+      if Crew.view(show.models, shot.aim_at(beat)) is :blocked { continue }
       for member in show.framing_of(shot).features { coming[beat][member] += 1 }
     }
   }

@@ -1,5 +1,5 @@
-// Scores shots. The crew's tool is asked about each view once, and any shot's score is then the
-// difference between two running totals.
+// Scores shots. Each view is looked up once here, and any shot's score is then the difference
+// between two running totals.
 
 import ./crew { Aim, Crew }
 import ./show { Framing, Shot, Show, Span }
