@@ -34,6 +34,11 @@ fn shots_for(beats: Size, cameras: Size, pins: [Shot]) -> List<Shot> {
   cuts.plan(show, Wishes {}).shots
 }
 
+fn refusal_for(beats: Size, cameras: Size, pins: [Shot]) -> Text? {
+  _ = shots_for(beats, cameras, pins) catch refusal { return refusal.message() }
+  none
+}
+
 const ends = [close_up(0, 0, 2), close_up(0, 6, 8)]
 
 test "a camera that can't move between its pins in time follows the dancer on air" {
@@ -85,5 +90,28 @@ test "a camera takes a detour to keep a blocked view off the air" {
   blocked = [Aim { camera: 1, framing: mina, beat: 0 }]
   with Crew = PanningCrew { aims: [0s, 0s, 0s, 0s, 0s, 5s, 5s, 5s], blocked } {
     expect shots_for(8, 2, pins) == [close_up(0, 0, 2), pins[0], close_up(0, 4, 6), pins[1]]
+  }
+}
+
+test "a refusal doesn't blame a gap that's easy to cover" {
+  // Cameras 0 and 1 both need beats 4 to 6 for a detour. Camera 2 could cover beats 8 to 10.
+  pins = [
+    close_up(0, 0, 2),
+    close_up(1, 2, 4),
+    close_up(2, 6, 8),
+    close_up(0, 10, 12),
+    close_up(1, 12, 14),
+  ]
+  with Crew = PanningCrew { aims: List.filled_by(14, beat => if beat < 5 { 0s } else { 9s }) } {
+    expect refusal_for(14, 3, pins)
+      == "the cameras can't reposition in time for every pin, because of the gap between beats 8 and 10 or an earlier one"
+  }
+}
+
+test "a refusal gives no time for a move that can't be made at all" {
+  // This is the longest Duration, which is what Time::max() becomes.
+  endless = Duration.from_seconds(Int.max_value())
+  with Crew = PanningCrew { aims: List.filled_by(8, beat => if beat < 2 { 0s } else { endless }) } {
+    expect refusal_for(8, 2, ends) == "the camera can't get from pin 0 to pin 1 at all"
   }
 }
