@@ -14,6 +14,9 @@ pub type View = blocked | clear(Quality)
 
 pub type MoveTime = Duration where it >= 0s
 
+// The time for a move that can't be made. It's the longest Duration, and no song has room for it.
+export const impossible_move: Duration = (1 << 60) * 1us
+
 pub port Crew {
   // How well a camera can frame a moment.
   view(models: Models, aim: Aim) pure -> View

@@ -118,9 +118,10 @@ test "a message puts each number in its place" {
     == "the minimum shot doesn't fit between beats 4 and 5"
 }
 
-test "a message only says that a gap can't be covered if that's certain" {
+test "a message only says that the pins can't be kept if that's certain" {
   expect message(:unfilled(Unfilled { beats: span(4, 8), is_certain: true }))
-    == "the cameras can't reposition in time to cover the gap between beats 4 and 8"
+    == "the cameras can't reposition in time for every pin, "
+      + "because of the gap between beats 4 and 8 or an earlier one"
   expect message(:unfilled(Unfilled { beats: span(4, 8), is_certain: false }))
     == "the search reached max_breadth without finding cameras to cover the gap between beats 4 and 8"
 }

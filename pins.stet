@@ -26,6 +26,8 @@ Conflict is Shown {
       :short_pin(at) => "pin {at} is shorter than the minimum shot"
       :overlap(pins) => "pins {pins.earlier} and {pins.later} overlap"
       :short_gap(gap) => "the minimum shot doesn't fit between beats {gap.start} and {gap.end}"
+      :rushed(RushedMove { pins, move }) if move.needed == crew.impossible_move =>
+        "the camera can't get from pin {pins.earlier} to pin {pins.later} at all"
       :rushed(RushedMove { pins, move }) =>
         "the camera needs {move.needed} to get from pin {pins.earlier} to pin {pins.later}, "
           + "but has {move.available}"

@@ -28,6 +28,7 @@ import ./wishes { Wishes }
 pub data Effort { breadth: Size = 8, max_breadth: Size = 128 } where 1 <= breadth <= max_breadth
 
 // No sequence of shots was found for these beats, which lie between pins or the ends of the song.
+// They're where the search ran out, and the cause may lie earlier.
 pub data Unfilled {
   beats: Span,
   // Whether there's known to be no plan. If not, a higher `max_breadth` might find one.
@@ -37,7 +38,10 @@ pub data Unfilled {
 Unfilled is Shown {
   fn text(self) -> Text {
     gap = "the gap between beats {@beats.start} and {@beats.end}"
-    if @is_certain { return "the cameras can't reposition in time to cover {gap}" }
+    if @is_certain {
+      return "the cameras can't reposition in time for every pin, because of {gap} or an earlier one"
+    }
+
     "the search reached max_breadth without finding cameras to cover {gap}"
   }
 }

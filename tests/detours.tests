@@ -104,7 +104,8 @@ test "a refusal doesn't blame a gap that's easy to cover" {
   ]
   with Crew = PanningCrew { aims: List.filled_by(14, beat => if beat < 5 { 0s } else { 9s }) } {
     expect refusal_for(14, 3, pins)
-      == "the cameras can't reposition in time for every pin, because of the gap between beats 8 and 10 or an earlier one"
+      == "the cameras can't reposition in time for every pin, "
+        + "because of the gap between beats 8 and 10 or an earlier one"
   }
 }
 

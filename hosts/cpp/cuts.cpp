@@ -13,7 +13,7 @@ cuts_View cuts_Crew_view(cuts_Models models, const cuts_Aim *aim) {
 
 cuts_Duration cuts_Crew_move_time(cuts_Models models, const cuts_Aim *from, const cuts_Aim *to) {
   // The library's longest time stands for any longer one, since no song has room for either.
-  constexpr cuts::Time never{int64_t{1} << 60};
+  constexpr cuts::Time never{cuts_impossible_move};
   return std::min(static_cast<const cuts::Crew *>(models)->move_time(*from, *to), never).count();
 }
 

@@ -96,7 +96,8 @@ void a_refusal_has_a_reason_and_a_message() {
   show.pins = {{0, 0, {0, 4}}, {1, 1, {8, 12}}};
   refusal = thrown<cuts::NoPlan>(show, slow);
   CHECK(refusal && std::string(refusal->what()) ==
-                       "the cameras can't reposition in time to cover the gap between beats 4 and 8");
+                       "the cameras can't reposition in time for every pin, "
+                       "because of the gap between beats 4 and 8 or an earlier one");
 
   refusal = thrown<cuts::NoPlan>(cuts::Show(), FakeCrew());
   CHECK(refusal && std::string(refusal->what()) == "the song has no beats");
@@ -108,6 +109,11 @@ void a_move_can_be_impossible() {
 
   // The singer's camera could never come back after the key move, so it stays on air.
   CHECK(same(cuts::plan(solo(), stuck).shots[0], {0, 0, {0, 12}}));
+
+  cuts::Show show = solo();
+  show.pins = {{0, 0, {0, 4}}, {0, 0, {8, 12}}};
+  const auto refusal = thrown<cuts::NoPlan>(show, stuck);
+  CHECK(refusal && std::string(refusal->what()) == "the camera can't get from pin 0 to pin 1 at all");
 }
 
 void a_number_out_of_range_is_an_exception() {
