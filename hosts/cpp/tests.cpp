@@ -159,6 +159,10 @@ void a_crew_that_changes_its_answers_gets_no_plan() {
   fickle.steady_for = steady.asked - 2;
   const auto error = thrown<std::logic_error>(solo(), fickle);
   CHECK(error && std::string(error->what()).find("the plan breaks a rule") != std::string::npos);
+
+  Fickle at_the_card;
+  at_the_card.steady_for = steady.asked - 1;
+  CHECK(thrown<std::logic_error>(solo(), at_the_card).has_value());
 }
 
 void threads_plan_different_shows_at_once() {
