@@ -163,6 +163,20 @@ void a_crew_that_changes_its_answers_gets_no_plan() {
   Fickle at_the_card;
   at_the_card.steady_for = steady.asked - 1;
   CHECK(thrown<std::logic_error>(solo(), at_the_card).has_value());
+
+  // Whenever the answers change, no card that comes back is rushed.
+  for (int questions = 0; questions <= steady.asked; questions++) {
+    Fickle crew;
+    crew.steady_for = questions;
+    try {
+      const cuts::Plan plan = cuts::plan(solo(), crew);
+      for (const cuts::CueCard &card : plan.cards) {
+        for (const cuts::Cue &cue : card) CHECK(!cue.move || cue.move->needed <= cue.move->available);
+      }
+    } catch (const std::logic_error &stop) {
+      CHECK(std::string(stop.what()).find("the plan breaks a rule") != std::string::npos);
+    }
+  }
 }
 
 void threads_plan_different_shows_at_once() {
