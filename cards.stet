@@ -62,6 +62,12 @@ pub spec fn is_never_rushed(card: CueCard) -> Bool {
   }
 }
 
+pub fn CueCard.is_rushed(self) -> Bool {
+  claim result == not is_never_rushed(self)
+
+  @cues.any(cue => cue.move is some(move) and not move.fits())
+}
+
 pub fn for_each_camera(show: Show, shots: [Shot]) -> List<CueCard> {
   claim result.size == show.cameras.size
   claim every camera, card in result { is_card_for(card, camera, show, shots) }

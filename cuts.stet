@@ -70,7 +70,11 @@ export fn plan(show: Show, wishes: Wishes, effort: Effort = Effort {}) -> Plan f
   ordered_pins = pins.in_order(show) catch conflict { fail :conflict(conflict) }
   shots = search.best_shots(show, wishes, ordered_pins, effort) catch gap { fail :unfilled(gap) }
   if not rules.are_obeyed(show, shots) { stop_at_broken_rule() }
-  Plan { shots, cards: cards.for_each_camera(show, shots), unmet: wishes.unmet_by(show, shots) }
+
+  // The cards ask about each move again.
+  cue_cards = cards.for_each_camera(show, shots)
+  if cue_cards.any(card => card.is_rushed()) { stop_at_broken_rule() }
+  Plan { shots, cards: cue_cards, unmet: wishes.unmet_by(show, shots) }
 }
 
 fn stop_at_broken_rule() -> never {
