@@ -62,6 +62,7 @@ export fn plan(show: Show, wishes: Wishes, effort: Effort = Effort {}) -> Plan f
   claim if fails :unfilled(unfilled) and unfilled.is_certain { rules.has_no_plan(show) }
 
   claim if mistakes.has_none(show) and pins.is_unconstrained(show) { succeeds }
+  claim terminates
 
   // The search's own shots obey the rules. They're checked in case the crew's answers change.
   claim stop_at_broken_rule never called

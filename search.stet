@@ -158,6 +158,11 @@ fn Search.run_widening(edit self, effort: Effort) -> Frozen<Draft> fails Unfille
     rules.has_no_plan(@show)
   }
 
+  // It only gives up without being certain once the greatest breadth has proved too narrow.
+  claim if fails Unfilled(unfilled) and not unfilled.is_certain {
+    @breadth == effort.max_breadth and @has_pruned
+  }
+
   claim if pins.is_unconstrained(@show) { succeeds }
   claim terminates
 
