@@ -28,6 +28,7 @@ struct Wishes : cuts_Wishes {
   Wishes() : cuts_Wishes(cuts_default_wishes()) {}
 };
 
+// If you raise `breadth` above `max_breadth`, raise that too.
 struct Effort : cuts_Effort {
   Effort() : cuts_Effort(cuts_default_effort()) {}
 };
