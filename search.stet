@@ -448,7 +448,8 @@ fn Search.varied_first(self, angle: Angle, by_merit: [Opening]) -> List<Opening>
 }
 
 // Openings on one angle gain alike over the beats that are `left`, until they start to drag. So,
-// attention aside, one can only overtake a better one that will drag sooner.
+// attention aside, one can only overtake another that will drag sooner. The ripe ones are in order
+// of preference, which puts variety before merit.
 fn Search.contenders(self, ripe: [Opening], left: Span) -> List<Opening> {
   claim every opening in result { is_among(opening, ripe) }
   claim if ripe.size > 0 { result.size > 0 }
