@@ -1,19 +1,11 @@
 # Notes
 
 ## Open questions about the spec
-- **May a blocked view go on air?** It isn't among the spec's hard rules, and a live show needs a
-  plan. So it's a last resort, which outweighs every wish and is always reported. The search can
-  still miss a plan that avoids it.
-- **Is the minimum in beats or in seconds?** It's in beats. Repositioning is in real time.
-- **May a pinned shot be lengthened?** No. It's kept exactly, so pins that leave a gap shorter than
-  the minimum get no plan.
-- **Where do the cameras start?** Each sets up its first shot before the song, so that shot needs no
-  time to reposition.
-- **May a show that has a plan be refused?** The spec allows it, and it's rare. With tight pins and
-  slow cameras, the search gives up at `max_breadth` and says that it isn't certain. The alternative
-  is an exhaustive search, with no useful limit on its time.
-- **Is a detour worth looking for just to gain points?** No. With the demo's models at full size it
-  gained about 0.1%, for twice the time and up to 60 times the questions to the crew's tool.
+- **What about the card of a camera that has left the show?** Only the show's cameras are listed to
+  reprint, as the ticket says, so its operator has to be told from the dropped shots. A camera that's
+  kept with no framings does get an empty card. That's also the way to remove one from the middle,
+  since cameras and framings are known only by their positions.
+- **Is an earlier shot with no beats a mistake, or just too short?** A mistake, as no plan had one.
 
 ## Rules that must always hold
 1. Every beat of the song is in exactly one shot.
@@ -24,8 +16,25 @@
    that each move needs and the time that it has.
 6. The director is told of every wish that the plan doesn't meet.
 7. A refusal's reason is true, and a show that has a plan is never told for certain that it has none.
+8. A revision obeys every rule that a plan does.
+9. Over any chain of revisions, a label never passes to another camera or framing, and a retired
+   label never returns.
+10. The changes turn the earlier list into the revised one exactly, and nobody is left holding an
+    outdated card.
 
 ## Other rules
+The owner has settled these:
+- A blocked view may go on air as a last resort. It outweighs every wish and is always reported. The
+  search can still miss a plan that avoids it.
+- The minimum is in beats. Repositioning is in real time.
+- A pinned shot is never lengthened, so pins that leave a gap shorter than the minimum get no plan.
+- Each camera sets up its first shot before the song, so that shot needs no time to reposition.
+- A show that has a plan may be refused, rarely. With tight pins and slow cameras, the search gives
+  up at `max_breadth` and says that it isn't certain.
+- Detours aren't searched just to gain points.
+- A `breadth` above `max_breadth` is an error.
+
+Planning:
 - Plans in which each camera could go straight from every shot to its next pin are searched first.
   Detours through other shots are searched if none is found, or if the one that's found has a repeat
   or a blocked view that isn't pinned. The better plan wins.
@@ -37,3 +46,28 @@
 - A pinned shot is never reported as too long, but is reported if it's blocked.
 - The same shot pinned twice is one pin.
 - The same show, wishes, effort and answers always give the same plan.
+
+Revising:
+- A beat is changed if its camera or framing differs from the earlier plan's, unless it's opened. A
+  revision prefers the fewest blocked beats, then repeats, then changed beats, then the most points.
+- At any effort, an earlier list that still obeys the hard rules is never refused, and the revision
+  is no worse in that order. If nothing is opened, that very list comes back, unless the revision
+  has fewer blocked beats, or as many and fewer repeats.
+- Valid input is refused only if planning afresh would be, and for the same reason. If the search
+  for a revision finds nothing and the earlier list can't stay, the shots are planned afresh.
+- Detours are also searched if a beat that isn't pinned would change.
+- A label is a number with no leading zero, and perhaps capital letters. In a first plan it's the
+  shot's position.
+- In order, each shot of a revision inherits the label of the earliest earlier shot that has its
+  camera and framing, shares a beat with it and hasn't passed its label on. Any other shot is new. It
+  takes the number in the label before it (0 if it's first), with the first of A to Z, AA, AB and so
+  on that gives a label which isn't in the earlier plan, retired or already given.
+- Labels that nobody inherits are retired. A plan carries all of them, in the order that they retired.
+- The changes are the new, dropped and retimed shots, by first beat (the new one, unless dropped),
+  with dropped shots first in a tie.
+- A camera's card is to be reprinted just if it differs from the earlier one in anything but
+  positions. A missing earlier card counts as empty, and earlier cards are never trusted.
+- These are mistakes: an earlier list that doesn't cover the song's beats exactly once, in order; a
+  label that's missing, has no shot, is malformed or occurs twice, counting retired ones; and an opened
+  span that's empty or runs past the song. An earlier shot that's now too short, or whose camera or
+  framing has gone, is no mistake. Opened spans may overlap, and come in any order.
