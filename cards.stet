@@ -7,6 +7,7 @@ import ./show { Shot, Show }
 pub data Cue {
   // The shot's position in the running list.
   number: Size,
+  label: Text,
   shot: Shot,
   on_air: Duration,
   off_air: Duration,
@@ -17,9 +18,18 @@ pub data Cue {
 
 pub data CueCard { cues: List<Cue> }
 
-// The card has all of this camera's shots and no others, in order, each with its number and times.
-pub spec fn is_card_for(card: CueCard, camera: Int, show: Show, shots: [Shot]) -> Bool {
-  (every cue in card.cues { cue.shot.camera == camera and is_true_to(cue, show, shots) })
+// The card has all of this camera's shots and no others, in order, each with its number, label and
+// times.
+pub spec fn is_card_for(
+  card: CueCard,
+  camera: Int,
+  show: Show,
+  shots: [Shot],
+  labels: [Text],
+) -> Bool {
+  (every cue in card.cues {
+    cue.shot.camera == camera and is_true_to(cue, show, shots, labels)
+  })
     and (every at in 1..card.cues.size { card.cues[at - 1].number < card.cues[at].number })
     and every number, shot in shots {
       if shot.camera == camera {
@@ -28,8 +38,9 @@ pub spec fn is_card_for(card: CueCard, camera: Int, show: Show, shots: [Shot]) -
     }
 }
 
-spec fn is_true_to(cue: Cue, show: Show, shots: [Shot]) -> Bool {
+spec fn is_true_to(cue: Cue, show: Show, shots: [Shot], labels: [Text]) -> Bool {
   shots.get(cue.number) == cue.shot
+    and labels.get(cue.number) == cue.label
     and show.beat_times.get(cue.shot.beats.start) == cue.on_air
     and show.beat_times.get(cue.shot.beats.end) == cue.off_air
 }
@@ -68,19 +79,19 @@ pub fn CueCard.is_rushed(self) -> Bool {
   @cues.any(cue => cue.move is some(move) and not move.fits())
 }
 
-pub fn for_each_camera(show: Show, shots: [Shot]) -> List<CueCard> {
+pub fn for_each_camera(show: Show, shots: [Shot], labels: [Text]) -> List<CueCard> {
   claim result.size == show.cameras.size
-  claim every camera, card in result { is_card_for(card, camera, show, shots) }
+  claim every camera, card in result { is_card_for(card, camera, show, shots, labels) }
   claim every card in result { has_true_moves(card, show) }
   claim if rules.lets_cameras_reposition(show, shots) {
     every card in result { is_never_rushed(card) }
   }
 
-  List.filled_by(show.cameras.size, camera => card_for(camera, show, shots))
+  List.filled_by(show.cameras.size, camera => card_for(camera, show, shots, labels))
 }
 
-fn card_for(camera: Int, show: Show, shots: [Shot]) -> CueCard {
-  claim is_card_for(result, camera, show, shots)
+fn card_for(camera: Int, show: Show, shots: [Shot], labels: [Text]) -> CueCard {
+  claim is_card_for(result, camera, show, shots, labels)
   claim has_true_moves(result, show)
   claim if rules.lets_cameras_reposition(show, shots) { is_never_rushed(result) }
 
@@ -89,7 +100,7 @@ fn card_for(camera: Int, show: Show, shots: [Shot]) -> CueCard {
     if shot.camera != camera { continue }
     move = cues.last().map(previous => rules.move_between(show, previous.shot, shot))
     (on_air, off_air) = (show.beat_times[shot.beats.start], show.beat_times[shot.beats.end])
-    cues.push(Cue { number, shot, on_air, off_air, move })
+    cues.push(Cue { number, label: labels[number], shot, on_air, off_air, move })
   }
 
   CueCard { cues }

@@ -11,18 +11,21 @@ const shots = [
   shot(0, yuna, 10, 12),
 ]
 
-test "a card gives each shot's number and times" {
-  cues = for_each_camera(duo(12, 3), shots)[2].cues
+const labels: List<Text> = ["0", "0A", "1", "2", "4"]
+
+test "a card gives each shot's number, label and times" {
+  cues = for_each_camera(duo(12, 3), shots, labels)[2].cues
   expect cues.map(cue => Int(cue.number)) == [1, 3]
-  expect cues[0] == Cue { number: 1, shot: shots[1], on_air: 1s, off_air: 2.5s, move: none }
+  expect cues[0]
+    == Cue { number: 1, label: "0A", shot: shots[1], on_air: 1s, off_air: 2.5s, move: none }
 }
 
 test "each move starts from the camera's latest shot" {
-  cues = for_each_camera(duo(12, 3), shots)[0].cues
+  cues = for_each_camera(duo(12, 3), shots, labels)[0].cues
   expect cues[1].move == Move { needed: 1s, available: 1.5s }
   expect cues[2].move == Move { needed: 0s, available: 1s }
 }
 
 test "a camera that's never on air has an empty card" {
-  expect for_each_camera(duo(12, 3), shots)[1].cues.is_empty()
+  expect for_each_camera(duo(12, 3), shots, labels)[1].cues.is_empty()
 }

@@ -1,20 +1,14 @@
 // Plans a performance's camera shots on musical beats.
 
-import ./cards { CueCard }
+import ./cards
+import ./labels
 import ./mistakes { Mistake }
+import ./paperwork { Plan }
 import ./pins { Conflict }
 import ./rules
 import ./search { Effort, Unfilled }
 import ./show { Shot, Show }
 import ./wishes { UnmetWish, Wishes }
-
-pub data Plan {
-  // The running list.
-  shots: List<Shot>,
-  // A card for each camera.
-  cards: List<CueCard>,
-  unmet: List<UnmetWish>,
-}
 
 pub type NoPlan = mistake(Mistake) | conflict(Conflict) | unfilled(Unfilled)
 
@@ -43,8 +37,9 @@ export fn plan(show: Show, wishes: Wishes, effort: Effort = Effort {}) -> Plan f
   claim if succeeds { rules.lets_cameras_reposition(show, result.shots) }
   claim if succeeds { rules.keeps_pins(show, result.shots) }
   claim if succeeds {
-    result.cards.size == show.cameras.size
-      and every camera, card in result.cards { cards.is_card_for(card, camera, show, result.shots) }
+    result.cards.size == show.cameras.size and every camera, card in result.cards {
+      cards.is_card_for(card, camera, show, result.shots, result.labels)
+    }
   }
 
   claim if succeeds {
@@ -70,12 +65,24 @@ export fn plan(show: Show, wishes: Wishes, effort: Effort = Effort {}) -> Plan f
   mistakes.check(show) catch mistake { fail :mistake(mistake) }
   ordered_pins = pins.in_order(show) catch conflict { fail :conflict(conflict) }
   shots = search.best_shots(show, wishes, ordered_pins, effort) catch gap { fail :unfilled(gap) }
+  write_up(show, wishes, shots, labels.by_position(shots.size), [])
+}
+
+// Checks the shots, and adds the rest of the paperwork.
+fn write_up(
+  show: Show,
+  wishes: Wishes,
+  take shots: List<Shot>,
+  take shot_labels: List<Text>,
+  take retired: List<Text>,
+) -> Plan {
   if not rules.are_obeyed(show, shots) { stop_at_broken_rule() }
 
   // The cards ask about each move again.
-  cue_cards = cards.for_each_camera(show, shots)
+  cue_cards = cards.for_each_camera(show, shots, shot_labels)
   if cue_cards.any(card => card.is_rushed()) { stop_at_broken_rule() }
-  Plan { shots, cards: cue_cards, unmet: wishes.unmet_by(show, shots) }
+  unmet = wishes.unmet_by(show, shots)
+  Plan { shots, labels: shot_labels, retired, cards: cue_cards, unmet }
 }
 
 fn stop_at_broken_rule() -> never {

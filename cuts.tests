@@ -21,6 +21,14 @@ test "the plan follows the singers, and goes wide for a key move" {
   expect planned.unmet == [UnmetWish { kind: :singer, subject: 1, beats: 4 }]
 }
 
+test "in a first plan, each shot and its cue are labeled with the shot's position" {
+  pins = List.filled_by(11, at => shot(at % 2, wide, 2 * at, 2 * at + 2))
+  planned = plan(Show { ..duo(22, 2), pins }, no_attention)
+  expect planned.labels == ["0", "1", "2", "3", "4", "5", "6", "7", "8", "9", "10"]
+  expect planned.cards[1].cues.map(cue => cue.label) == ["1", "3", "5", "7", "9"]
+  expect planned.retired == []
+}
+
 test "a member who never sings still gets attention" {
   planned = plan(Show { ..duo(16, 2), lines: [line(mina, 0, 16)] }, Wishes { attention: 4 })
   expect planned.unmet == [UnmetWish { kind: :singer, subject: 0, beats: 4 }]

@@ -38,13 +38,22 @@ List lend(const std::vector<Item> &items) {
   return {const_cast<Item *>(items.data()), items.size(), 0};
 }
 
+std::string copy_text(const cuts_Text &text) { return {text.data, text.size}; }
+
+std::vector<std::string> copy_labels(const cuts_TextList &labels) {
+  std::vector<std::string> copy;
+  for (size_t at = 0; at < labels.size; at++) copy.push_back(copy_text(labels.data[at]));
+  return copy;
+}
+
 CueCard copy_card(const cuts_CueList &cues) {
   CueCard card;
   for (size_t at = 0; at < cues.size; at++) {
     const cuts_Cue &cue = cues.data[at];
     std::optional<Move> move;
     if (cue.move.is_some) move = Move{Time(cue.move.value.needed), Time(cue.move.value.available)};
-    card.push_back({cue.number, cue.shot, Time(cue.on_air), Time(cue.off_air), move});
+    card.push_back(
+        {cue.number, cue.shot, Time(cue.on_air), Time(cue.off_air), move, copy_text(cue.label)});
   }
 
   return card;
@@ -54,6 +63,8 @@ Plan copy_plan(const cuts_Plan &made) {
   Plan copy;
   copy.shots.assign(made.shots.data, made.shots.data + made.shots.size);
   copy.unmet.assign(made.unmet.data, made.unmet.data + made.unmet.size);
+  copy.labels = copy_labels(made.labels);
+  copy.retired = copy_labels(made.retired);
   for (size_t camera = 0; camera < made.cards.size; camera++) {
     copy.cards.push_back(copy_card(made.cards.data[camera].cues));
   }
@@ -69,7 +80,7 @@ Plan call_library(const cuts_Show &show, const Wishes &wishes, const Effort &eff
 
   cuts_Text message;
   throw_if_stopped(cuts_try_NoPlan_message(&heap, &result.failed, &message));
-  throw NoPlan(std::string(message.data, message.size), result.failed);
+  throw NoPlan(copy_text(message), result.failed);
 }
 
 }  // namespace

@@ -76,6 +76,7 @@ struct Cue {
   Shot shot;
   Time on_air, off_air;
   std::optional<Move> move;  // A camera's first shot is set up before the song, and has none.
+  std::string label;
 };
 
 using CueCard = std::vector<Cue>;
@@ -84,6 +85,8 @@ struct Plan {
   std::vector<Shot> shots;     // The running list.
   std::vector<CueCard> cards;  // One for each camera.
   std::vector<UnmetWish> unmet;
+  std::vector<std::string> labels;   // What the crew calls each shot, such as "12" or "12A".
+  std::vector<std::string> retired;  // The labels that revisions have dropped so far.
 };
 
 struct NoPlan : std::runtime_error {

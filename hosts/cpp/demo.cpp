@@ -1,5 +1,5 @@
-// Plans a short song for five members and four cameras, and prints the crew's paperwork. Shots,
-// cameras and beats are printed from 1, as a crew counts them.
+// Plans a short song for five members and four cameras, and prints the crew's paperwork. Shots go
+// by their labels. Cameras, beats and lines are printed from 1, as a crew counts them.
 #include <cinttypes>
 #include <cstdio>
 
@@ -17,15 +17,16 @@ void print_running_list(const cuts::Plan &plan) {
   std::puts("RUNNING LIST");
   for (size_t number = 0; number < plan.shots.size(); number++) {
     const cuts::Shot &shot = plan.shots[number];
-    std::printf("%3zu  beats %2" PRId64 "-%-2" PRId64 "  camera %" PRId64 "  %s\n", number + 1,
-                shot.beats.start + 1, shot.beats.end, shot.camera + 1, names[shot.framing]);
+    std::printf("%3s  beats %2" PRId64 "-%-2" PRId64 "  camera %" PRId64 "  %s\n",
+                plan.labels[number].c_str(), shot.beats.start + 1, shot.beats.end, shot.camera + 1,
+                names[shot.framing]);
   }
 }
 
 void print_card(size_t camera, const cuts::CueCard &card) {
   std::printf("\nCAMERA %zu\n", camera + 1);
   for (const cuts::Cue &cue : card) {
-    std::printf("%3" PRId64 "  %5.2f-%5.2f s  %-6s  ", cue.number + 1, seconds(cue.on_air),
+    std::printf("%3s  %5.2f-%5.2f s  %-6s  ", cue.label.c_str(), seconds(cue.on_air),
                 seconds(cue.off_air), names[cue.shot.framing]);
     if (cue.move) {
       std::printf("move takes %.1f s of %.1f s\n", seconds(cue.move->needed),
@@ -36,13 +37,13 @@ void print_card(size_t camera, const cuts::CueCard &card) {
   }
 }
 
-std::string describe(const cuts::UnmetWish &wish, const cuts::Show &show) {
+std::string describe(const cuts::UnmetWish &wish, const cuts::Show &show, const cuts::Plan &plan) {
   const std::string number = std::to_string(wish.subject + 1);
   switch (wish.kind) {
     case cuts_WishKind_clear_view:
-      return "Shot " + number + " is blocked for";
+      return "Shot " + plan.labels[wish.subject] + " is blocked for";
     case cuts_WishKind_visible_cut:
-      return "Shot " + number + " repeats the picture before it for";
+      return "Shot " + plan.labels[wish.subject] + " repeats the picture before it for";
     case cuts_WishKind_singer:
       return "Line " + number + " misses " + names[show.lines[wish.subject].member] + " for";
     case cuts_WishKind_key_move:
@@ -50,7 +51,7 @@ std::string describe(const cuts::UnmetWish &wish, const cuts::Show &show) {
     case cuts_WishKind_attention:
       return std::string(names[wish.subject]) + " is short of attention by";
     case cuts_WishKind_pace:
-      return "Shot " + number + " drags for";
+      return "Shot " + plan.labels[wish.subject] + " drags for";
   }
 
   throw std::logic_error("an unknown kind of wish");
@@ -77,7 +78,7 @@ int main() {
 
     std::puts("\nUNMET WISHES");
     for (const cuts::UnmetWish &wish : plan.unmet) {
-      std::printf("  %s %" PRId64 " %s\n", describe(wish, show).c_str(), wish.beats,
+      std::printf("  %s %" PRId64 " %s\n", describe(wish, show, plan).c_str(), wish.beats,
                   wish.beats == 1 ? "beat" : "beats");
     }
   } catch (const cuts::NoPlan &refusal) {

@@ -12,6 +12,8 @@ using namespace std::chrono_literals;
 
 namespace {
 
+using Labels = std::vector<std::string>;
+
 void check(bool holds, const char *text, int line) {
   if (holds) return;
   std::fprintf(stderr, "tests.cpp:%d: failed: %s\n", line, text);
@@ -65,10 +67,12 @@ void a_plan_has_shots_cards_and_unmet_wishes() {
   CHECK(same(plan.shots[0], {0, 0, {0, 4}}));
   CHECK(same(plan.shots[1], {1, 1, {4, 8}}));
   CHECK(same(plan.shots[2], {0, 0, {8, 12}}));
+  CHECK(plan.labels == Labels{"0", "1", "2"} && plan.retired.empty());
 
   CHECK(plan.cards.size() == 2 && plan.cards[0].size() == 2 && !plan.cards[0][0].move);
   const cuts::Cue &cue = plan.cards[0][1];
   CHECK(cue.number == 2 && same(cue.shot, plan.shots[2]) && cue.on_air == 4s && cue.off_air == 6s);
+  CHECK(cue.label == "2");
   CHECK(cue.move && cue.move->needed == 750ms && cue.move->available == 2s);
 
   CHECK(plan.unmet.size() == 2);

@@ -1,0 +1,17 @@
+// What the crew is handed. It's plain data, which their tool can store and bring back to revise.
+
+import ./cards { CueCard }
+import ./show { Shot }
+import ./wishes { UnmetWish }
+
+pub data Plan {
+  // The running list.
+  shots: List<Shot>,
+  // What the crew calls each of those shots, such as "12" or "12A".
+  labels: List<Text>,
+  // The labels that revisions have dropped so far, which are never used again.
+  retired: List<Text>,
+  // A card for each camera.
+  cards: List<CueCard>,
+  unmet: List<UnmetWish>,
+}
