@@ -1,6 +1,7 @@
 // A small show and a fake of the crew's tool, which the tests share.
 
 import ./crew { Aim, Crew, Models, MoveTime, Quality, View }
+import ./paperwork { Plan }
 import ./show { Camera, Framing, Line, Shot, Show, Span }
 
 // Each camera in `duo` has these framings. A close-up has the same number as its member.
@@ -16,6 +17,17 @@ pub fn line(member: Size, start: Size, end: Size) -> Line {
 
 pub fn shot(camera: Size, framing: Size, start: Size, end: Size) -> Shot {
   Shot { camera, framing, beats: span(start, end) }
+}
+
+// A plan that has only its labeled shots and its retired labels.
+pub fn listing(labeled: [(Text, Shot)], retired: List<Text> = []) -> Plan {
+  Plan {
+    shots: labeled.map(each => each.1),
+    labels: labeled.map(each => each.0),
+    retired,
+    cards: [],
+    unmet: [],
+  }
 }
 
 // Two members, with a beat every half second, and shots of at least two beats.
