@@ -105,3 +105,18 @@ fn card_for(camera: Int, show: Show, shots: [Shot], labels: [Text]) -> CueCard {
 
   CueCard { cues }
 }
+
+// Lists the cameras whose cards differ from the earlier ones in anything but positions.
+pub fn to_reprint(earlier: [CueCard], cards: [CueCard]) -> List<Size> {
+  blank = CueCard { cues: [] }
+  var cameras = List<Size>()
+  for camera, card in cards {
+    if not card.reads_like(earlier.get(camera) else blank) { cameras.push(camera) }
+  }
+
+  cameras
+}
+
+fn CueCard.reads_like(self, other: CueCard) -> Bool {
+  @cues.map(cue => Cue { ..cue, number: 0 }) == other.cues.map(cue => Cue { ..cue, number: 0 })
+}

@@ -29,3 +29,28 @@ test "each move starts from the camera's latest shot" {
 test "a camera that's never on air has an empty card" {
   expect for_each_camera(duo(12, 3), shots, labels)[1].cues.is_empty()
 }
+
+test "a card is reprinted for a difference in anything but positions" {
+  cards = for_each_camera(duo(12, 3), shots, labels)
+  cue = cards[2].cues[1]
+  (stored, is_outdated) = each(
+    (Cue { ..cue, number: 99 }, false),
+    (Cue { ..cue, label: "2A" }, true),
+    (Cue { ..cue, shot: shot(2, mina, 8, 10) }, true),
+    (Cue { ..cue, on_air: 0s }, true),
+    (Cue { ..cue, off_air: 0s }, true),
+    (Cue { ..cue, move: none }, true),
+    (Cue { ..cue, move: Move { needed: 1us, available: 1.5s } }, true),
+    (Cue { ..cue, move: Move { needed: 0s, available: 2s } }, true),
+  )
+
+  var earlier = copy cards
+  earlier[2].cues[1] = stored
+  expect to_reprint(earlier, cards) == if is_outdated { [2] } else { [] }
+}
+
+test "a missing card counts as empty, and a camera that has left the show gets none" {
+  cards = for_each_camera(duo(12, 3), shots, labels)
+  expect to_reprint([], cards) == [0, 2]
+  expect to_reprint(cards, cards[..2]) == []
+}
