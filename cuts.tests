@@ -126,6 +126,23 @@ test "a message puts each number in its place" {
     == "the minimum shot doesn't fit between beats 4 and 5"
 }
 
+test "a message names what's wrong with a revision's input" {
+  in_use = mistakes.LabelId { position: 3, is_retired: false }
+  retired = mistakes.LabelId { position: 3, is_retired: true }
+  expect message(:mistake(:earlier_shot(3)))
+    == "the earlier plan's shot at position 3 has no beats, or leaves a gap or an overlap before it"
+  expect message(:mistake(:earlier_end)) == "the earlier plan doesn't end where the song does"
+  expect message(:mistake(:missing_label(3)))
+    == "the earlier plan's shot at position 3 has no label"
+  expect message(:mistake(:spare_label(3))) == "the earlier plan's label at position 3 has no shot"
+  expect message(:mistake(:malformed_label(in_use)))
+    == "the earlier plan's label at position 3 isn't a number with no leading zero, "
+      + "and then only capital letters"
+  expect message(:mistake(:repeated_label(retired)))
+    == "the earlier plan's retired label at position 3 occurs twice, counting retired ones"
+  expect message(:mistake(:opened_span(3))) == "opened span 3 has no beats or runs past the song"
+}
+
 test "a message only says that the pins can't be kept if that's certain" {
   expect message(:unfilled(Unfilled { beats: span(4, 8), is_certain: true }))
     == "the cameras can't reposition in time for every pin, "

@@ -5,12 +5,19 @@ import ./show { Shot }
 
 const digits = ascii_set("0123456789")
 
+// A leading zero isn't allowed, since 07 and 7 would be called alike.
+pub fn is_well_formed(label: Str) -> Bool {
+  number = number_in(label)
+  (number == "0" or number.bytes.first() is some('1'..='9'))
+    and label.bytes[number.size..].all(letter => letter is 'A'..='Z')
+}
+
 // In a first plan, a shot's label is its position.
 pub fn by_position(count: Size) -> List<Text> { List.filled_by(count, at => "{at}") }
 
 // Labels the shots that revise an earlier plan.
 pub fn for_revision(earlier: Plan, shots: [Shot]) -> List<Text> {
-  var taken = Set.of(earlier.labels + earlier.retired)
+  var taken = Set.of(earlier.all_labels())
   var is_passed_on = List.filled(earlier.shots.size, false), labels = List<Text>()
   for shot in shots {
     if find_forebear(shot, earlier.shots, is_passed_on) is some(at) {

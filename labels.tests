@@ -1,5 +1,11 @@
 import ./studio { listing, mina, shot, wide }
 
+expect is_well_formed(each("0", "7", "10", "0A", "120ZAZ"))
+
+expect not is_well_formed(
+  each("", "A", "07", "00", "-1", "+1", "1a", "1A2", "1 ", " 1", "1É", "1@", "1[")
+)
+
 test letters {
   1   => "A"
   26  => "Z"

@@ -1,9 +1,20 @@
-// Refuses a show that contradicts itself, so that the other modules can rely on its positions.
+// Refuses input that contradicts itself, so that the other modules can rely on its positions.
 
+import ./labels
+import ./paperwork { Plan }
 import ./rules
 import ./show { Show, Span }
 
 pub data FramingId { camera: Size, framing: Size }
+
+// A position in an earlier plan's labels, or in its retired ones.
+pub data LabelId { position: Size, is_retired: Bool }
+
+LabelId is Shown {
+  fn text(self) -> Text {
+    "the earlier plan's {if @is_retired { "retired label" } else { "label" }} at position {@position}"
+  }
+}
 
 // Each number is the position of the item that's wrong, in its own list.
 pub type Mistake =
@@ -15,6 +26,14 @@ pub type Mistake =
   | key_move(Size)
   | pin(Size)
   | zero_min_shot
+  // Only a revision can have the rest.
+  | earlier_shot(Size)
+  | earlier_end
+  | missing_label(Size)
+  | spare_label(Size)
+  | malformed_label(LabelId)
+  | repeated_label(LabelId)
+  | opened_span(Size)
 
 Mistake is Shown {
   fn text(self) -> Text {
@@ -28,6 +47,14 @@ Mistake is Shown {
       :key_move(at) => "key move {at} has no beats or runs past the song"
       :pin(at) => "pin {at} has an unknown camera or framing, has no beats or runs past the song"
       :zero_min_shot => "the minimum shot has to be at least one beat"
+      :earlier_shot(at) => "the earlier plan's shot at position {at} has no beats, or leaves a gap or an overlap before it"
+      :earlier_end => "the earlier plan doesn't end where the song does"
+      :missing_label(at) => "the earlier plan's shot at position {at} has no label"
+      :spare_label(at) => "the earlier plan's label at position {at} has no shot"
+      :malformed_label(id) =>
+        "{id} isn't a number with no leading zero, and then only capital letters"
+      :repeated_label(id) => "{id} occurs twice, counting retired ones"
+      :opened_span(at) => "opened span {at} has no beats or runs past the song"
     }
   }
 }
@@ -47,6 +74,7 @@ pub spec fn Mistake.is_true_of(self, show: Show) -> Bool {
     :key_move(at) => show.key_moves.get(at) is some(beats) and not is_in_song(beats, show)
     :pin(at) => show.pins.get(at) is some(pin) and not rules.is_possible(show, pin)
     :zero_min_shot => show.min_shot == 0
+    else => false
   }
 }
 
@@ -109,5 +137,34 @@ fn check_cameras(show: Show) fails Mistake {
         fail :framing(FramingId { camera, framing: at })
       }
     }
+  }
+}
+
+// Checks what a revision takes besides the show. The earlier shots needn't suit the show any more.
+pub fn check_revision(show: Show, earlier: Plan, opened: [Span]) fails Mistake {
+  var covered = 0
+  for at, shot in earlier.shots {
+    if shot.beats.start != covered or shot.beats.end <= covered { fail :earlier_shot(at) }
+    covered = shot.beats.end
+  }
+
+  if covered != show.beat_count() { fail :earlier_end }
+  check_labels(earlier)
+  for at, beats in opened {
+    if not show.has_beats(beats) { fail :opened_span(at) }
+  }
+}
+
+fn check_labels(earlier: Plan) fails Mistake {
+  in_use = earlier.labels.size
+  if in_use < earlier.shots.size { fail :missing_label(in_use) }
+  if in_use > earlier.shots.size { fail :spare_label(earlier.shots.size) }
+  if earlier.labels.find_where(label => label.is_empty()) is some(at) { fail :missing_label(at) }
+
+  var seen = Set<Text>()
+  for at, label in earlier.all_labels() {
+    id = LabelId { position: if at < in_use { at } else { at - in_use }, is_retired: at >= in_use }
+    if not labels.is_well_formed(label) { fail :malformed_label(id) }
+    if not seen.add(label) { fail :repeated_label(id) }
   }
 }

@@ -1,5 +1,5 @@
 import ./show { Camera }
-import ./studio { duo, line, mina, shot, span, wide }
+import ./studio { duo, line, listing, mina, shot, span, wide }
 
 test "a show may use its last beat, member, camera and framing" {
   show = Show {
@@ -44,3 +44,64 @@ test "lines and pins name what exists" {
 }
 
 expect check(Show { ..duo(8, 2), min_shot: 0 }) fails :zero_min_shot
+
+// Checks an earlier plan with these shots, for a song of 8 beats.
+fn check_spans(spans: [(Size, Size)]) {
+  labeled = List.filled_by(spans.size, at => ("{at}", shot(0, wide, spans[at].0, spans[at].1)))
+  check_revision(duo(8, 2), listing(labeled), [])
+}
+
+test "an earlier list covers the song's beats exactly once, in order" {
+  expect check_spans([(1, 8)]) fails :earlier_shot(0)
+  expect check_spans([(4, 8), (0, 4)]) fails :earlier_shot(0)
+  expect check_spans([(0, 4), each((5, 8), (3, 8), (4, 4), (4, 2)), (4, 8)]) fails :earlier_shot(1)
+  expect check_spans([(0, 4), (4, each(7, 9))]) fails :earlier_end
+  expect check_spans([]) fails :earlier_end
+}
+
+fn halves() -> Plan {
+  listing([("0", shot(0, wide, 0, 4)), ("2A", shot(1, wide, 4, 8))])
+}
+
+fn check_with(in_use: List<Text>, retired: List<Text>) {
+  check_revision(duo(8, 2), Plan { ..halves(), labels: in_use, retired }, [])
+}
+
+test "each earlier shot has one label" {
+  expect check_with(["0"], []) fails :missing_label(1)
+  expect check_with(["", "1"], []) fails :missing_label(0)
+  expect check_with(["0", "1", "2"], []) fails :spare_label(2)
+}
+
+test "labels are well formed and all different, whether they're in use or retired" {
+  expect check_with(["0", "a"], []) fails :malformed_label(LabelId {
+    position: 1,
+    is_retired: false,
+  })
+
+  expect check_with(["0", "1"], [""]) fails :malformed_label(LabelId {
+    position: 0,
+    is_retired: true,
+  })
+
+  expect check_with(["1", "1"], []) fails :repeated_label(LabelId {
+    position: 1,
+    is_retired: false,
+  })
+
+  expect check_with(["0", "1"], ["2", each("1", "2")]) fails :repeated_label(LabelId {
+    position: 1,
+    is_retired: true,
+  })
+}
+
+test "opened spans are inside the song, but may overlap and come in any order" {
+  expect check_revision(duo(8, 2), halves(), [span(7, 8), span(0, 8)]) succeeds
+  wrong = each(span(4, 4), span(5, 3), span(6, 9))
+  expect check_revision(duo(8, 2), halves(), [span(0, 1), wrong]) fails :opened_span(1)
+}
+
+test "an earlier shot may be too short, or have a camera or framing that's gone" {
+  earlier = listing([("0", shot(0, wide, 0, 1)), ("1", shot(9, 0, 1, 4)), ("2", shot(0, 9, 4, 8))])
+  expect check_revision(duo(8, 2), earlier, []) succeeds
+}

@@ -15,3 +15,6 @@ pub data Plan {
   cards: List<CueCard>,
   unmet: List<UnmetWish>,
 }
+
+// Returns the labels that are in use, and then the retired ones.
+pub fn Plan.all_labels(self) -> List<Text> { @labels + @retired }
