@@ -1,15 +1,19 @@
 // Scores shots. Each view is looked up once here, and any shot's score is then the difference
 // between two running totals.
 
+import ./baseline { Baseline }
 import ./crew { Aim, Crew }
 import ./show { Framing, Shot, Show, Span }
 import ./wishes { Wishes }
 
-// Scores are compared field by field, so no number of points can buy a blocked view or a repeat.
+// Scores are compared field by field, so no number of points can buy a blocked view, a repeat or a
+// change to a rehearsed plan.
 pub data Score {
   clear_beats: Int = 0,
   // This falls by one for each shot that repeats the picture before it.
   freshness: Int = 0,
+  // This falls by one for each beat that a revision changes.
+  steadiness: Int = 0,
   points: Int = 0,
 }
 
@@ -19,6 +23,7 @@ pub fn Score.plus(self, other: Score) -> Score {
   Score {
     clear_beats: @clear_beats + other.clear_beats,
     freshness: @freshness + other.freshness,
+    steadiness: @steadiness + other.steadiness,
     points: @points + other.points,
   }
 }
@@ -50,7 +55,7 @@ pub proof fn shot_has_angle(angles: [Angle], show: Show, shot: Shot) {
   claim any angle in angles { angle.has(shot) }
 }
 
-pub fn angles_of(show: Show, wishes: Wishes) -> List<Angle> {
+pub fn angles_of(show: Show, wishes: Wishes, baseline: Baseline = Baseline.empty()) -> List<Angle> {
   claim are_angles_of(result, show)
 
   var angles = List<Angle>()
@@ -58,9 +63,11 @@ pub fn angles_of(show: Show, wishes: Wishes) -> List<Angle> {
     for at, framing in show.cameras[camera].framings {
       var totals: List<Score> = [Score {}]
       for beat, bonus in bonuses(show, wishes, framing) {
-        gain = match Crew.view(show.models, Aim { camera, framing: at, beat }) {
-          :blocked => Score {}
-          :clear(quality) => Score { clear_beats: 1, points: quality + bonus }
+        aim = Aim { camera, framing: at, beat }
+        steadiness = if baseline.is_changed_by(aim) { -1 } else { 0 }
+        gain = match Crew.view(show.models, aim) {
+          :blocked => Score { steadiness }
+          :clear(quality) => Score { clear_beats: 1, steadiness, points: quality + bonus }
         }
 
         totals.push(totals[beat].plus(gain))
@@ -104,6 +111,7 @@ pub fn Angle.score(self, beats: Span, wishes: Wishes) -> Score {
   cut = if beats.start == 0 { 0 } else { wishes.cut_weight }
   Score {
     clear_beats: after.clear_beats - before.clear_beats,
+    steadiness: after.steadiness - before.steadiness,
     points: after.points - before.points - drag - cut,
   }
 }

@@ -30,3 +30,14 @@ test "a shot pays for its cut, and for each beat that it drags" {
 }
 
 expect Score { clear_beats: 2, points: -5 } > Score { clear_beats: 1, points: 1_000_000 }
+
+test "a shot changes each beat that had another camera or framing, unless it's opened" {
+  baseline = Baseline([shot(0, yuna, 0, 4), shot(1, wide, 4, 12)], [span(3, 6), span(5, 7)])
+  angles = angles_of(duo(12, 2), weights, baseline)
+  expect angles.map(angle => angle.score(span(0, 12), weights).steadiness)
+    == [-8, -5, -8, -8, -8, -3]
+  expect baseline.beats_changed_by(shot(0, yuna, 2, 9)) == 2
+}
+
+expect Score { freshness: 0, steadiness: -1_000 } > Score { freshness: -1, steadiness: 0 }
+expect Score { steadiness: 0, points: -5 } > Score { steadiness: -1, points: 1_000_000 }

@@ -10,6 +10,7 @@
 
 part proofs/search
 
+import ./baseline { Baseline }
 import ./drafts { Draft, ScoredShot }
 import ./mistakes
 import ./outlook { Outlook }
@@ -70,15 +71,20 @@ type Opening { before: Frozen<Draft>, start: Size }
 
 type Ranked { draft: Frozen<Draft>, merit: Score }
 
-pub fn best_shots(show: Show, wishes: Wishes, ordered_pins: [Shot], effort: Effort) -> List<Shot>
-    fails Unfilled {
+pub fn best_shots(
+  show: Show,
+  wishes: Wishes,
+  ordered_pins: [Shot],
+  effort: Effort,
+  baseline: Baseline = Baseline.empty(),
+) -> List<Shot> fails Unfilled {
   proved require is_searchable(show, ordered_pins)
   claim if succeeds { rules.is_plan(show, result) }
   claim if fails Unfilled(unfilled) { pins.is_gap(show, unfilled.beats) }
   claim if fails Unfilled(unfilled) and unfilled.is_certain { rules.has_no_plan(show) }
   claim if pins.is_unconstrained(show) { succeeds }
 
-  angles = scores.angles_of(show, wishes)
+  angles = scores.angles_of(show, wishes, baseline)
 
   // Moving straight to and from each pin leads to far fewer dead ends, so that's tried first. But
   // only a search that allows detours can tell that there's no plan.
@@ -88,7 +94,7 @@ pub fn best_shots(show: Show, wishes: Wishes, ordered_pins: [Shot], effort: Effo
     found = best_along(direct, show, wishes, ordered_pins, angles, effort) catch _ { none }
   }
 
-  if found is some(draft) and not is_worth_detours(show, wishes, draft.shots()) {
+  if found is some(draft) and not is_worth_detours(show, wishes, baseline, draft.shots()) {
     return draft.shots()
   }
 
@@ -103,11 +109,17 @@ pub fn best_shots(show: Show, wishes: Wishes, ordered_pins: [Shot], effort: Effo
 }
 
 // A search with detours can ask the crew's tool many times as many questions, and seldom gains many
-// points. So it only tries to improve on a plan that has had to use a last resort.
-fn is_worth_detours(show: Show, wishes: Wishes, shots: [Shot]) -> Bool {
+// points. So it only tries to improve on a plan that has had to use a last resort, or to change a
+// rehearsed beat that no pin asked for.
+fn is_worth_detours(show: Show, wishes: Wishes, baseline: Baseline, shots: [Shot]) -> Bool {
   proved require rules.is_running_list(show, shots) and rules.covers_every_beat_once(show, shots)
 
-  not show.pins.is_empty() and wishes.unmet_by(show, shots).any(wish => match wish.kind {
+  if show.pins.is_empty() { return false }
+  if shots.any(shot => baseline.beats_changed_by(shot) > 0 and not show.pins.has(shot)) {
+    return true
+  }
+
+  wishes.unmet_by(show, shots).any(wish => match wish.kind {
     :clear_view => not show.pins.has(shots[wish.subject])
     :visible_cut => true
     :singer | :key_move | :attention | :pace => false

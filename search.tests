@@ -57,3 +57,28 @@ test "a long gap is ruled out if every camera has to leave it for a pin" with Cr
     is_certain: true,
   }
 }
+
+test "a search keeps to its baseline, except where that's opened" {
+  show = Show { ..duo(12, 2), lines: [line(mina, 0, 12)] }
+  baseline = Baseline([shot(0, wide, 0, 12)], [span(4, 8)])
+  expect best_shots(show, Wishes { attention: 0 }, [], Effort {}, baseline)
+    == [shot(0, wide, 0, 4), shot(1, mina, 4, 8), shot(0, wide, 8, 12)]
+}
+
+// Only a move from beat 1 to beat 8 is too slow, and it can be made by way of another shot.
+type DetourCrew {}
+
+DetourCrew is Crew {
+  forward view
+
+  fn move_time(self, _models: Models, from: Aim, to: Aim) -> MoveTime {
+    if from.beat == 1 and to.beat == 8 { 10s } else { 0s }
+  }
+}
+
+test "a baseline's shots stay if they're a detour to a new pin" with Crew = DetourCrew {} {
+  earlier = List.filled_by(5, at => shot(at % 2, mina, 2 * at, 2 * at + 2))
+  show = Show { ..duo(10, 2), pins: [shot(0, wide, 8, 10)] }
+  expect best_shots(show, Wishes {}, show.pins, Effort {}, Baseline(earlier, []))
+    == earlier[..4] + show.pins
+}
