@@ -1,14 +1,23 @@
 // Plans a performance's camera shots on musical beats.
 
 import ./cards
+import ./changes { Change }
 import ./labels
 import ./mistakes { Mistake }
 import ./paperwork { Plan }
 import ./pins { Conflict }
+import ./revising
 import ./rules
 import ./search { Effort, Unfilled }
-import ./show { Shot, Show }
+import ./show { Shot, Show, Span }
 import ./wishes { UnmetWish, Wishes }
+
+pub data Revision {
+  plan: Plan,
+  changes: List<Change>,
+  // The cameras whose cards have to be reprinted, in order.
+  reprints: List<Size>,
+}
 
 pub type NoPlan = mistake(Mistake) | conflict(Conflict) | unfilled(Unfilled)
 
@@ -66,6 +75,31 @@ export fn plan(show: Show, wishes: Wishes, effort: Effort = Effort {}) -> Plan f
   ordered_pins = pins.in_order(show) catch conflict { fail :conflict(conflict) }
   shots = search.best_shots(show, wishes, ordered_pins, effort) catch gap { fail :unfilled(gap) }
   write_up(show, wishes, shots, labels.by_position(shots.size), [])
+}
+
+// Plans the show as it now stands, changing as little of an earlier plan as it can outside the
+// opened spans.
+export fn revise(
+  show: Show,
+  wishes: Wishes,
+  earlier: Plan,
+  opened: [Span] = [],
+  effort: Effort = Effort {},
+) -> Revision fails NoPlan {
+  mistakes.check(show) catch mistake { fail :mistake(mistake) }
+  mistakes.check_revision(show, earlier, opened) catch mistake { fail :mistake(mistake) }
+  ordered_pins = pins.in_order(show) catch conflict { fail :conflict(conflict) }
+  shots = revising.best_shots(show, wishes, ordered_pins, effort, earlier.shots, opened) catch gap {
+    fail :unfilled(gap)
+  }
+
+  shot_labels = labels.for_revision(earlier, shots)
+  revised = write_up(show, wishes, shots, shot_labels, labels.retired_after(earlier, shot_labels))
+  Revision {
+    changes: changes.between(earlier, revised),
+    reprints: cards.to_reprint(earlier.cards, revised.cards),
+    plan: revised,
+  }
 }
 
 // Checks the shots, and adds the rest of the paperwork.

@@ -88,6 +88,19 @@ pub fn Draft.final_merit(self, wishes: Wishes) -> Score {
   @score.plus(Score { points: -@owed.sum() * wishes.attention_weight })
 }
 
+// Returns the points that a whole running list earns.
+pub fn points_of(shots: [Shot], show: Show, wishes: Wishes) -> Int {
+  angles = scores.angles_of(show, wishes)
+  var draft = Draft.empty(show, wishes)
+  for shot in shots {
+    angle =
+      angles.first_where(angle => angle.shot(shot.beats) == shot) else panic("a shot has no angle")
+    draft = draft.followed_by(ScoredShot { shot, score: angle.score(shot.beats, wishes) }, show)
+  }
+
+  draft.final_merit(wishes).points
+}
+
 pub fn Draft.shots(self) -> List<Shot> {
   claim result == @list()
 
