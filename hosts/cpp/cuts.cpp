@@ -1,7 +1,13 @@
 #include "cuts.hpp"
 
 #include <algorithm>
+#include <array>
+#include <memory>
 #include <new>
+#include <string_view>
+
+// The library's longest time stands for any longer one, since no song has room for either.
+constexpr cuts::Time never{cuts_impossible_move};
 
 cuts_View cuts_Crew_view(cuts_Models models, const cuts_Aim *aim) {
   const std::optional<int> quality = static_cast<const cuts::Crew *>(models)->view(*aim);
@@ -12,8 +18,6 @@ cuts_View cuts_Crew_view(cuts_Models models, const cuts_Aim *aim) {
 }
 
 cuts_Duration cuts_Crew_move_time(cuts_Models models, const cuts_Aim *from, const cuts_Aim *to) {
-  // The library's longest time stands for any longer one, since no song has room for either.
-  constexpr cuts::Time never{cuts_impossible_move};
   return std::min(static_cast<const cuts::Crew *>(models)->move_time(*from, *to), never).count();
 }
 
@@ -32,11 +36,94 @@ void throw_if_stopped(cuts_TryStatus status) {
   if (status != cuts_RETURNED) throw std::logic_error(cuts_stopped());
 }
 
-// With a capacity of 0, the library only reads a list.
-template <class List, class Item>
-List lend(const std::vector<Item> &items) {
-  return {const_cast<Item *>(items.data()), items.size(), 0};
-}
+// Lends the caller's data to the library for one call. With a capacity of 0, the library only reads
+// a list or a text.
+class Loan {
+ public:
+  cuts_Show lend(const Show &show, const Crew &crew) {
+    return {
+        .beat_times = lend_each<cuts_DurationList>(show.beat_times),
+        .member_count = show.member_count,
+        .lines = lend_all<cuts_LineList>(show.lines),
+        .key_moves = lend_all<cuts_SpanList>(show.key_moves),
+        .cameras = lend_each<cuts_CameraList>(show.cameras),
+        .min_shot = show.min_shot,
+        .pins = lend_all<cuts_ShotList>(show.pins),
+        .models = const_cast<Crew *>(&crew),
+    };
+  }
+
+  cuts_Plan lend(const Plan &plan) {
+    return {
+        .shots = lend_all<cuts_ShotList>(plan.shots),
+        .labels = lend_each<cuts_TextList>(plan.labels),
+        .retired = lend_each<cuts_TextList>(plan.retired),
+        .cards = lend_each<cuts_CueCardList>(plan.cards),
+        .unmet = {},
+    };
+  }
+
+ private:
+  cuts_Duration lend(Time time) { return time.count(); }
+
+  cuts_Framing lend(const Framing &framing) {
+    return {.features = lend_all<cuts_IntList>(framing.features), .is_wide = framing.is_wide};
+  }
+
+  cuts_Camera lend(const Camera &camera) { return {lend_each<cuts_FramingList>(camera.framings)}; }
+
+  // The library stops at text that isn't UTF-8. Only a malformed label has anything but ASCII, so
+  // another malformed one stands in for it.
+  cuts_Text lend(const std::string &label) {
+    const bool is_ascii = std::ranges::all_of(label, [](unsigned char byte) { return byte < 128; });
+    const std::string_view text = is_ascii ? std::string_view(label) : "?";
+    return {const_cast<char *>(text.data()), text.size(), 0};
+  }
+
+  // The library also stops at a number that's out of range, but a damaged card only needs
+  // reprinting. So a blank cue stands in for such a one, and positions, which are never compared,
+  // are left out.
+  cuts_Cue lend(const Cue &cue) {
+    if (!is_in_range(cue)) return {};
+    const Move move = cue.move.value_or(Move{});
+    return {
+        .number = 0,
+        .label = lend(cue.label),
+        .shot = cue.shot,
+        .on_air = lend(cue.on_air),
+        .off_air = lend(cue.off_air),
+        .move = {cue.move.has_value(), {lend(move.needed), lend(move.available)}},
+    };
+  }
+
+  cuts_CueCard lend(const CueCard &card) { return {lend_each<cuts_CueList>(card)}; }
+
+  static bool is_in_range(const Cue &cue) {
+    const auto is_position = [](int64_t number) { return 0 <= number && number <= 1LL << 56; };
+    const auto is_time = [](Time time) { return Time(0) <= time && time <= never; };
+    const auto &[camera, framing, beats] = cue.shot;
+    const Move move = cue.move.value_or(Move{});
+    const std::array positions{camera, framing, beats.start, beats.end};
+    const std::array times{cue.on_air, cue.off_air, move.needed, move.available};
+    return std::ranges::all_of(positions, is_position) && std::ranges::all_of(times, is_time);
+  }
+
+  template <class List, class Item>
+  static List lend_all(const std::vector<Item> &items) {
+    return {const_cast<Item *>(items.data()), items.size(), 0};
+  }
+
+  // This is for items that have to be converted first.
+  template <class List, class Item>
+  List lend_each(const std::vector<Item> &items) {
+    const auto lent = std::make_shared<std::vector<decltype(lend(items[0]))>>();
+    for (const Item &item : items) lent->push_back(lend(item));
+    converted.push_back(lent);
+    return lend_all<List>(*lent);
+  }
+
+  std::vector<std::shared_ptr<void>> converted;
+};
 
 std::string copy_text(const cuts_Text &text) { return {text.data, text.size}; }
 
@@ -72,45 +159,52 @@ Plan copy_plan(const cuts_Plan &made) {
   return copy;
 }
 
-Plan call_library(const cuts_Show &show, const Wishes &wishes, const Effort &effort) {
-  Heap heap;
-  cuts_PlanOrNoPlan result;
-  throw_if_stopped(cuts_try_plan(&heap, &show, &wishes, &effort, &result));
-  if (result.kind == cuts_PlanOrNoPlan_ok) return copy_plan(result.ok);
+std::optional<Shot> copy_shot(const cuts_ShotOrNone &shot) {
+  return shot.is_some ? std::optional(shot.value) : std::nullopt;
+}
 
+Revision copy_revision(const cuts_Revision &made) {
+  Revision copy;
+  copy.plan = copy_plan(made.plan);
+  copy.reprints.assign(made.reprints.data, made.reprints.data + made.reprints.size);
+  for (size_t at = 0; at < made.changes.size; at++) {
+    const cuts_Change &change = made.changes.data[at];
+    copy.changes.push_back(
+        {change.kind, copy_text(change.label), copy_shot(change.before), copy_shot(change.after)});
+  }
+
+  return copy;
+}
+
+NoPlan refusal(Heap &heap, const cuts_NoPlan &reason) {
   cuts_Text message;
-  throw_if_stopped(cuts_try_NoPlan_message(&heap, &result.failed, &message));
-  throw NoPlan(copy_text(message), result.failed);
+  throw_if_stopped(cuts_try_NoPlan_message(&heap, &reason, &message));
+  return NoPlan(copy_text(message), reason);
 }
 
 }  // namespace
 
 Plan plan(const Show &show, const Crew &crew, const Wishes &wishes, const Effort &effort) {
-  std::vector<cuts_Duration> beat_times;
-  for (Time time : show.beat_times) beat_times.push_back(time.count());
+  Loan loan;
+  const cuts_Show lent = loan.lend(show, crew);
+  Heap heap;
+  cuts_PlanOrNoPlan result;
+  throw_if_stopped(cuts_try_plan(&heap, &lent, &wishes, &effort, &result));
+  if (result.kind != cuts_PlanOrNoPlan_ok) throw refusal(heap, result.failed);
+  return copy_plan(result.ok);
+}
 
-  std::vector<std::vector<cuts_Framing>> framings(show.cameras.size());
-  std::vector<cuts_Camera> cameras;
-  for (size_t camera = 0; camera < show.cameras.size(); camera++) {
-    for (const Framing &framing : show.cameras[camera].framings) {
-      framings[camera].push_back(
-          {.features = lend<cuts_IntList>(framing.features), .is_wide = framing.is_wide});
-    }
-
-    cameras.push_back({.framings = lend<cuts_FramingList>(framings[camera])});
-  }
-
-  const cuts_Show lent{
-      .beat_times = lend<cuts_DurationList>(beat_times),
-      .member_count = show.member_count,
-      .lines = lend<cuts_LineList>(show.lines),
-      .key_moves = lend<cuts_SpanList>(show.key_moves),
-      .cameras = lend<cuts_CameraList>(cameras),
-      .min_shot = show.min_shot,
-      .pins = lend<cuts_ShotList>(show.pins),
-      .models = const_cast<Crew *>(&crew),
-  };
-  return call_library(lent, wishes, effort);
+Revision revise(const Show &show, const Crew &crew, const Plan &earlier,
+                const std::vector<Span> &opened, const Wishes &wishes, const Effort &effort) {
+  Loan loan;
+  const cuts_Show lent = loan.lend(show, crew);
+  const cuts_Plan lent_plan = loan.lend(earlier);
+  Heap heap;
+  cuts_RevisionOrNoPlan result;
+  throw_if_stopped(cuts_try_revise(&heap, &lent, &wishes, &lent_plan,
+                                   {opened.data(), opened.size()}, &effort, &result));
+  if (result.kind != cuts_RevisionOrNoPlan_ok) throw refusal(heap, result.failed);
+  return copy_revision(result.ok);
 }
 
 }  // namespace cuts

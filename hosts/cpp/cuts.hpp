@@ -52,8 +52,9 @@ struct Show {
   std::vector<Shot> pins;
 };
 
-// The crew's choreography and camera models. During one call of `plan`, the same question has to
-// get the same answer. Questions come on the calling thread, and an exception ends the call.
+// The crew's choreography and camera models. During one call of `plan` or `revise`, the same
+// question has to get the same answer. Questions come on the calling thread, and an exception ends
+// the call.
 class Crew {
  public:
   virtual ~Crew() = default;
@@ -81,12 +82,25 @@ struct Cue {
 
 using CueCard = std::vector<Cue>;
 
+// This is plain data. To revise a plan later, store all of it, though `unmet` isn't read.
 struct Plan {
   std::vector<Shot> shots;     // The running list.
   std::vector<CueCard> cards;  // One for each camera.
   std::vector<UnmetWish> unmet;
   std::vector<std::string> labels;   // What the crew calls each shot, such as "12" or "12A".
   std::vector<std::string> retired;  // The labels that revisions have dropped so far.
+};
+
+struct Change {
+  cuts_ChangeKind kind;  // cuts_ChangeKind_new, _dropped or _retimed
+  std::string label;
+  std::optional<Shot> before, after;  // A new shot has no `before`, and a dropped one no `after`.
+};
+
+struct Revision {
+  Plan plan;
+  std::vector<Change> changes;    // By first beat, with dropped shots first in a tie.
+  std::vector<int64_t> reprints;  // The cameras whose cards have to be reprinted, in order.
 };
 
 struct NoPlan : std::runtime_error {
@@ -97,5 +111,12 @@ struct NoPlan : std::runtime_error {
 // Throws NoPlan if the show has a mistake or its pins can't be kept. Throws std::logic_error for a
 // bug, such as a negative position, a quality over 100 or a negative time to move.
 Plan plan(const Show &show, const Crew &crew, const Wishes &wishes = {}, const Effort &effort = {});
+
+// Plans the show as it now stands, changing as little of an earlier plan or revision as it can
+// outside the opened spans. It throws as `plan` does, and also throws NoPlan for a mistake in the
+// earlier shots, their labels or the opened spans.
+Revision revise(const Show &show, const Crew &crew, const Plan &earlier,
+                const std::vector<Span> &opened = {}, const Wishes &wishes = {},
+                const Effort &effort = {});
 
 }  // namespace cuts

@@ -200,6 +200,62 @@ void threads_plan_different_shows_at_once() {
   for (auto &thread : threads) thread.get();
 }
 
+void a_revision_has_a_plan_changes_and_cards_to_reprint() {
+  const cuts::Plan first = cuts::plan(solo(), FakeCrew());
+  cuts::Show show = solo();
+  show.pins = {{0, 0, {0, 8}}, {1, 1, {8, 10}}};
+  const cuts::Revision revision = cuts::revise(show, FakeCrew(), first);
+  CHECK(revision.plan.labels == Labels{"0", "0A", "2"} && revision.plan.retired == Labels{"1"});
+  CHECK(revision.plan.cards[1].at(0).label == "0A");
+  CHECK(revision.reprints == std::vector<int64_t>{0, 1});
+
+  const std::vector<cuts::Change> &changes = revision.changes;
+  CHECK(changes.size() == 4);
+  CHECK(changes[0].kind == cuts_ChangeKind_retimed && changes[0].label == "0");
+  CHECK(same(changes[0].before.value(), {0, 0, {0, 4}}) && same(*changes[0].after, show.pins[0]));
+  CHECK(changes[1].kind == cuts_ChangeKind_dropped && changes[1].before && !changes[1].after);
+  CHECK(changes[2].kind == cuts_ChangeKind_new && !changes[2].before && changes[2].after);
+
+  // A revision can be revised in turn. With every beat opened, the first plan's shots come back.
+  const cuts::Revision same_again = cuts::revise(solo(), FakeCrew(), revision.plan);
+  CHECK(same_again.changes.empty() && same_again.reprints.empty());
+  const cuts::Plan reopened = cuts::revise(solo(), FakeCrew(), revision.plan, {{0, 12}}).plan;
+  CHECK(reopened.labels == Labels{"0", "0B", "2"} && reopened.retired == Labels{"1", "0A"});
+  CHECK(same(reopened.shots[1], first.shots[1]));
+}
+
+void a_damaged_label_is_refused() {
+  for (const std::string &label : Labels{"1a", "\xff", std::string("1\0", 2)}) {
+    cuts::Plan earlier = cuts::plan(solo(), FakeCrew());
+    earlier.labels[1] = label;
+    try {
+      cuts::revise(solo(), FakeCrew(), earlier);
+      CHECK(false);
+    } catch (const cuts::NoPlan &refusal) {
+      CHECK(refusal.reason.kind == cuts_NoPlan_mistake);
+      CHECK(refusal.reason.mistake.kind == cuts_Mistake_malformed_label);
+      CHECK(refusal.reason.mistake.malformed_label.position == 1);
+    }
+  }
+}
+
+void a_damaged_card_is_only_reprinted() {
+  const auto reprints_if = [](auto damage) {
+    cuts::Plan earlier = cuts::plan(solo(), FakeCrew());
+    damage(earlier.cards[0][1]);
+    return cuts::revise(solo(), FakeCrew(), earlier).reprints;
+  };
+
+  const std::vector<int64_t> first_card{0};
+  CHECK(reprints_if([](cuts::Cue &cue) { cue.number = -1; }).empty());
+  CHECK(reprints_if([](cuts::Cue &cue) { cue.label = "\xff"; }) == first_card);
+  CHECK(reprints_if([](cuts::Cue &cue) { cue.move.reset(); }) == first_card);
+  for (int64_t number : {INT64_MIN, -1L, 1L << 56, (1L << 56) + 1, 1L << 60, INT64_MAX}) {
+    CHECK(reprints_if([&](cuts::Cue &cue) { cue.shot.framing = number; }) == first_card);
+    CHECK(reprints_if([&](cuts::Cue &cue) { cue.move->needed = cuts::Time(number); }) == first_card);
+  }
+}
+
 }  // namespace
 
 int main() {
@@ -211,5 +267,8 @@ int main() {
   a_number_out_of_range_is_an_exception();
   a_crew_that_changes_its_answers_gets_no_plan();
   threads_plan_different_shows_at_once();
+  a_revision_has_a_plan_changes_and_cards_to_reprint();
+  a_damaged_label_is_refused();
+  a_damaged_card_is_only_reprinted();
   std::puts("The C++ tests passed.");
 }
