@@ -1,5 +1,6 @@
-// Plans a short song for five members and four cameras, and prints the crew's paperwork. Shots go
-// by their labels. Cameras, beats and lines are printed from 1, as a crew counts them.
+// Plans a short song for five members and four cameras, and prints the crew's paperwork. Then it
+// revises the plan, and prints what's changed. Shots go by their labels. Cameras, beats and lines
+// are printed from 1, as a crew counts them.
 #include <cinttypes>
 #include <cstdio>
 
@@ -57,6 +58,35 @@ std::string describe(const cuts::UnmetWish &wish, const cuts::Show &show, const 
   throw std::logic_error("an unknown kind of wish");
 }
 
+void print_unmet(const cuts::Show &show, const cuts::Plan &plan) {
+  std::puts("\nUNMET WISHES");
+  for (const cuts::UnmetWish &wish : plan.unmet) {
+    std::printf("  %s %" PRId64 " %s\n", describe(wish, show, plan).c_str(), wish.beats,
+                wish.beats == 1 ? "beat" : "beats");
+  }
+}
+
+std::string describe(const cuts::Span &beats) {
+  return "beats " + std::to_string(beats.start + 1) + "-" + std::to_string(beats.end);
+}
+
+void print_change(const cuts::Change &change) {
+  const cuts::Shot &shot = change.after ? *change.after : *change.before;
+  const std::string what = !change.before  ? "is new"
+                           : !change.after ? "is dropped"
+                                           : "was " + describe(change.before->beats);
+  std::printf("%3s  %-11s  camera %" PRId64 "  %-6s  %s\n", change.label.c_str(),
+              describe(shot.beats).c_str(), shot.camera + 1, names[shot.framing], what.c_str());
+}
+
+void print_revision(const cuts::Show &show, const cuts::Revision &revision) {
+  std::puts("\nCHANGES AFTER REHEARSAL");
+  for (const cuts::Change &change : revision.changes) print_change(change);
+  std::puts("\nCARDS TO REPRINT");
+  for (int64_t camera : revision.reprints) print_card(camera, revision.plan.cards[camera]);
+  print_unmet(show, revision.plan);
+}
+
 }  // namespace
 
 int main() {
@@ -76,11 +106,11 @@ int main() {
       print_card(camera, plan.cards[camera]);
     }
 
-    std::puts("\nUNMET WISHES");
-    for (const cuts::UnmetWish &wish : plan.unmet) {
-      std::printf("  %s %" PRId64 " %s\n", describe(wish, show, plan).c_str(), wish.beats,
-                  wish.beats == 1 ? "beat" : "beats");
-    }
+    print_unmet(show, plan);
+
+    // After rehearsal, the director wants a look at Minseo during Haeun's line.
+    show.pins.push_back({.camera = 3, .framing = 3, .beats = {36, 40}});
+    print_revision(show, cuts::revise(show, rehearsal, plan, /*opened=*/{}, wishes));
   } catch (const cuts::NoPlan &refusal) {
     std::fprintf(stderr, "No plan: %s\n", refusal.what());
     return 1;
