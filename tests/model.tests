@@ -12,7 +12,7 @@ import ./refusals { JumpyCrew, has_detour, pinned_show }
 
 // Each framing is at some distance from the others, and drifts as the dancers move. An erratic crew
 // gives unrelated times instead, so that a detour may be quicker than a direct move.
-type RandomCrew { seed: u32, is_erratic: Bool = false }
+pub data RandomCrew { seed: u32, is_erratic: Bool = false }
 
 fn RandomCrew.roll(self, key: Int, sides: Int) -> Int {
   var rng = random.new(Int(@seed) * 1_000_000_000 + key)
@@ -25,7 +25,7 @@ fn RandomCrew.place(self, aim: Aim) -> Int {
   @roll(aim.camera * 10 + aim.framing, 7) + if aim.framing == 0 { aim.beat % 2 } else { 0 }
 }
 
-RandomCrew is Crew {
+pub RandomCrew is Crew {
   fn view(self, _models: Models, aim: Aim) -> View {
     roll = @roll(key_of(aim), 120)
     if roll > 100 { :blocked } else { :clear(roll) }
@@ -37,7 +37,7 @@ RandomCrew is Crew {
   }
 }
 
-fn random_span(edit rng: random.Rng, beats: Size) -> Span {
+pub fn random_span(edit rng: random.Rng, beats: Size) -> Span {
   start = rng.below(beats)
   Span { start, end: min(start + 1 + rng.below(4), beats) }
 }
@@ -51,7 +51,7 @@ fn random_camera(edit rng: random.Rng) -> Camera {
   Camera { framings }
 }
 
-fn random_show(edit rng: random.Rng, beats: Size, min_shot: Size) -> Show {
+pub fn random_show(edit rng: random.Rng, beats: Size, min_shot: Size) -> Show {
   var show = Show { ..studio.duo(0, 0), member_count: 3, min_shot }
   for beat in 0..beats {
     show.beat_times.push(show.beat_times[beat] + (1 + rng.below(3)) * 250ms)
@@ -72,7 +72,7 @@ fn random_show(edit rng: random.Rng, beats: Size, min_shot: Size) -> Show {
   show
 }
 
-fn random_wishes(edit rng: random.Rng) -> Wishes {
+pub fn random_wishes(edit rng: random.Rng) -> Wishes {
   Wishes {
     attention: rng.below(5),
     longest_shot: rng.below(7),
@@ -81,7 +81,7 @@ fn random_wishes(edit rng: random.Rng) -> Wishes {
   }
 }
 
-fn may_follow(show: Show, shots: [Shot], next: Shot) -> Bool {
+pub fn may_follow(show: Show, shots: [Shot], next: Shot) -> Bool {
   for shot in reverse shots {
     if shot.camera != next.camera { continue }
     from = Aim { camera: shot.camera, framing: shot.framing, beat: shot.beats.end - 1 }
@@ -94,7 +94,7 @@ fn may_follow(show: Show, shots: [Shot], next: Shot) -> Bool {
 }
 
 // Lists every plan that obeys the rules and begins with these shots.
-fn all_plans(show: Show, shots: List<Shot>) -> List<List<Shot>> {
+pub fn all_plans(show: Show, shots: List<Shot>) -> List<List<Shot>> {
   start = shots.last()?.beats.end else 0
   if show.pins.any(pin => pin.beats.start < start and not shots.has(pin)) { return [] }
   if start == show.beat_times.size - 1 { return [shots] }
@@ -160,7 +160,7 @@ fn misses_at(show: Show, beat: Int, picture: Framing) -> List<(WishKind, Int)> {
 }
 
 // Returns a plan's blocked beats, its repeats and the points that it loses. Less is better.
-fn badness(show: Show, wishes: Wishes, shots: [Shot]) -> (Int, Int, Int) {
+pub fn badness(show: Show, wishes: Wishes, shots: [Shot]) -> (Int, Int, Int) {
   Review { quality, misses } = review(show, wishes, shots)
   var blocked = 0, repeats = 0, lost = (shots.size - 1) * wishes.cut_weight - quality
   for (kind, _), beats in misses {
