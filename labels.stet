@@ -17,14 +17,15 @@ pub fn by_position(count: Size) -> List<Text> { List.filled_by(count, at => "{at
 
 // Labels the shots that revise an earlier plan.
 pub fn for_revision(earlier: Plan, shots: [Shot]) -> List<Text> {
-  var taken = Set.of(earlier.all_labels())
+  var taken = Set.of(earlier.all_labels()), tries = Map<Text, Size>()
   var is_passed_on = List.filled(earlier.shots.size, false), labels = List<Text>()
   for shot in shots {
     if find_forebear(shot, earlier.shots, is_passed_on) is some(at) {
       is_passed_on[at] = true
       labels.push(earlier.labels[at])
     } else {
-      label = first_unused(if labels.last() is some(last) { number_in(last) } else { "0" }, taken)
+      number: Text = if labels.last() is some(last) { number_in(last) } else { "0" }
+      label = first_unused(number, taken, edit tries.get_or_insert(number, 0))
       taken.add(label)
       labels.push(label)
     }
@@ -53,9 +54,12 @@ fn find_forebear(shot: Shot, earlier: [Shot], is_passed_on: [Bool]) -> Size? {
 // The number stays as text, so that no stored label is too long for it.
 fn number_in(label: Str) -> Str { label[..label.bytes.skip(0, digits)] }
 
-fn first_unused(number: Str, taken: Set<Text>) -> Text {
-  for count in 1..=taken.size + 1 {
-    label = "{number}{letters(count)}"
+// This goes on from the number's earlier tries, or a long run of new shots would take quadratic
+// time.
+fn first_unused(number: Str, taken: Set<Text>, edit tries: Size) -> Text {
+  for _ in 0..=taken.size {
+    tries += 1
+    label = "{number}{letters(tries)}"
     if not taken.has(label) { return label }
   }
 
