@@ -1,5 +1,5 @@
-// Plans shows of real size and beyond, checks the hard rules on what C++ receives, and prints how
-// long each took.
+// Plans and revises shows of real size and beyond, checks the hard rules on what C++ receives, and
+// prints how long each took.
 #include <cstdio>
 #include <map>
 #include <random>
@@ -13,9 +13,7 @@ void require(bool holds, const char *rule) {
   if (!holds) throw std::logic_error(rule);
 }
 
-cuts::Plan checked_plan(const cuts::Show &show, const cuts::Crew &crew,
-                        const cuts::Wishes &wishes = {}) {
-  const cuts::Plan plan = cuts::plan(show, crew, wishes);
+void check_rules(const cuts::Show &show, const cuts::Crew &crew, const cuts::Plan &plan) {
   std::map<int64_t, cuts::Shot> by_camera, by_start;
   int64_t covered = 0;
   for (const cuts::Shot &shot : plan.shots) {
@@ -38,8 +36,20 @@ cuts::Plan checked_plan(const cuts::Show &show, const cuts::Crew &crew,
     require(shot.camera == pin.camera && shot.framing == pin.framing, "a changed pin");
     require(shot.beats.end == pin.beats.end, "a pin of the wrong length");
   }
+}
 
+cuts::Plan checked_plan(const cuts::Show &show, const cuts::Crew &crew,
+                        const cuts::Wishes &wishes = {}) {
+  const cuts::Plan plan = cuts::plan(show, crew, wishes);
+  check_rules(show, crew, plan);
   return plan;
+}
+
+cuts::Revision checked_revision(const cuts::Show &show, const cuts::Crew &crew,
+                                const cuts::Plan &earlier) {
+  const cuts::Revision revision = cuts::revise(show, crew, earlier);
+  check_rules(show, crew, revision.plan);
+  return revision;
 }
 
 void time_plan(int beats, int members, int cameras) {
@@ -119,6 +129,72 @@ void keep_random_pins(unsigned seed) {
   checked_plan(show, rehearsal);
 }
 
+// Whether the shots obey the hard rules, and have no blocked beat or repeat.
+bool is_flawless(const Rehearsal &rehearsal, const cuts::Plan &plan) {
+  try {
+    check_rules(rehearsal.show, rehearsal, plan);
+  } catch (const std::logic_error &) {
+    return false;
+  }
+
+  const cuts::Shot *last = nullptr;
+  for (const cuts::Shot &shot : plan.shots) {
+    if (last && last->camera == shot.camera && last->framing == shot.framing) return false;
+    for (int64_t beat = shot.beats.start; beat < shot.beats.end; beat++) {
+      if (!rehearsal.view({shot.camera, shot.framing, beat})) return false;
+    }
+
+    last = &shot;
+  }
+
+  return true;
+}
+
+// The director swaps one shot for another camera's, in a way that needs no other change.
+void swap_shots(const Rehearsal &rehearsal, int swaps) {
+  std::mt19937 random(0);
+  const cuts::Plan earlier = checked_plan(rehearsal.show, rehearsal);
+  for (int attempt = 0; swaps > 0; attempt++) {
+    require(attempt < 100'000, "too few shots can be swapped");
+    cuts::Show show = rehearsal.show;
+    cuts::Plan swapped = earlier;
+    const size_t at = random() % earlier.shots.size();
+    cuts::Shot &pin = swapped.shots[at];
+    const int64_t old_camera = pin.camera;
+    pin.camera = random() % show.cameras.size();
+    pin.framing = random() % show.cameras[pin.camera].framings.size();
+    if (pin.camera == old_camera || !is_flawless(rehearsal, swapped)) continue;
+
+    show.pins = {pin};
+    const auto [plan, changes, reprints] = checked_revision(show, rehearsal, earlier);
+    require(changes.size() == 2, "a needless change");
+    require(changes[0].kind == cuts_ChangeKind_dropped && changes[0].label == earlier.labels[at],
+            "the wrong shot dropped");
+    require(changes[1].kind == cuts_ChangeKind_new && changes[1].label == plan.labels[at],
+            "the wrong shot added");
+    const auto [first, second] = std::minmax(old_camera, pin.camera);
+    require(reprints == std::vector{first, second}, "the wrong cards reprinted");
+    swaps--;
+  }
+}
+
+// None of the earlier plan's cameras is left, so every label is new and has the same number.
+void replace_every_shot(int beats) {
+  const Rehearsal rehearsal(beats, 5, 4);
+  cuts::Plan earlier;
+  for (int beat = 0; beat < beats; beat++) {
+    earlier.shots.push_back({4 + beat % 2, 0, {beat, beat + 1}});
+    earlier.labels.push_back(std::to_string(beat));
+  }
+
+  const auto start = std::chrono::steady_clock::now();
+  const cuts::Revision revision = checked_revision(rehearsal.show, rehearsal, earlier);
+  const std::chrono::duration<double> taken = std::chrono::steady_clock::now() - start;
+  std::printf("%d beats: %zu changes in %.2f s\n", beats, revision.changes.size(), taken.count());
+  require(revision.plan.retired == earlier.labels, "a label that wasn't retired");
+  require(revision.plan.labels.at(702) == "0AAA", "a label out of sequence");
+}
+
 }  // namespace
 
 int main(int count, char **arguments) {
@@ -133,8 +209,15 @@ int main(int count, char **arguments) {
     }
   } else if (part == "slow_cameras") {
     for (unsigned seed = 0; seed < 60; seed++) keep_random_pins(seed);
+  } else if (part == "swapped_shots") {
+    swap_shots(Rehearsal(500, 13, 12), 2);
+    swap_shots(SlowRehearsal<8>(200, 6, 5), 10);
+  } else if (part == "long_revision") {
+    replace_every_shot(20'000);
   } else {
-    std::fputs("usage: full_size long_songs | tight_pins | slow_cameras\n", stderr);
+    std::fputs(
+        "usage: full_size long_songs | tight_pins | slow_cameras | swapped_shots | long_revision\n",
+        stderr);
     return 2;
   }
 }
