@@ -86,6 +86,35 @@ export fn revise(
   opened: [Span] = [],
   effort: Effort = Effort {},
 ) -> Revision fails NoPlan {
+  spec is_valid = mistakes.revision_has_none(show, earlier, opened)
+
+  // A revision obeys every rule that a plan does.
+  claim if succeeds { rules.is_plan(show, result.plan.shots) }
+  claim if succeeds {
+    result.plan.cards.size == show.cameras.size and every camera, card in result.plan.cards {
+      cards.is_card_for(card, camera, show, result.plan.shots, result.plan.labels)
+        and cards.has_true_moves(card, show)
+        and cards.is_never_rushed(card)
+    }
+  }
+
+  claim if succeeds {
+    wishes.is_full_report(result.plan.unmet, show, result.plan.shots)
+  }
+
+  claim if fails :mistake(mistake) {
+    mistake.is_true_of_revision(show, earlier, opened)
+  } else {
+    is_valid
+  }
+
+  claim if fails :conflict(conflict) { conflict.is_true_of(show) and rules.has_no_plan(show) }
+  claim if fails :unfilled(unfilled) { pins.is_gap(show, unfilled.beats) }
+  claim if fails :unfilled(unfilled) and unfilled.is_certain { rules.has_no_plan(show) }
+  claim if is_valid and pins.is_unconstrained(show) { succeeds }
+  claim terminates
+  claim stop_at_broken_rule never called
+
   mistakes.check(show) catch mistake { fail :mistake(mistake) }
   mistakes.check_revision(show, earlier, opened) catch mistake { fail :mistake(mistake) }
   ordered_pins = pins.in_order(show) catch conflict { fail :conflict(conflict) }

@@ -2,6 +2,7 @@
 
 import ./labels
 import ./paperwork { Plan }
+import ./plans
 import ./rules
 import ./show { Show, Span }
 
@@ -78,6 +79,40 @@ pub spec fn Mistake.is_true_of(self, show: Show) -> Bool {
   }
 }
 
+// The same, for a revision.
+pub spec fn Mistake.is_true_of_revision(self, show: Show, earlier: Plan, opened: [Span]) -> Bool {
+  match self {
+    :earlier_shot(at) => earlier.shots.get(at) is some(shot)
+      and (shot.beats.start != plans.end_of(earlier.shots[..at])
+        or shot.beats.end <= shot.beats.start)
+    :earlier_end => plans.end_of(earlier.shots) != show.beat_times.size - 1
+    :opened_span(at) => opened.get(at) is some(beats) and not is_in_song(beats, show)
+    else => @is_true_of(show) or @is_true_of_labels(earlier)
+  }
+}
+
+spec fn Mistake.is_true_of_labels(self, earlier: Plan) -> Bool {
+  all = earlier.labels + earlier.retired
+  match self {
+    :missing_label(at) =>
+      at < earlier.shots.size and (at >= earlier.labels.size or earlier.labels[at].size == 0)
+    :spare_label(at) => earlier.shots.size <= at < earlier.labels.size
+    :malformed_label(id) => id.place_in(earlier) is some(at) and not labels.is_well_formed(all[at])
+    :repeated_label(id) => id.place_in(earlier) is some(at) and all[..at].has(all[at])
+    else => false
+  }
+}
+
+// Where the label is, if the retired ones follow those in use.
+spec fn LabelId.place_in(self, plan: Plan) -> Int? {
+  if @position >= if @is_retired { plan.retired.size } else { plan.labels.size } { return none }
+  if @is_retired { plan.labels.size + @position } else { @position }
+}
+
+pub spec fn revision_has_none(show: Show, earlier: Plan, opened: [Span]) -> Bool {
+  every mistake: Mistake { not mistake.is_true_of_revision(show, earlier, opened) }
+}
+
 spec fn is_in_song(beats: Span, show: Show) -> Bool {
   beats.start < beats.end < show.beat_times.size
 }
@@ -142,8 +177,17 @@ fn check_cameras(show: Show) fails Mistake {
 
 // Checks what a revision takes besides the show. The earlier shots needn't suit the show any more.
 pub fn check_revision(show: Show, earlier: Plan, opened: [Span]) fails Mistake {
+  claim if fails Mistake(mistake) { mistake.is_true_of_revision(show, earlier, opened) }
+  claim if succeeds and has_none(show) { revision_has_none(show, earlier, opened) }
+  claim if succeeds { earlier.is_labeled() }
+
   var covered = 0
   for at, shot in earlier.shots {
+    invariant covered == plans.end_of(earlier.shots[..at])
+    invariant every done, each in earlier.shots[..at] {
+      plans.end_of(earlier.shots[..done]) == each.beats.start and each.beats.start < each.beats.end
+    }
+
     if shot.beats.start != covered or shot.beats.end <= covered { fail :earlier_shot(at) }
     covered = shot.beats.end
   }
@@ -153,16 +197,31 @@ pub fn check_revision(show: Show, earlier: Plan, opened: [Span]) fails Mistake {
   for at, beats in opened {
     if not show.has_beats(beats) { fail :opened_span(at) }
   }
+
+  prove every mistake: Mistake {
+    if not mistake.is_true_of(show) { not mistake.is_true_of_revision(show, earlier, opened) }
+  } by {
+    cases mistake
+  }
 }
 
 fn check_labels(earlier: Plan) fails Mistake {
+  claim if fails Mistake(mistake) { mistake.is_true_of_labels(earlier) }
+  claim if succeeds {
+    earlier.is_labeled() and every mistake: Mistake { not mistake.is_true_of_labels(earlier) }
+  }
+
   in_use = earlier.labels.size
   if in_use < earlier.shots.size { fail :missing_label(in_use) }
   if in_use > earlier.shots.size { fail :spare_label(earlier.shots.size) }
   if earlier.labels.find_where(label => label.is_empty()) is some(at) { fail :missing_label(at) }
 
+  all = earlier.all_labels()
   var seen = Set<Text>()
-  for at, label in earlier.all_labels() {
+  for at, label in all {
+    invariant every other: Text { seen.has(other) == all[..at].has(other) }
+    invariant all[..at].all_distinct(each => each)
+
     id = LabelId { position: if at < in_use { at } else { at - in_use }, is_retired: at >= in_use }
     if not labels.is_well_formed(label) { fail :malformed_label(id) }
     if not seen.add(label) { fail :repeated_label(id) }

@@ -18,3 +18,11 @@ pub data Plan {
 
 // Returns the labels that are in use, and then the retired ones.
 pub fn Plan.all_labels(self) -> List<Text> { @labels + @retired }
+
+// Each shot has a label, and no label occurs twice, counting the retired ones.
+pub spec fn Plan.is_labeled(self) -> Bool {
+  @labels.size == @shots.size
+    and @labels.all_distinct(label => label)
+    and @retired.all_distinct(label => label)
+    and every label in @labels { not @retired.has(label) }
+}

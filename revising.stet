@@ -4,6 +4,7 @@
 import ./baseline { Baseline }
 import ./crew { Crew }
 import ./drafts
+import ./pins
 import ./rules
 import ./search { Effort, Unfilled }
 import ./show { Shot, Show, Span }
@@ -17,6 +18,12 @@ pub fn best_shots(
   earlier: [Shot],
   opened: [Span],
 ) -> List<Shot> fails Unfilled {
+  proved require search.is_searchable(show, ordered_pins)
+  claim if succeeds { rules.is_plan(show, result) }
+  claim if fails Unfilled(unfilled) { pins.is_gap(show, unfilled.beats) }
+  claim if fails Unfilled(unfilled) and unfilled.is_certain { rules.has_no_plan(show) }
+  claim if pins.is_unconstrained(show) { succeeds }
+
   baseline = Baseline(earlier, opened)
   can_stay = rules.are_obeyed(show, earlier)
   found = search.best_shots(show, wishes, ordered_pins, effort, baseline) catch _ {

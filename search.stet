@@ -62,7 +62,7 @@ type Search {
   claim is_searchable(@show, @pins) and scores.are_angles_of(@angles, @show) and @breadth >= 1
   claim @routes.pins() == @pins
 
-spec fn is_searchable(show: Show, ordered_pins: [Shot]) -> Bool {
+pub spec fn is_searchable(show: Show, ordered_pins: [Shot]) -> Bool {
   mistakes.is_plannable(show) and pins.are_in_order(show, ordered_pins)
 }
 
