@@ -106,8 +106,25 @@ fn card_for(camera: Int, show: Show, shots: [Shot], labels: [Text]) -> CueCard {
   CueCard { cues }
 }
 
+// The list has just the cameras whose operators would otherwise hold an outdated card, in order.
+pub spec fn are_outdated(cameras: [Size], earlier: [CueCard], cards: [CueCard]) -> Bool {
+  (every at in 1..cameras.size { cameras[at - 1] < cameras[at] })
+    and (every camera in cameras { camera < cards.size })
+    and every camera, card in cards {
+      cameras.has(camera) != is_up_to_date(earlier.get(camera), card)
+    }
+}
+
+spec fn is_up_to_date(held: CueCard?, card: CueCard) -> Bool {
+  old_card = held else return card.cues.size == 0
+  old_card.cues.size == card.cues.size
+    and every at, cue in card.cues { Cue { ..old_card.cues[at], number: cue.number } == cue }
+}
+
 // Lists the cameras whose cards differ from the earlier ones in anything but positions.
 pub fn to_reprint(earlier: [CueCard], cards: [CueCard]) -> List<Size> {
+  claim are_outdated(result, earlier, cards)
+
   blank = CueCard { cues: [] }
   var cameras = List<Size>()
   for camera, card in cards {

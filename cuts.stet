@@ -102,6 +102,15 @@ export fn revise(
     wishes.is_full_report(result.plan.unmet, show, result.plan.shots)
   }
 
+  claim if succeeds {
+    result.plan.is_labeled() and labels.are_honored(earlier, result.plan)
+  }
+
+  claim if succeeds { changes.are_exact(result.changes, earlier, result.plan) }
+  claim if succeeds {
+    cards.are_outdated(result.reprints, earlier.cards, result.plan.cards)
+  }
+
   claim if fails :mistake(mistake) {
     mistake.is_true_of_revision(show, earlier, opened)
   } else {

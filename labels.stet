@@ -5,6 +5,37 @@ import ./show { Shot }
 
 const digits = ascii_set("0123456789")
 
+// No label passes to another camera or framing, and no retired one returns or is forgotten.
+pub spec fn are_honored(earlier: Plan, later: Plan) -> Bool {
+  keep_their_pictures(earlier, later.shots, later.labels)
+    and (every label in earlier.retired {
+      later.retired.has(label) and not later.labels.has(label)
+    })
+    and every label in earlier.labels { later.labels.has(label) or later.retired.has(label) }
+}
+
+spec fn keep_their_pictures(earlier: Plan, shots: [Shot], labels: [Text]) -> Bool {
+  earlier.labels.size == earlier.shots.size
+    and labels.size == shots.size
+    and every at, shot in shots {
+      every was_at, before in earlier.shots {
+        if labels[at] == earlier.labels[was_at] {
+          shot.camera == before.camera and shot.framing == before.framing
+        }
+      }
+    }
+}
+
+// What holds of each revision holds between any two plans in a chain of them.
+pub proof fn chain_honors_labels(chain: [Plan], first: Size, last: Size) {
+  require every at in 1..chain.size { are_honored(chain[at - 1], chain[at]) }
+  require first < last < chain.size
+  decreases last
+  claim are_honored(chain[first], chain[last])
+
+  if first < last - 1 { chain_honors_labels(chain, first, last - 1) }
+}
+
 // A leading zero isn't allowed, since 07 and 7 would be called alike.
 pub fn is_well_formed(label: Str) -> Bool {
   number = number_in(label)
@@ -17,9 +48,22 @@ pub fn by_position(count: Size) -> List<Text> { List.filled_by(count, at => "{at
 
 // Labels the shots that revise an earlier plan.
 pub fn for_revision(earlier: Plan, shots: [Shot]) -> List<Text> {
+  proved require earlier.is_labeled()
+  claim keep_their_pictures(earlier, shots, result)
+  claim result.all_distinct(label => label)
+  claim every label in result { not earlier.retired.has(label) }
+
   var taken = Set.of(earlier.all_labels()), tries = Map<Text, Size>()
   var is_passed_on = List.filled(earlier.shots.size, false), labels = List<Text>()
-  for shot in shots {
+  for done, shot in shots {
+    invariant keep_their_pictures(earlier, shots[..done], labels)
+    invariant labels.all_distinct(label => label)
+    invariant every label in labels { taken.has(label) and not earlier.retired.has(label) }
+    invariant every label in earlier.labels { taken.has(label) }
+    invariant every label in earlier.retired { taken.has(label) }
+    invariant is_passed_on.size == earlier.labels.size
+      and every k, label in earlier.labels { is_passed_on[k] or not labels.has(label) }
+
     if find_forebear(shot, earlier.shots, is_passed_on) is some(at) {
       is_passed_on[at] = true
       labels.push(earlier.labels[at])
@@ -36,6 +80,14 @@ pub fn for_revision(earlier: Plan, shots: [Shot]) -> List<Text> {
 
 // Returns all the labels that are retired once a revision has these.
 pub fn retired_after(earlier: Plan, labels: [Text]) -> List<Text> {
+  proved require earlier.is_labeled()
+  claim every label: Text {
+    result.has(label)
+      == (earlier.retired.has(label) or (earlier.labels.has(label) and not labels.has(label)))
+  }
+
+  claim result.all_distinct(label => label)
+
   in_use = Set.of(labels)
   earlier.retired + earlier.labels.filter(label => not in_use.has(label))
 }
