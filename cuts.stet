@@ -102,6 +102,11 @@ export fn revise(
     wishes.is_full_report(result.plan.unmet, show, result.plan.shots)
   }
 
+  // An earlier list that still obeys the rules is never refused, and is never made worse.
+  claim if is_valid and rules.is_plan(show, earlier.shots) {
+    succeeds and revising.are_no_worse(result.plan.shots, earlier.shots, opened, show)
+  }
+
   claim if succeeds {
     result.plan.is_labeled() and labels.are_honored(earlier, result.plan)
   }

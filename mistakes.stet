@@ -1,5 +1,6 @@
 // Refuses input that contradicts itself, so that the other modules can rely on its positions.
 
+import ./baseline
 import ./labels
 import ./paperwork { Plan }
 import ./plans
@@ -179,7 +180,7 @@ fn check_cameras(show: Show) fails Mistake {
 pub fn check_revision(show: Show, earlier: Plan, opened: [Span]) fails Mistake {
   claim if fails Mistake(mistake) { mistake.is_true_of_revision(show, earlier, opened) }
   claim if succeeds and has_none(show) { revision_has_none(show, earlier, opened) }
-  claim if succeeds { earlier.is_labeled() }
+  claim if succeeds { earlier.is_labeled() and baseline.is_unbroken(earlier.shots) }
 
   var covered = 0
   for at, shot in earlier.shots {
