@@ -126,6 +126,7 @@ export fn revise(
   claim if fails :unfilled(unfilled) { pins.is_gap(show, unfilled.beats) }
   claim if fails :unfilled(unfilled) and unfilled.is_certain { rules.has_no_plan(show) }
   claim if is_valid and pins.is_unconstrained(show) { succeeds }
+  claim if is_valid and fails { is_refused(show, wishes, effort) }
   claim terminates
   claim stop_at_broken_rule never called
 
@@ -143,6 +144,11 @@ export fn revise(
     reprints: cards.to_reprint(earlier.cards, revised.cards),
     plan: revised,
   }
+}
+
+spec fn is_refused(show: Show, wishes: Wishes, effort: Effort) -> Bool {
+  _ = plan(show, wishes, effort) catch _ { return true }
+  false
 }
 
 // Checks the shots, and adds the rest of the paperwork.
