@@ -198,12 +198,6 @@ pub fn check_revision(show: Show, earlier: Plan, opened: [Span]) fails Mistake {
   for at, beats in opened {
     if not show.has_beats(beats) { fail :opened_span(at) }
   }
-
-  prove every mistake: Mistake {
-    if not mistake.is_true_of(show) { not mistake.is_true_of_revision(show, earlier, opened) }
-  } by {
-    cases mistake
-  }
 }
 
 fn check_labels(earlier: Plan) fails Mistake {

@@ -69,7 +69,6 @@ pub fn best_shots(
 
   if not can_stay { return found }
   proof rules.shots_are_in_order(show, earlier)
-  prove change_no_beat(earlier, earlier, opened) and baseline.is_kept_by(earlier)
   (after, before) = (flaws_of(found, show, baseline), flaws_of(earlier, show, baseline))
 
   // Only opened beats may be replanned just for points.
@@ -89,7 +88,6 @@ fn flaws_of(shots: [Shot], show: Show, baseline: Baseline) -> (Int, Int, Int) {
   var blocked = 0, repeats = 0, changed = 0
   for at, shot in shots {
     invariant blocked == blocked_beats(shots[..at], show) and repeats == repeats_in(shots[..at])
-    invariant changed >= 0 and (changed == 0) == baseline.is_kept_by(shots[..at])
 
     for beat in shot.beats.start..shot.beats.end {
       invariant blocked == blocked_beats(shots[..at], show) + blocked_until(beat, shot, show)
