@@ -1,9 +1,11 @@
 // The claims say nothing about a call that panics, so these try to make one panic.
 
+import /cards { CueCard }
 import /crew { Crew, MoveTime }
 import /cuts
+import /paperwork { Plan }
 import /search { Effort }
-import /show { Camera, Framing, Show }
+import /show { Camera, Framing, Shot, Show, Span }
 import /studio { FakeCrew, duo, line, mina, shot, span, wide, yuna }
 import /wishes { Wishes }
 
@@ -79,4 +81,36 @@ test "a show with any one number slipped in is planned or refused" (slip: Slip) 
   }
 
   expect planned.shots.has(show.pins[0])
+}
+
+test "any wishes and any stored cards get a revision" (wishes: Wishes, cards: List<CueCard>) {
+  earlier = Plan { ..cuts.plan(busy_show(), Wishes {}), cards }
+  expect cuts.revise(busy_show(), wishes, earlier, [span(0, 12)]) succeeds
+}
+
+type Damage =
+  | shot(Shot)
+  | picture(Size, Size)
+  | label(Text)
+  | retired(List<Text>)
+  | opened(Span)
+  | whole_plan(Plan)
+
+test "a stored plan with any one part damaged is revised or refused as a mistake" (damage: Damage) {
+  var earlier = cuts.plan(busy_show(), Wishes {}), opened = List<Span>()
+  match damage {
+    :shot(other) => earlier.shots[0] = other
+    :picture(camera, framing) => earlier.shots[0] = Shot { ..earlier.shots[0], camera, framing }
+    :label(label) => earlier.labels[0] = label
+    :retired(labels) => earlier.retired = labels
+    :opened(beats) => opened.push(beats)
+    :whole_plan(other) => earlier = other
+  }
+
+  revision = cuts.revise(busy_show(), Wishes {}, earlier, opened) catch refusal {
+    expect refusal is :mistake(_) and not refusal.message().is_empty()
+    return
+  }
+
+  expect revision.plan.shots.has(busy_show().pins[0])
 }
