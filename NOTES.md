@@ -1,11 +1,13 @@
 # Notes
 
 ## Open questions about the spec
-- **What about the card of a camera that has left the show?** Only the show's cameras are listed to
-  reprint, as the ticket says, so its operator has to be told from the dropped shots. A camera that's
-  kept with no framings does get an empty card. That's also the way to remove one from the middle,
-  since cameras and framings are known only by their positions.
-- **Is an earlier shot with no beats a mistake, or just too short?** A mistake, as no plan had one.
+- **May renumbering bring back a retired label, or give a label to another camera or framing?** The
+  ticket lets the director choose any first number, but a renumbering is a revision, and rule 9 forbids
+  both. So just those first numbers are refused, as a mistake. That rules out most renumbering from 0
+  or 1: if 0, 0A, 1 became 0, 1, 2, a call of "1" would mean another picture. A first number above
+  every number used so far always works.
+- **May a label pass to another shot with the same camera and framing?** Yes, since rule 9 allows it.
+  Such a label is one shot's old label and another's new one, and isn't retired.
 
 ## Rules that must always hold
 1. Every beat of the song is in exactly one shot.
@@ -17,10 +19,12 @@
 6. The director is told of every wish that the plan doesn't meet.
 7. A refusal's reason is true, and a show that has a plan is never told for certain that it has none.
 8. A revision obeys every rule that a plan does.
-9. Over any chain of revisions, a label never passes to another camera or framing, and a retired
-   label never returns.
+9. Over any chain of revisions, including renumberings, a label never passes to another camera or
+   framing, and a retired label never returns.
 10. The changes turn the earlier list into the revised one exactly, and nobody is left holding an
     outdated card.
+11. Renumbering changes no shot, position, time, move or unmet wish.
+12. Every cue has the same label as its shot in the running list.
 
 ## Other rules
 The owner has settled these:
@@ -33,6 +37,9 @@ The owner has settled these:
   up at `max_breadth` and says that it isn't certain.
 - Detours aren't searched just to gain points.
 - A `breadth` above `max_breadth` is an error.
+- A revision lists only the show's cameras to reprint, so the operator of one that has left has to be
+  told from the dropped shots. A camera that's kept with no framings does get an empty card.
+- An earlier shot with no beats is a mistake, and not just too short.
 
 Planning:
 - Plans in which each camera could go straight from every shot to its next pin are searched first.
@@ -71,3 +78,15 @@ Revising:
   label that's missing, has no shot, is malformed or occurs twice, counting retired ones; and an opened
   span that's empty or runs past the song. An earlier shot that's now too short, or whose camera or
   framing has gone, is no mistake. Opened spans may overlap, and come in any order.
+
+Renumbering:
+- The labels count up by one from the first number, with no letters. Those that go out of use are
+  retired, in running order, after those already retired.
+- Each shot whose label changed is listed with its old and new label, in running order. The cards to
+  reprint are just those of the cameras that have such a shot, in order.
+- These are mistakes, and are looked for in this order: a stored list that's empty, doesn't start at
+  beat 0, or has a gap, an overlap or a shot with no beats; stored labels that revising would refuse;
+  cards that don't hold exactly the list's shots, each on its own camera's card, in order, with its
+  position and label; and a first number that's negative, or would break rule 9.
+- A camera with no shots may have an empty card, or none if no later camera has one.
+- Times, moves and unmet wishes are copied unchecked.
