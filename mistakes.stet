@@ -18,6 +18,9 @@ LabelId is Shown {
   }
 }
 
+// A position on one camera's card.
+pub data CueId { camera: Size, position: Size }
+
 // Each number is the position of the item that's wrong, in its own list.
 pub type Mistake =
   | no_beats
@@ -28,7 +31,7 @@ pub type Mistake =
   | key_move(Size)
   | pin(Size)
   | zero_min_shot
-  // Only a revision can have the rest.
+  // Only a revision or a renumbering can have the rest.
   | earlier_shot(Size)
   | earlier_end
   | missing_label(Size)
@@ -36,6 +39,10 @@ pub type Mistake =
   | malformed_label(LabelId)
   | repeated_label(LabelId)
   | opened_span(Size)
+  // Only a renumbering can have these.
+  | no_shots
+  | wrong_cue(CueId)
+  | missing_cue(Size)
 
 Mistake is Shown {
   fn text(self) -> Text {
@@ -57,6 +64,10 @@ Mistake is Shown {
         "{id} isn't a number with no leading zero, and then only capital letters"
       :repeated_label(id) => "{id} occurs twice, counting retired ones"
       :opened_span(at) => "opened span {at} has no beats or runs past the song"
+      :no_shots => "the earlier plan has no shots"
+      :wrong_cue(id) => "the cue at position {id.position} on card {id.camera} is out of order, "
+        + "or isn't one of that camera's shots with its position and label"
+      :missing_cue(at) => "the earlier plan's shot at position {at} isn't on its camera's card"
     }
   }
 }
@@ -182,6 +193,23 @@ pub fn check_revision(show: Show, earlier: Plan, opened: [Span]) fails Mistake {
   claim if succeeds and has_none(show) { revision_has_none(show, earlier, opened) }
   claim if succeeds { earlier.is_labeled() and baseline.is_unbroken(earlier.shots) }
 
+  check_running_list(earlier)
+  if (earlier.shots.last()?.beats.end else 0) != show.beat_count() { fail :earlier_end }
+  check_labels(earlier)
+  for at, beats in opened {
+    if not show.has_beats(beats) { fail :opened_span(at) }
+  }
+}
+
+// Checks a plan that's to be renumbered. Its cards are kept, so they have to be right too.
+pub fn check_stored(stored: Plan) fails Mistake {
+  if stored.shots.is_empty() { fail :no_shots }
+  check_running_list(stored)
+  check_labels(stored)
+  check_cards(stored)
+}
+
+fn check_running_list(earlier: Plan) fails Mistake {
   var covered = 0
   for at, shot in earlier.shots {
     invariant covered == plans.end_of(earlier.shots[..at])
@@ -191,12 +219,6 @@ pub fn check_revision(show: Show, earlier: Plan, opened: [Span]) fails Mistake {
 
     if shot.beats.start != covered or shot.beats.end <= covered { fail :earlier_shot(at) }
     covered = shot.beats.end
-  }
-
-  if covered != show.beat_count() { fail :earlier_end }
-  check_labels(earlier)
-  for at, beats in opened {
-    if not show.has_beats(beats) { fail :opened_span(at) }
   }
 }
 
@@ -221,4 +243,20 @@ fn check_labels(earlier: Plan) fails Mistake {
     if not labels.is_well_formed(label) { fail :malformed_label(id) }
     if not seen.add(label) { fail :repeated_label(id) }
   }
+}
+
+fn check_cards(stored: Plan) fails Mistake {
+  var has_cue = List.filled(stored.shots.size, false)
+  for camera, card in stored.cards {
+    for position, cue in card.cues {
+      is_right = cue.shot.camera == camera
+        and stored.shots.get(cue.number) == cue.shot
+        and stored.labels[cue.number] == cue.label
+        and (position == 0 or card.cues[position - 1].number < cue.number)
+      if not is_right { fail :wrong_cue(CueId { camera, position }) }
+      has_cue[cue.number] = true
+    }
+  }
+
+  if has_cue.find(false) is some(at) { fail :missing_cue(at) }
 }

@@ -1,5 +1,6 @@
+import ./cards { Cue }
 import ./show { Camera }
-import ./studio { duo, line, listing, mina, shot, span, wide }
+import ./studio { duo, line, listing, mina, shot, span, wide, with_cards }
 
 test "a show may use its last beat, member, camera and framing" {
   show = Show {
@@ -104,4 +105,61 @@ test "opened spans are inside the song, but may overlap and come in any order" {
 test "an earlier shot may be too short, or have a camera or framing that's gone" {
   earlier = listing([("0", shot(0, wide, 0, 1)), ("1", shot(9, 0, 1, 4)), ("2", shot(0, 9, 4, 8))])
   expect check_revision(duo(8, 2), earlier, []) succeeds
+}
+
+fn thirds(cameras: Size = 2) -> Plan {
+  plan =
+    listing([("0", shot(0, wide, 0, 4)), ("0A", shot(1, wide, 4, 6)), ("1", shot(0, mina, 6, 8))])
+  with_cards(plan, cameras)
+}
+
+test "a stored plan may have any number of idle cameras" {
+  expect check_stored(thirds(each(2, 3, 9))) succeeds
+}
+
+test "a stored list has shots, which follow each other from beat 0" {
+  expect check_stored(with_cards(listing([]), each(0, 2))) fails :no_shots
+
+  var stored = thirds()
+  (at, beats) =
+    each((0, span(1, 4)), (1, span(5, 6)), (1, span(3, 6)), (2, span(6, 6)), (2, span(6, 2)))
+  stored.shots[at].beats = beats
+  expect check_stored(with_cards(stored, 2)) fails :earlier_shot(at)
+}
+
+test "stored labels are checked as they are for a revision" {
+  expect check_stored(Plan { ..thirds(), labels: ["0", "0A"] }) fails :missing_label(2)
+  expect check_stored(Plan { ..thirds(), labels: ["0", "0A", "1", "2"] }) fails :spare_label(3)
+  expect check_stored(Plan { ..thirds(), retired: ["07"] }) fails :malformed_label(_)
+  expect check_stored(Plan { ..thirds(), retired: ["0A"] }) fails :repeated_label(_)
+}
+
+test "a stored cue has its shot's position, label, picture and beats" {
+  var stored = thirds()
+  cue = stored.cards[0].cues[1]
+  stored.cards[0].cues[1] = each(
+    Cue { ..cue, number: 1 },
+    Cue { ..cue, number: 3 },
+    Cue { ..cue, label: "0A" },
+    Cue { ..cue, shot: shot(1, mina, 6, 8) },
+    Cue { ..cue, shot: shot(0, wide, 6, 8) },
+    Cue { ..cue, shot: shot(0, mina, 6, 9) },
+  )
+
+  expect check_stored(stored) fails :wrong_cue(CueId { camera: 0, position: 1 })
+}
+
+test "a stored cue is on its own camera's card, once and in order" {
+  var stored = thirds()
+  (first, last, other) = (stored.cards[0].cues[0], stored.cards[0].cues[1], stored.cards[1].cues[0])
+  stored.cards[0].cues = each([last, first], [first, first, last], [first, other, last])
+  expect check_stored(stored) fails :wrong_cue(CueId { camera: 0, position: 1 })
+}
+
+test "every stored shot has a cue" {
+  var stored = thirds()
+  stored.cards[0].cues.truncate(1)
+  expect check_stored(stored) fails :missing_cue(2)
+  stored.cards.truncate(1)
+  expect check_stored(stored) fails :missing_cue(1)
 }

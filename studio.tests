@@ -1,5 +1,6 @@
 // A small show and a fake of the crew's tool, which the tests share.
 
+import ./cards { Cue, CueCard }
 import ./crew { Aim, Crew, Models, MoveTime, Quality, View }
 import ./paperwork { Plan }
 import ./show { Camera, Framing, Line, Shot, Show, Span }
@@ -28,6 +29,18 @@ pub fn listing(labeled: [(Text, Shot)], retired: List<Text> = []) -> Plan {
     cards: [],
     unmet: [],
   }
+}
+
+// Adds cards for that many cameras, with a beat every half second and no moves.
+pub fn with_cards(plan: Plan, cameras: Size) -> Plan {
+  var cards = List.filled(cameras, CueCard { cues: [] })
+  for number, shot in plan.shots {
+    (label, on_air, off_air) =
+      (plan.labels[number], shot.beats.start * 500ms, shot.beats.end * 500ms)
+    cards[shot.camera].cues.push(Cue { number, label, shot, on_air, off_air, move: none })
+  }
+
+  Plan { ..plan, cards }
 }
 
 // Two members, with a beat every half second, and shots of at least two beats.
