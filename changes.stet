@@ -83,7 +83,7 @@ pub fn between(earlier: Plan, revised: Plan) -> List<Change> {
   changes.sorted_by(change => change.first_beat())
 }
 
-fn shots_by_label(plan: Plan) -> Map<Text, Shot> {
+pub fn shots_by_label(plan: Plan) -> Map<Text, Shot> {
   proved require plan.is_labeled()
   claim every label: Text { result.get(label) == shot_called(label, plan) }
 

@@ -1,6 +1,7 @@
 // Refuses input that contradicts itself, so that the other modules can rely on its positions.
 
 import ./baseline
+import ./changes
 import ./labels
 import ./paperwork { Plan }
 import ./plans
@@ -43,6 +44,10 @@ pub type Mistake =
   | no_shots
   | wrong_cue(CueId)
   | missing_cue(Size)
+  | negative_number
+  // These two hold a number that a shot would get, and not a position.
+  | retired_number(u64)
+  | taken_number(u64)
 
 Mistake is Shown {
   fn text(self) -> Text {
@@ -68,6 +73,10 @@ Mistake is Shown {
       :wrong_cue(id) => "the cue at position {id.position} on card {id.camera} is out of order, "
         + "or isn't one of that camera's shots with its position and label"
       :missing_cue(at) => "the earlier plan's shot at position {at} isn't on its camera's card"
+      :negative_number => "the first number is negative"
+      :retired_number(number) => "label {number} is retired, so choose another first number"
+      :taken_number(number) =>
+        "label {number} would pass to another camera or framing, so choose another first number"
     }
   }
 }
@@ -259,4 +268,19 @@ fn check_cards(stored: Plan) fails Mistake {
   }
 
   if has_cue.find(false) is some(at) { fail :missing_cue(at) }
+}
+
+// A renumbering is a revision, so it mustn't change what a label means to a crew that has rehearsed
+// with it.
+pub fn check_first_number(stored: Plan, first: Int) fails Mistake {
+  if first < 0 { fail :negative_number }
+  (retired, holders) = (Set.of(stored.retired), changes.shots_by_label(stored))
+  for at, shot in stored.shots {
+    number = u64(first) + u64(at)
+    label = "{number}"
+    if retired.has(label) { fail :retired_number(number) }
+    if holders.get(label) is some(holder) and not holder.looks_like(shot) {
+      fail :taken_number(number)
+    }
+  }
 }

@@ -163,3 +163,25 @@ test "every stored shot has a cue" {
   stored.cards.truncate(1)
   expect check_stored(stored) fails :missing_cue(1)
 }
+
+expect check_first_number(thirds(), each(-1, Int.min_value())) fails :negative_number
+
+test "a first number is refused just if the count would reach a retired label" {
+  stored = Plan { ..thirds(), retired: ["7A", "10"] }
+  expect check_first_number(stored, each(8, 9, 10)) fails :retired_number(10)
+  expect check_first_number(stored, each(7, 11)) succeeds
+}
+
+test "a number may pass to another shot only with the same camera and framing" {
+  (last, may_pass) =
+    each((shot(0, mina, 6, 8), true), (shot(0, wide, 6, 8), false), (shot(1, mina, 6, 8), false))
+
+  stored = listing([("0", shot(0, mina, 0, 4)), ("1", shot(1, wide, 4, 6)), ("2", last)])
+  if may_pass {
+    expect check_first_number(stored, 2) succeeds
+  } else {
+    expect check_first_number(stored, 2) fails :taken_number(2)
+  }
+
+  expect check_first_number(stored, each(0, 3)) succeeds
+}
