@@ -106,6 +106,11 @@ fn card_for(camera: Int, show: Show, shots: [Shot], labels: [Text]) -> CueCard {
   CueCard { cues }
 }
 
+// Gives each cue the label at its position.
+pub fn CueCard.with_labels(self, labels: [Text]) -> CueCard {
+  CueCard { cues: @cues.map(cue => Cue { ..cue, label: labels[cue.number] }) }
+}
+
 // The list has just the cameras whose operators would otherwise hold an outdated card, in order.
 pub spec fn are_outdated(cameras: [Size], earlier: [CueCard], cards: [CueCard]) -> Bool {
   (every at in 1..cameras.size { cameras[at - 1] < cameras[at] })

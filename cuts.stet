@@ -6,6 +6,7 @@ import ./labels
 import ./mistakes { Mistake }
 import ./paperwork { Plan }
 import ./pins { Conflict }
+import ./renumbering { LabelChange }
 import ./revising
 import ./rules
 import ./search { Effort, Unfilled }
@@ -16,6 +17,14 @@ pub data Revision {
   plan: Plan,
   changes: List<Change>,
   // The cameras whose cards have to be reprinted, in order.
+  reprints: List<Size>,
+}
+
+pub data Renumbering {
+  plan: Plan,
+  // The old and new label of each shot whose label changed, in running order.
+  changes: List<LabelChange>,
+  // The cameras that have such a shot, in order.
   reprints: List<Size>,
 }
 
@@ -149,6 +158,19 @@ export fn revise(
 spec fn is_refused(show: Show, wishes: Wishes, effort: Effort) -> Bool {
   _ = plan(show, wishes, effort) catch _ { return true }
   false
+}
+
+// Labels a stored plan's shots with plain numbers that count up from the first. The result is a
+// revision that changes no shot.
+export fn renumber(stored: Plan, first: Int) -> Renumbering fails NoPlan {
+  mistakes.check_stored(stored) catch mistake { fail :mistake(mistake) }
+  mistakes.check_first_number(stored, first) catch mistake { fail :mistake(mistake) }
+  renumbered = renumbering.relabeled(stored, labels.counting_from(u64(first), stored.shots.size))
+  Renumbering {
+    changes: renumbering.changes_between(stored, renumbered),
+    reprints: cards.to_reprint(stored.cards, renumbered.cards),
+    plan: renumbered,
+  }
 }
 
 // Checks the shots, and adds the rest of the paperwork.

@@ -46,6 +46,10 @@ pub fn is_well_formed(label: Str) -> Bool {
 // In a first plan, a shot's label is its position.
 pub fn by_position(count: Size) -> List<Text> { List.filled_by(count, at => "{at}") }
 
+pub fn counting_from(first: u64, count: Size) -> List<Text> {
+  List.filled_by(count, at => "{first + u64(at)}")
+}
+
 // Labels the shots that revise an earlier plan.
 pub fn for_revision(earlier: Plan, shots: [Shot]) -> List<Text> {
   proved require earlier.is_labeled()

@@ -12,9 +12,9 @@ import /studio { duo, line, shot, span }
 import /wishes { UnmetWish, Wishes }
 
 // Camera 1 needs `settling_time` between two shots of framing 0.
-type StageCrew { blocked: List<Aim> = [], settling_time: MoveTime = 0s }
+pub data StageCrew { blocked: List<Aim> = [], settling_time: MoveTime = 0s }
 
-StageCrew is Crew {
+pub StageCrew is Crew {
   fn view(self, _models: Models, aim: Aim) -> View {
     if @blocked.has(aim) { :blocked } else { :clear([40, 80, 60][aim.camera]) }
   }
@@ -27,21 +27,21 @@ StageCrew is Crew {
 
 with Crew = StageCrew {}
 
-const no_attention = Wishes { attention: 0 }
+pub const no_attention = Wishes { attention: 0 }
 const as_rehearsed = "0: 1/0 0-4, 1: 0/0 4-8, 2: 2/1 8-12, 3: 1/0 12-16"
 
-fn song(pins: List<Shot> = []) -> Show {
+pub fn song(pins: List<Shot> = []) -> Show {
   close_ups = Camera { framings: [Framing { features: [0] }, Framing { features: [1] }] }
   cameras: List<Camera> = [Camera { framings: [Framing { is_wide: true }] }, close_ups, close_ups]
   Show { ..duo(16, 0), cameras, pins }
 }
 
-fn rehearsed() -> Plan {
+pub fn rehearsed() -> Plan {
   pins = [shot(1, 0, 0, 4), shot(0, 0, 4, 8), shot(2, 1, 8, 12), shot(1, 0, 12, 16)]
   with Crew = StageCrew {} { cuts.plan(song(pins), no_attention) }
 }
 
-fn revise(show: Show, opened: [Span] = []) -> Revision {
+pub fn revise(show: Show, opened: [Span] = []) -> Revision {
   cuts.revise(show, no_attention, rehearsed(), opened)
 }
 
@@ -55,7 +55,7 @@ fn listed(revision: Revision) -> Text {
     .join(", ")
 }
 
-fn changes_in(revision: Revision) -> Text {
+pub fn changes_in(revision: Revision) -> Text {
   revision.changes.map(change => "{change.label} {change.kind.name}").join(", ")
 }
 
