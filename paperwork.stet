@@ -9,7 +9,7 @@ pub data Plan {
   shots: List<Shot>,
   // What the crew calls each of those shots, such as "12" or "12A".
   labels: List<Text>,
-  // The labels that revisions have dropped so far, which are never used again.
+  // The labels that have gone out of use so far, which are never used again.
   retired: List<Text>,
   // A card for each camera.
   cards: List<CueCard>,

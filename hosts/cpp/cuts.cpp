@@ -80,32 +80,33 @@ class Loan {
     return {const_cast<char *>(text.data()), text.size(), 0};
   }
 
-  // The library also stops at a number that's out of range, but a damaged card only needs
-  // reprinting. So a blank cue stands in for such a one, and positions, which are never compared,
-  // are left out.
+  // The library also stops at a number that's out of range, but a damaged card should only be
+  // reprinted or refused. So a shot, position or time that no true cue has stands in for such a one.
   cuts_Cue lend(const Cue &cue) {
-    if (!is_in_range(cue)) return {};
+    const auto lend_time = [](Time time) {
+      return Time(0) <= time && time <= never ? time.count() : -1;
+    };
+
     const Move move = cue.move.value_or(Move{});
     return {
-        .number = 0,
+        .number = is_position(cue.number) ? cue.number : largest_position,
         .label = lend(cue.label),
-        .shot = cue.shot,
-        .on_air = lend(cue.on_air),
-        .off_air = lend(cue.off_air),
-        .move = {cue.move.has_value(), {lend(move.needed), lend(move.available)}},
+        .shot = is_in_range(cue.shot) ? cue.shot : Shot{},
+        .on_air = lend_time(cue.on_air),
+        .off_air = lend_time(cue.off_air),
+        .move = {cue.move.has_value(), {lend_time(move.needed), lend_time(move.available)}},
     };
   }
 
   cuts_CueCard lend(const CueCard &card) { return {lend_each<cuts_CueList>(card)}; }
 
-  static bool is_in_range(const Cue &cue) {
-    const auto is_position = [](int64_t number) { return 0 <= number && number <= 1LL << 56; };
-    const auto is_time = [](Time time) { return Time(0) <= time && time <= never; };
-    const auto &[camera, framing, beats] = cue.shot;
-    const Move move = cue.move.value_or(Move{});
-    const std::array positions{camera, framing, beats.start, beats.end};
-    const std::array times{cue.on_air, cue.off_air, move.needed, move.available};
-    return std::ranges::all_of(positions, is_position) && std::ranges::all_of(times, is_time);
+  static constexpr int64_t largest_position = 1LL << 56;
+
+  static bool is_position(int64_t number) { return 0 <= number && number <= largest_position; }
+
+  static bool is_in_range(const Shot &shot) {
+    const std::array positions{shot.camera, shot.framing, shot.beats.start, shot.beats.end};
+    return std::ranges::all_of(positions, is_position);
   }
 
   template <class List, class Item>
@@ -176,6 +177,29 @@ Revision copy_revision(const cuts_Revision &made) {
   return copy;
 }
 
+// Only the labels are taken from the library's plan. The stored times, moves and unmet wishes have
+// to come back unchecked, even those that the library's types can't hold.
+Renumbering copy_renumbering(const cuts_Renumbering &made, const Plan &stored) {
+  Renumbering copy;
+  copy.plan = stored;
+  copy.plan.labels = copy_labels(made.plan.labels);
+  copy.plan.retired = copy_labels(made.plan.retired);
+  for (size_t camera = 0; camera < made.plan.cards.size; camera++) {
+    const cuts_CueList &cues = made.plan.cards.data[camera].cues;
+    for (size_t at = 0; at < cues.size; at++) {
+      copy.plan.cards[camera][at].label = copy_text(cues.data[at].label);
+    }
+  }
+
+  copy.reprints.assign(made.reprints.data, made.reprints.data + made.reprints.size);
+  for (size_t at = 0; at < made.changes.size; at++) {
+    const cuts_LabelChange &change = made.changes.data[at];
+    copy.changes.push_back({copy_text(change.before), copy_text(change.after)});
+  }
+
+  return copy;
+}
+
 NoPlan refusal(Heap &heap, const cuts_NoPlan &reason) {
   cuts_Text message;
   throw_if_stopped(cuts_try_NoPlan_message(&heap, &reason, &message));
@@ -205,6 +229,23 @@ Revision revise(const Show &show, const Crew &crew, const Plan &earlier,
                                    {opened.data(), opened.size()}, &effort, &result));
   if (result.kind != cuts_RevisionOrNoPlan_ok) throw refusal(heap, result.failed);
   return copy_revision(result.ok);
+}
+
+Renumbering renumber(const Plan &stored, int64_t first) {
+  // A negative beat is a mistake in the list, but the library would stop at it. So a shot with no
+  // beats, which is the same mistake, stands in for such a one.
+  Plan in_range = stored;
+  for (Shot &shot : in_range.shots) {
+    if (shot.beats.start < 0 || shot.beats.end < 0) shot.beats = {};
+  }
+
+  Loan loan;
+  const cuts_Plan lent = loan.lend(in_range);
+  Heap heap;
+  cuts_RenumberingOrNoPlan result;
+  throw_if_stopped(cuts_try_renumber(&heap, &lent, first, &result));
+  if (result.kind != cuts_RenumberingOrNoPlan_ok) throw refusal(heap, result.failed);
+  return copy_renumbering(result.ok, stored);
 }
 
 }  // namespace cuts

@@ -82,13 +82,13 @@ struct Cue {
 
 using CueCard = std::vector<Cue>;
 
-// This is plain data. To revise a plan later, store all of it, though `unmet` isn't read.
+// This is plain data. To revise or renumber a plan later, store all of it.
 struct Plan {
   std::vector<Shot> shots;     // The running list.
   std::vector<CueCard> cards;  // One for each camera.
   std::vector<UnmetWish> unmet;
   std::vector<std::string> labels;   // What the crew calls each shot, such as "12" or "12A".
-  std::vector<std::string> retired;  // The labels that revisions have dropped so far.
+  std::vector<std::string> retired;  // The labels that have gone out of use so far.
 };
 
 struct Change {
@@ -101,6 +101,16 @@ struct Revision {
   Plan plan;
   std::vector<Change> changes;    // By first beat, with dropped shots first in a tie.
   std::vector<int64_t> reprints;  // The cameras whose cards have to be reprinted, in order.
+};
+
+struct LabelChange {
+  std::string before, after;
+};
+
+struct Renumbering {
+  Plan plan;
+  std::vector<LabelChange> changes;  // One for each shot whose label changed, in running order.
+  std::vector<int64_t> reprints;     // The cameras that have such a shot, in order.
 };
 
 struct NoPlan : std::runtime_error {
@@ -118,5 +128,12 @@ Plan plan(const Show &show, const Crew &crew, const Wishes &wishes = {}, const E
 Revision revise(const Show &show, const Crew &crew, const Plan &earlier,
                 const std::vector<Span> &opened = {}, const Wishes &wishes = {},
                 const Effort &effort = {});
+
+// Labels a stored plan's shots with plain numbers that count up from `first`, and changes nothing
+// else. Throws NoPlan for a mistake in the stored shots, labels or cards. It also does if `first` is
+// negative, or would bring back a retired label or pass one to another camera or framing, as a
+// number above all those used so far never would. Throws std::logic_error for a bug, such as a
+// negative camera or framing in the running list.
+Renumbering renumber(const Plan &stored, int64_t first);
 
 }  // namespace cuts

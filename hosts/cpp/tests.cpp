@@ -256,6 +256,79 @@ void a_damaged_card_is_only_reprinted() {
   }
 }
 
+void a_renumbering_has_a_plan_changes_and_cards_to_reprint() {
+  cuts::Show show = solo();
+  show.pins = {{0, 0, {0, 8}}, {1, 1, {8, 10}}};
+  const cuts::Plan stored = cuts::revise(show, FakeCrew(), cuts::plan(solo(), FakeCrew())).plan;
+  const auto [plan, changes, reprints] = cuts::renumber(stored, 9);
+  CHECK(plan.labels == Labels{"9", "10", "11"} && plan.retired == Labels{"1", "0", "0A", "2"});
+  CHECK(changes.size() == 3 && changes[1].before == "0A" && changes[1].after == "10");
+  CHECK(reprints == std::vector<int64_t>{0, 1});
+  CHECK(plan.cards[0].at(1).label == "11" && plan.cards[0][1].number == 2);
+  CHECK(!plan.unmet.empty() && plan.unmet.size() == stored.unmet.size());
+
+  // It can be revised and renumbered in turn.
+  CHECK(cuts::revise(show, FakeCrew(), plan).reprints.empty());
+  CHECK(cuts::renumber(plan, 9).changes.empty());
+  CHECK(cuts::renumber(plan, INT64_MAX).plan.labels[1] == "9223372036854775808");
+}
+
+void renumbering_copies_times_moves_and_unmet_wishes_unchecked() {
+  for (int64_t number : {INT64_MIN, -7L, 7L, INT64_MAX}) {
+    const cuts::Time time(number);
+    cuts::Plan stored = cuts::plan(solo(), FakeCrew());
+    stored.cards[1][0].on_air = stored.cards[1][0].off_air = time;
+    stored.cards[1][0].move = {time, time};
+    stored.unmet = {{99, number, number}};
+
+    const cuts::Plan plan = cuts::renumber(stored, 100).plan;
+    const cuts::Cue &cue = plan.cards[1].at(0);
+    CHECK(cue.label == "101" && cue.on_air == time && cue.off_air == time);
+    CHECK(cue.move && cue.move->needed == time && cue.move->available == time);
+    CHECK(plan.unmet.size() == 1 && plan.unmet[0].kind == 99);
+    CHECK(plan.unmet[0].subject == number && plan.unmet[0].beats == number);
+    CHECK(cuts::renumber(stored, 0).reprints.empty());
+  }
+}
+
+void renumbering_names_each_mistake() {
+  const auto refusal_if = [](auto damage, int64_t first = 100) -> std::string {
+    cuts::Plan stored = cuts::plan(solo(), FakeCrew());
+    damage(stored);
+    try {
+      cuts::renumber(stored, first);
+      return "";
+    } catch (const cuts::NoPlan &refusal) {
+      CHECK(refusal.reason.kind == cuts_NoPlan_mistake);
+      return refusal.what();
+    }
+  };
+
+  CHECK(refusal_if([](cuts::Plan &plan) { plan = {}; }) == "the earlier plan has no shots");
+  CHECK(refusal_if([](cuts::Plan &plan) { plan.cards.pop_back(); }) ==
+        "the earlier plan's shot at position 1 isn't on its camera's card");
+  CHECK(refusal_if([](cuts::Plan &) {}, -1) == "the first number is negative");
+  CHECK(refusal_if([](cuts::Plan &plan) { plan.retired = {"102"}; }) ==
+        "label 102 is retired, so choose another first number");
+  CHECK(refusal_if([](cuts::Plan &) {}, 1) ==
+        "label 1 would pass to another camera or framing, so choose another first number");
+
+  // The library's types can't hold any of this damage.
+  const std::string wrong_cue =
+      "the cue at position 0 on card 0 is out of order, "
+      "or isn't one of that camera's shots with its position and label";
+  const std::string wrong_shot =
+      "the earlier plan's shot at position 0 has no beats, or leaves a gap or an overlap before it";
+  CHECK(refusal_if([](cuts::Plan &plan) { plan.cards[0][0].label = "\xff"; }) == wrong_cue);
+  for (int64_t number : {INT64_MIN, -1L, INT64_MAX}) {
+    CHECK(refusal_if([&](cuts::Plan &plan) { plan.cards[0][0].number = number; }) == wrong_cue);
+    CHECK(refusal_if([&](cuts::Plan &plan) { plan.cards[0][0].shot.camera = number; }) == wrong_cue);
+  }
+
+  CHECK(refusal_if([](cuts::Plan &plan) { plan.shots[0].beats.start = -1; }) == wrong_shot);
+  CHECK(refusal_if([](cuts::Plan &plan) { plan.shots[0].beats.end = -1; }) == wrong_shot);
+}
+
 }  // namespace
 
 int main() {
@@ -270,5 +343,8 @@ int main() {
   a_revision_has_a_plan_changes_and_cards_to_reprint();
   a_damaged_label_is_refused();
   a_damaged_card_is_only_reprinted();
+  a_renumbering_has_a_plan_changes_and_cards_to_reprint();
+  renumbering_copies_times_moves_and_unmet_wishes_unchecked();
+  renumbering_names_each_mistake();
   std::puts("The C++ tests passed.");
 }
