@@ -1,6 +1,6 @@
 // Plans a short song for five members and four cameras, and prints the crew's paperwork. Then it
-// revises the plan, and prints what's changed. Shots go by their labels. Cameras, beats and lines
-// are printed from 1, as a crew counts them.
+// revises the plan and renumbers it, and prints what each has changed. Shots go by their labels.
+// Cameras, beats and lines are printed from 1, as a crew counts them.
 #include <cinttypes>
 #include <cstdio>
 
@@ -79,12 +79,25 @@ void print_change(const cuts::Change &change) {
               describe(shot.beats).c_str(), shot.camera + 1, names[shot.framing], what.c_str());
 }
 
+void print_reprints(const std::vector<int64_t> &cameras, const cuts::Plan &plan) {
+  std::puts("\nCARDS TO REPRINT");
+  for (int64_t camera : cameras) print_card(camera, plan.cards[camera]);
+}
+
 void print_revision(const cuts::Show &show, const cuts::Revision &revision) {
   std::puts("\nCHANGES AFTER REHEARSAL");
   for (const cuts::Change &change : revision.changes) print_change(change);
-  std::puts("\nCARDS TO REPRINT");
-  for (int64_t camera : revision.reprints) print_card(camera, revision.plan.cards[camera]);
+  print_reprints(revision.reprints, revision.plan);
   print_unmet(show, revision.plan);
+}
+
+void print_renumbering(const cuts::Renumbering &renumbering) {
+  std::puts("\nNEW LABELS FOR THE LIVE SHOW");
+  for (const cuts::LabelChange &change : renumbering.changes) {
+    std::printf("%3s  is now %s\n", change.before.c_str(), change.after.c_str());
+  }
+
+  print_reprints(renumbering.reprints, renumbering.plan);
 }
 
 }  // namespace
@@ -110,7 +123,11 @@ int main() {
 
     // After rehearsal, the director wants a look at Minseo during Haeun's line.
     show.pins.push_back({.camera = 3, .framing = 3, .beats = {36, 40}});
-    print_revision(show, cuts::revise(show, rehearsal, plan, /*opened=*/{}, wishes));
+    const cuts::Revision revision = cuts::revise(show, rehearsal, plan, /*opened=*/{}, wishes);
+    print_revision(show, revision);
+
+    // Plain numbers are easier to call in the live show.
+    print_renumbering(cuts::renumber(revision.plan, 100));
   } catch (const cuts::NoPlan &refusal) {
     std::fprintf(stderr, "No plan: %s\n", refusal.what());
     return 1;
