@@ -1,5 +1,5 @@
-// Plans and revises shows of real size and beyond, checks the hard rules on what C++ receives, and
-// prints how long each took.
+// Plans, revises and renumbers shows of real size and beyond, checks the hard rules on what C++
+// receives, and prints how long each took.
 #include <cstdio>
 #include <map>
 #include <random>
@@ -195,6 +195,56 @@ void replace_every_shot(int beats) {
   require(revision.plan.labels.at(702) == "0AAA", "a label out of sequence");
 }
 
+// Lists every number in a plan, which is all of it but the labels.
+std::vector<int64_t> numbers_in(const cuts::Plan &plan) {
+  std::vector<int64_t> numbers;
+  const auto add = [&](auto... more) { (numbers.push_back(more), ...); };
+  const auto add_shot = [&](const cuts::Shot &shot) {
+    add(shot.camera, shot.framing, shot.beats.start, shot.beats.end);
+  };
+
+  for (const cuts::Shot &shot : plan.shots) add_shot(shot);
+  for (const cuts::UnmetWish &wish : plan.unmet) add(wish.kind, wish.subject, wish.beats);
+  for (const cuts::CueCard &card : plan.cards) {
+    add(card.size());
+    for (const cuts::Cue &cue : card) {
+      add_shot(cue.shot);
+      add(cue.number, cue.on_air.count(), cue.off_air.count());
+      if (cue.move) add(cue.move->needed.count(), cue.move->available.count());
+    }
+  }
+
+  return numbers;
+}
+
+void time_renumbering(const cuts::Plan &stored, int64_t first) {
+  const auto start = std::chrono::steady_clock::now();
+  const cuts::Plan plan = cuts::renumber(stored, first).plan;
+  const std::chrono::duration<double> taken = std::chrono::steady_clock::now() - start;
+  std::printf("%zu shots renumbered in %.2f s\n", plan.shots.size(), taken.count());
+  require(numbers_in(plan) == numbers_in(stored), "a change to more than the labels");
+  require(plan.retired == stored.labels, "a label that wasn't retired");
+  for (size_t at = 0; at < plan.shots.size(); at++) {
+    require(plan.labels.at(at) == std::to_string(first + at), "a label out of sequence");
+  }
+
+  for (const cuts::CueCard &card : plan.cards) {
+    for (const cuts::Cue &cue : card) require(cue.label == plan.labels[cue.number], "a stale cue");
+  }
+}
+
+// Each shot has a camera of its own, so there are as many cards as there can be.
+cuts::Plan huge_plan(int shots) {
+  cuts::Plan plan;
+  for (int at = 0; at < shots; at++) {
+    plan.shots.push_back({at, 0, {at, at + 1}});
+    plan.labels.push_back(std::to_string(at) + "A");
+    plan.cards.push_back({{at, plan.shots[at], {}, {}, std::nullopt, plan.labels[at]}});
+  }
+
+  return plan;
+}
+
 }  // namespace
 
 int main(int count, char **arguments) {
@@ -214,9 +264,14 @@ int main(int count, char **arguments) {
     swap_shots(SlowRehearsal<8>(200, 6, 5), 10);
   } else if (part == "long_revision") {
     replace_every_shot(20'000);
+  } else if (part == "renumbering") {
+    const Rehearsal rehearsal(500, 13, 12);
+    time_renumbering(checked_plan(rehearsal.show, rehearsal), 1000);
+    time_renumbering(huge_plan(200'000), 0);
   } else {
     std::fputs(
-        "usage: full_size long_songs | tight_pins | slow_cameras | swapped_shots | long_revision\n",
+        "usage: full_size long_songs | tight_pins | slow_cameras | swapped_shots | long_revision"
+        " | renumbering\n",
         stderr);
     return 2;
   }
