@@ -1,13 +1,13 @@
 // The claims say nothing about a call that panics, so these try to make one panic.
 
-import /cards { CueCard }
+import /cards { Cue, CueCard }
 import /crew { Crew, MoveTime }
 import /cuts
 import /paperwork { Plan }
 import /search { Effort }
 import /show { Camera, Framing, Shot, Show, Span }
 import /studio { FakeCrew, duo, line, mina, shot, span, wide, yuna }
-import /wishes { Wishes }
+import /wishes { UnmetWish, Wishes }
 
 with Crew = FakeCrew {}
 
@@ -113,4 +113,43 @@ test "a stored plan with any one part damaged is revised or refused as a mistake
   }
 
   expect revision.plan.shots.has(busy_show().pins[0])
+}
+
+test "any damaged plan and first number are renumbered or refused as a mistake" (
+  other: Plan,
+  cue: Cue,
+  first: Int,
+) {
+  var stored = cuts.plan(busy_show(), Wishes {})
+  match each(0..7) {
+    0 => stored.shots = other.shots
+    1 => stored.labels = other.labels
+    2 => stored.retired = other.retired
+    3 => stored.cards = other.cards
+    4 => stored.shots[0] = cue.shot
+    5 => stored.cards[0].cues[0] = cue
+    else => stored = other
+  }
+
+  renumbering = cuts.renumber(stored, first) catch refusal {
+    expect refusal is :mistake(_) and not refusal.message().is_empty()
+    return
+  }
+
+  expect renumbering.plan.shots == stored.shots
+}
+
+test "renumbering copies any times, move and unmet wishes" (other: Cue, unmet: List<UnmetWish>) {
+  var stored = Plan { ..cuts.plan(busy_show(), Wishes {}), unmet }
+  cue = Cue {
+    ..stored.cards[0].cues[0],
+    on_air: other.on_air,
+    off_air: other.off_air,
+    move: other.move,
+  }
+
+  stored.cards[0].cues[0] = cue
+
+  plan = cuts.renumber(stored, 100).plan
+  expect plan.cards[0].cues[0] == Cue { ..cue, label: "{100 + cue.number}" } and plan.unmet == unmet
 }
