@@ -38,7 +38,7 @@ spec fn Change.is_true_of(self, earlier: Plan, revised: Plan) -> Bool {
     and (@kind is :dropped) == (@after is none)
 }
 
-spec fn shot_called(label: Text, plan: Plan) -> Shot? {
+pub spec fn shot_called(label: Text, plan: Plan) -> Shot? {
   plan.shots.get(try plan.labels.find(label))
 }
 

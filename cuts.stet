@@ -2,6 +2,7 @@
 
 import ./cards
 import ./changes { Change }
+import ./crew { Crew }
 import ./labels
 import ./mistakes { Mistake }
 import ./paperwork { Plan }
@@ -163,6 +164,15 @@ spec fn is_refused(show: Show, wishes: Wishes, effort: Effort) -> Bool {
 // Labels a stored plan's shots with plain numbers that count up from the first. The result is a
 // revision that changes no shot.
 export fn renumber(stored: Plan, first: Int) -> Renumbering fails NoPlan {
+  claim if fails :mistake(mistake) {
+    mistake.is_true_of_renumbering(stored, first)
+  } else {
+    succeeds and mistakes.renumbering_has_none(stored, first)
+  }
+
+  claim never uses Crew
+  claim terminates
+
   mistakes.check_stored(stored) catch mistake { fail :mistake(mistake) }
   mistakes.check_first_number(stored, first) catch mistake { fail :mistake(mistake) }
   renumbered = renumbering.relabeled(stored, labels.counting_from(u64(first), stored.shots.size))

@@ -46,8 +46,13 @@ pub fn is_well_formed(label: Str) -> Bool {
 // In a first plan, a shot's label is its position.
 pub fn by_position(count: Size) -> List<Text> { List.filled_by(count, at => "{at}") }
 
+pub fn of_number(number: u64) -> Text { "{number}" }
+
 pub fn counting_from(first: u64, count: Size) -> List<Text> {
-  List.filled_by(count, at => "{first + u64(at)}")
+  claim result.size == count and every at, label in result { label == of_number(first + u64(at)) }
+  claim result.all_distinct(label => label)
+
+  List.filled_by(count, at => of_number(first + u64(at)))
 }
 
 // Labels the shots that revise an earlier plan.

@@ -6,7 +6,7 @@ import ./labels
 import ./paperwork { Plan }
 import ./plans
 import ./rules
-import ./show { Show, Span }
+import ./show { Shot, Show, Span }
 
 pub data FramingId { camera: Size, framing: Size }
 
@@ -103,13 +103,64 @@ pub spec fn Mistake.is_true_of(self, show: Show) -> Bool {
 // The same, for a revision.
 pub spec fn Mistake.is_true_of_revision(self, show: Show, earlier: Plan, opened: [Span]) -> Bool {
   match self {
-    :earlier_shot(at) => earlier.shots.get(at) is some(shot)
-      and (shot.beats.start != plans.end_of(earlier.shots[..at])
-        or shot.beats.end <= shot.beats.start)
+    :earlier_shot(at) => is_broken_at(earlier.shots, at)
     :earlier_end => plans.end_of(earlier.shots) != show.beat_times.size - 1
     :opened_span(at) => opened.get(at) is some(beats) and not is_in_song(beats, show)
     else => @is_true_of(show) or @is_true_of_labels(earlier)
   }
+}
+
+// The same, for a renumbering.
+pub spec fn Mistake.is_true_of_renumbering(self, stored: Plan, first: Int) -> Bool {
+  @is_true_of_stored(stored) or @is_true_of_first_number(stored, first)
+}
+
+spec fn Mistake.is_true_of_stored(self, stored: Plan) -> Bool {
+  match self {
+    :no_shots => stored.shots.size == 0
+    :earlier_shot(at) => is_broken_at(stored.shots, at)
+    else => @is_true_of_labels(stored) or @is_true_of_cards(stored)
+  }
+}
+
+spec fn Mistake.is_true_of_first_number(self, stored: Plan, first: Int) -> Bool {
+  match self {
+    :negative_number => first < 0
+    :retired_number(number) =>
+      first <= number < first + stored.shots.size and stored.retired.has(labels.of_number(number))
+    :taken_number(number) => first <= number < first + stored.shots.size
+      and changes.shot_called(labels.of_number(number), stored) is some(holder)
+      and not holder.looks_like(stored.shots[number - first])
+    else => false
+  }
+}
+
+spec fn Mistake.is_true_of_cards(self, stored: Plan) -> Bool {
+  match self {
+    :wrong_cue(id) => is_wrong_cue(stored, id.camera, id.position)
+    :missing_cue(at) => at < stored.shots.size and not is_on_its_card(stored, at)
+    else => false
+  }
+}
+
+spec fn is_wrong_cue(stored: Plan, camera: Int, position: Int) -> Bool {
+  card = stored.cards.get(camera) else return false
+  cue = card.cues.get(position) else return false
+  cue.shot.camera != camera
+    or stored.shots.get(cue.number) != cue.shot
+    or stored.labels.get(cue.number) != cue.label
+    or (position > 0 and cue.number <= card.cues[position - 1].number)
+}
+
+spec fn is_on_its_card(stored: Plan, at: Int) -> Bool {
+  stored.shots.get(at) is some(shot)
+    and stored.cards.get(shot.camera) is some(card)
+    and any cue in card.cues { cue.number == at }
+}
+
+spec fn is_broken_at(shots: [Shot], at: Int) -> Bool {
+  shots.get(at) is some(shot)
+    and (shot.beats.start != plans.end_of(shots[..at]) or shot.beats.end <= shot.beats.start)
 }
 
 spec fn Mistake.is_true_of_labels(self, earlier: Plan) -> Bool {
@@ -132,6 +183,10 @@ spec fn LabelId.place_in(self, plan: Plan) -> Int? {
 
 pub spec fn revision_has_none(show: Show, earlier: Plan, opened: [Span]) -> Bool {
   every mistake: Mistake { not mistake.is_true_of_revision(show, earlier, opened) }
+}
+
+pub spec fn renumbering_has_none(stored: Plan, first: Int) -> Bool {
+  every mistake: Mistake { not mistake.is_true_of_renumbering(stored, first) }
 }
 
 spec fn is_in_song(beats: Span, show: Show) -> Bool {
@@ -212,6 +267,11 @@ pub fn check_revision(show: Show, earlier: Plan, opened: [Span]) fails Mistake {
 
 // Checks a plan that's to be renumbered. Its cards are kept, so they have to be right too.
 pub fn check_stored(stored: Plan) fails Mistake {
+  claim if fails Mistake(mistake) { mistake.is_true_of_stored(stored) }
+  claim if succeeds {
+    stored.is_labeled() and every mistake: Mistake { not mistake.is_true_of_stored(stored) }
+  }
+
   if stored.shots.is_empty() { fail :no_shots }
   check_running_list(stored)
   check_labels(stored)
@@ -219,6 +279,12 @@ pub fn check_stored(stored: Plan) fails Mistake {
 }
 
 fn check_running_list(earlier: Plan) fails Mistake {
+  claim if fails Mistake(mistake) {
+    mistake is :earlier_shot(at) and is_broken_at(earlier.shots, at)
+  }
+
+  claim if succeeds { baseline.is_unbroken(earlier.shots) }
+
   var covered = 0
   for at, shot in earlier.shots {
     invariant covered == plans.end_of(earlier.shots[..at])
@@ -255,9 +321,28 @@ fn check_labels(earlier: Plan) fails Mistake {
 }
 
 fn check_cards(stored: Plan) fails Mistake {
+  claim if fails Mistake(mistake) { mistake.is_true_of_cards(stored) }
+  claim if succeeds {
+    every mistake: Mistake { not mistake.is_true_of_cards(stored) }
+  }
+
   var has_cue = List.filled(stored.shots.size, false)
   for camera, card in stored.cards {
+    invariant every done in 0..camera {
+      every at in 0..stored.cards[done].cues.size { not is_wrong_cue(stored, done, at) }
+    }
+
+    invariant has_cue.size == stored.shots.size and every at, shot in stored.shots {
+      has_cue[at] == (shot.camera < camera and is_on_its_card(stored, at))
+    }
+
+    spec had_cue = has_cue
     for position, cue in card.cues {
+      invariant every at in 0..position { not is_wrong_cue(stored, camera, at) }
+      invariant has_cue.size == had_cue.size and every at, had in had_cue {
+        has_cue[at] == (had or any done in 0..position { card.cues[done].number == at })
+      }
+
       is_right = cue.shot.camera == camera
         and stored.shots.get(cue.number) == cue.shot
         and stored.labels[cue.number] == cue.label
@@ -273,11 +358,17 @@ fn check_cards(stored: Plan) fails Mistake {
 // A renumbering is a revision, so it mustn't change what a label means to a crew that has rehearsed
 // with it.
 pub fn check_first_number(stored: Plan, first: Int) fails Mistake {
+  proved require stored.is_labeled()
+  claim if fails Mistake(mistake) { mistake.is_true_of_first_number(stored, first) }
+  claim if succeeds {
+    every mistake: Mistake { not mistake.is_true_of_first_number(stored, first) }
+  }
+
   if first < 0 { fail :negative_number }
   (retired, holders) = (Set.of(stored.retired), changes.shots_by_label(stored))
   for at, shot in stored.shots {
     number = u64(first) + u64(at)
-    label = "{number}"
+    label = labels.of_number(number)
     if retired.has(label) { fail :retired_number(number) }
     if holders.get(label) is some(holder) and not holder.looks_like(shot) {
       fail :taken_number(number)

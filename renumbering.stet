@@ -8,6 +8,8 @@ import ./paperwork { Plan }
 pub data LabelChange { before: Text, after: Text }
 
 pub fn relabeled(stored: Plan, take shot_labels: List<Text>) -> Plan {
+  proved require stored.is_labeled()
+
   Plan {
     ..stored,
     retired: labels.retired_after(stored, shot_labels),
