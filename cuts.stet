@@ -164,6 +164,32 @@ spec fn is_refused(show: Show, wishes: Wishes, effort: Effort) -> Bool {
 // Labels a stored plan's shots with plain numbers that count up from the first. The result is a
 // revision that changes no shot.
 export fn renumber(stored: Plan, first: Int) -> Renumbering fails NoPlan {
+  claim if succeeds { renumbering.changes_only_labels(stored, result.plan) }
+  claim if succeeds { result.plan.has_true_cues() }
+  claim if succeeds { labels.count_up_from(first, result.plan.labels) }
+  claim if succeeds {
+    result.plan.is_labeled() and labels.are_honored(stored, result.plan)
+  }
+
+  claim if succeeds {
+    result.plan.retired
+      == stored.retired + stored.labels.filter(label => not result.plan.labels.has(label))
+  }
+
+  claim if succeeds {
+    result.changes == renumbering.differences(stored.labels, result.plan.labels)
+  }
+
+  claim if succeeds {
+    cards.are_outdated(result.reprints, stored.cards, result.plan.cards)
+  }
+
+  claim if succeeds {
+    every camera: Size {
+      result.reprints.has(camera) == renumbering.has_changed_label(camera, stored, result.plan)
+    }
+  }
+
   claim if fails :mistake(mistake) {
     mistake.is_true_of_renumbering(stored, first)
   } else {
@@ -176,6 +202,7 @@ export fn renumber(stored: Plan, first: Int) -> Renumbering fails NoPlan {
   mistakes.check_stored(stored) catch mistake { fail :mistake(mistake) }
   mistakes.check_first_number(stored, first) catch mistake { fail :mistake(mistake) }
   renumbered = renumbering.relabeled(stored, labels.counting_from(u64(first), stored.shots.size))
+  proof renumbering.outdates_just_changed_cards(stored, renumbered)
   Renumbering {
     changes: renumbering.changes_between(stored, renumbered),
     reprints: cards.to_reprint(stored.cards, renumbered.cards),

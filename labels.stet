@@ -26,6 +26,13 @@ spec fn keep_their_pictures(earlier: Plan, shots: [Shot], labels: [Text]) -> Boo
     }
 }
 
+// The plan's own shots can take these labels, and leave its old ones honored.
+pub spec fn can_replace(stored: Plan, labels: [Text]) -> Bool {
+  keep_their_pictures(stored, stored.shots, labels)
+    and labels.all_distinct(label => label)
+    and every label in labels { not stored.retired.has(label) }
+}
+
 // What holds of each revision holds between any two plans in a chain of them.
 pub proof fn chain_honors_labels(chain: [Plan], first: Size, last: Size) {
   require every at in 1..chain.size { are_honored(chain[at - 1], chain[at]) }
@@ -46,10 +53,20 @@ pub fn is_well_formed(label: Str) -> Bool {
 // In a first plan, a shot's label is its position.
 pub fn by_position(count: Size) -> List<Text> { List.filled_by(count, at => "{at}") }
 
-pub fn of_number(number: u64) -> Text { "{number}" }
+pub fn of_number(number: u64) -> Text {
+  claim result.to_u64() == number and is_well_formed(result)
+
+  "{number}"
+}
+
+pub spec fn count_up_from(first: Int, labels: [Text]) -> Bool {
+  every at, label in labels {
+    u64.of(first + at) is some(number) and label == of_number(number)
+  }
+}
 
 pub fn counting_from(first: u64, count: Size) -> List<Text> {
-  claim result.size == count and every at, label in result { label == of_number(first + u64(at)) }
+  claim result.size == count and count_up_from(first, result)
   claim result.all_distinct(label => label)
 
   List.filled_by(count, at => of_number(first + u64(at)))
@@ -96,6 +113,7 @@ pub fn retired_after(earlier: Plan, labels: [Text]) -> List<Text> {
       == (earlier.retired.has(label) or (earlier.labels.has(label) and not labels.has(label)))
   }
 
+  claim result == earlier.retired + earlier.labels.filter(label => not labels.has(label))
   claim result.all_distinct(label => label)
 
   in_use = Set.of(labels)

@@ -268,8 +268,9 @@ pub fn check_revision(show: Show, earlier: Plan, opened: [Span]) fails Mistake {
 // Checks a plan that's to be renumbered. Its cards are kept, so they have to be right too.
 pub fn check_stored(stored: Plan) fails Mistake {
   claim if fails Mistake(mistake) { mistake.is_true_of_stored(stored) }
+  claim if succeeds { stored.is_labeled() and stored.has_true_cues() }
   claim if succeeds {
-    stored.is_labeled() and every mistake: Mistake { not mistake.is_true_of_stored(stored) }
+    every mistake: Mistake { not mistake.is_true_of_stored(stored) }
   }
 
   if stored.shots.is_empty() { fail :no_shots }
@@ -360,6 +361,14 @@ fn check_cards(stored: Plan) fails Mistake {
 pub fn check_first_number(stored: Plan, first: Int) fails Mistake {
   proved require stored.is_labeled()
   claim if fails Mistake(mistake) { mistake.is_true_of_first_number(stored, first) }
+  claim if succeeds {
+    every given: List<Text> {
+      if given.size == stored.shots.size and labels.count_up_from(first, given) {
+        labels.can_replace(stored, given)
+      }
+    }
+  }
+
   claim if succeeds {
     every mistake: Mistake { not mistake.is_true_of_first_number(stored, first) }
   }

@@ -26,3 +26,17 @@ pub spec fn Plan.is_labeled(self) -> Bool {
     and @retired.all_distinct(label => label)
     and every label in @labels { not @retired.has(label) }
 }
+
+// Each shot has a cue on its camera's card, and each cue has its shot's position and label.
+pub spec fn Plan.has_true_cues(self) -> Bool {
+  (every number, shot in @shots {
+    shot.camera < @cards.size and any cue in @cards[shot.camera].cues { cue.number == number }
+  })
+    and every camera, card in @cards {
+      every cue in card.cues {
+        cue.shot.camera == camera
+          and @shots.get(cue.number) == cue.shot
+          and @labels.get(cue.number) == cue.label
+      }
+    }
+}
