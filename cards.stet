@@ -120,7 +120,7 @@ pub spec fn are_outdated(cameras: [Size], earlier: [CueCard], cards: [CueCard]) 
     }
 }
 
-pub spec fn is_up_to_date(held: CueCard?, card: CueCard) -> Bool {
+spec fn is_up_to_date(held: CueCard?, card: CueCard) -> Bool {
   old_card = held else return card.cues.size == 0
   old_card.cues.size == card.cues.size
     and every at, cue in card.cues { Cue { ..old_card.cues[at], number: cue.number } == cue }

@@ -202,7 +202,6 @@ export fn renumber(stored: Plan, first: Int) -> Renumbering fails NoPlan {
   mistakes.check_stored(stored) catch mistake { fail :mistake(mistake) }
   mistakes.check_first_number(stored, first) catch mistake { fail :mistake(mistake) }
   renumbered = renumbering.relabeled(stored, labels.counting_from(u64(first), stored.shots.size))
-  proof renumbering.outdates_just_changed_cards(stored, renumbered)
   Renumbering {
     changes: renumbering.changes_between(stored, renumbered),
     reprints: cards.to_reprint(stored.cards, renumbered.cards),

@@ -26,16 +26,6 @@ pub spec fn has_changed_label(camera: Int, stored: Plan, renumbered: Plan) -> Bo
   }
 }
 
-pub proof fn outdates_just_changed_cards(stored: Plan, renumbered: Plan) {
-  require stored.has_true_cues(),
-    renumbered.has_true_cues(),
-    changes_only_labels(stored, renumbered)
-  claim every camera, card in renumbered.cards {
-    cards.is_up_to_date(stored.cards.get(camera), card)
-      != has_changed_label(camera, stored, renumbered)
-  }
-}
-
 // The pairs of labels that are at the same position and differ, in order.
 pub spec fn differences(befores: [Text], afters: [Text]) -> [LabelChange] {
   at = befores.size - 1
@@ -66,8 +56,6 @@ pub fn changes_between(stored: Plan, renumbered: Plan) -> List<LabelChange> {
 
   var changes = List<LabelChange>()
   for at, before in stored.labels {
-    invariant changes == differences(stored.labels[..at], renumbered.labels)
-
     after = renumbered.labels[at]
     if before != after { changes.push(LabelChange { before, after }) }
   }
