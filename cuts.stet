@@ -196,12 +196,17 @@ export fn renumber(stored: Plan, first: Int) -> Renumbering fails NoPlan {
     succeeds and mistakes.renumbering_has_none(stored, first)
   }
 
+  // The result has no mistake of its own, so it can be stored and brought back.
+  claim if succeeds { mistakes.renumbering_has_none(result.plan, first) }
+
   claim never uses Crew
+  claim never panics
   claim terminates
 
   mistakes.check_stored(stored) catch mistake { fail :mistake(mistake) }
   mistakes.check_first_number(stored, first) catch mistake { fail :mistake(mistake) }
   renumbered = renumbering.relabeled(stored, labels.counting_from(u64(first), stored.shots.size))
+  proof mistakes.renumbering_adds_none(stored, renumbered, first)
   Renumbering {
     changes: renumbering.changes_between(stored, renumbered),
     reprints: cards.to_reprint(stored.cards, renumbered.cards),

@@ -5,6 +5,7 @@ import ./changes
 import ./labels
 import ./paperwork { Plan }
 import ./plans
+import ./renumbering
 import ./rules
 import ./show { Shot, Show, Span }
 
@@ -187,6 +188,41 @@ pub spec fn revision_has_none(show: Show, earlier: Plan, opened: [Span]) -> Bool
 
 pub spec fn renumbering_has_none(stored: Plan, first: Int) -> Bool {
   every mistake: Mistake { not mistake.is_true_of_renumbering(stored, first) }
+}
+
+pub proof fn renumbering_adds_none(stored: Plan, renumbered: Plan, first: Int) {
+  require renumbering_has_none(stored, first), renumbering.changes_only_labels(stored, renumbered)
+  require renumbered.is_labeled(), renumbered.has_true_cues()
+  require labels.count_up_from(first, renumbered.labels)
+  require every label in renumbered.retired { (stored.labels + stored.retired).has(label) }
+  claim renumbering_has_none(renumbered, first)
+
+  prove not Mistake.no_shots.is_true_of_renumbering(stored, first)
+  prove every at in 0..stored.shots.size {
+    not Mistake.earlier_shot(at).is_true_of_renumbering(stored, first)
+  }
+
+  prove every position, label in stored.labels {
+    not Mistake.malformed_label(LabelId { position, is_retired: false })
+        .is_true_of_renumbering(stored, first)
+      and labels.is_well_formed(label)
+  }
+
+  prove every position, label in stored.retired {
+    not Mistake.malformed_label(LabelId { position, is_retired: true })
+        .is_true_of_renumbering(stored, first)
+      and labels.is_well_formed(label)
+  }
+
+  prove every label in renumbered.labels + renumbered.retired { labels.is_well_formed(label) }
+  prove every mistake: Mistake { not mistake.is_true_of_labels(renumbered) }
+  prove every id: CueId {
+    not Mistake.wrong_cue(id).is_true_of_renumbering(stored, first)
+      and not is_wrong_cue(renumbered, id.camera, id.position)
+  }
+
+  prove every mistake: Mistake { not mistake.is_true_of_cards(renumbered) }
+  prove every mistake: Mistake { not mistake.is_true_of_first_number(renumbered, first) }
 }
 
 spec fn is_in_song(beats: Span, show: Show) -> Bool {
