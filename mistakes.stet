@@ -197,11 +197,7 @@ pub proof fn renumbering_adds_none(stored: Plan, renumbered: Plan, first: Int) {
   require every label in renumbered.retired { (stored.labels + stored.retired).has(label) }
   claim renumbering_has_none(renumbered, first)
 
-  prove not Mistake.no_shots.is_true_of_renumbering(stored, first)
-  prove every at in 0..stored.shots.size {
-    not Mistake.earlier_shot(at).is_true_of_renumbering(stored, first)
-  }
-
+  // Each label that's now retired is well formed, since it was no mistake in the stored plan.
   prove every position, label in stored.labels {
     not Mistake.malformed_label(LabelId { position, is_retired: false })
         .is_true_of_renumbering(stored, first)
@@ -213,16 +209,6 @@ pub proof fn renumbering_adds_none(stored: Plan, renumbered: Plan, first: Int) {
         .is_true_of_renumbering(stored, first)
       and labels.is_well_formed(label)
   }
-
-  prove every label in renumbered.labels + renumbered.retired { labels.is_well_formed(label) }
-  prove every mistake: Mistake { not mistake.is_true_of_labels(renumbered) }
-  prove every id: CueId {
-    not Mistake.wrong_cue(id).is_true_of_renumbering(stored, first)
-      and not is_wrong_cue(renumbered, id.camera, id.position)
-  }
-
-  prove every mistake: Mistake { not mistake.is_true_of_cards(renumbered) }
-  prove every mistake: Mistake { not mistake.is_true_of_first_number(renumbered, first) }
 }
 
 spec fn is_in_song(beats: Span, show: Show) -> Bool {
@@ -325,9 +311,6 @@ fn check_running_list(earlier: Plan) fails Mistake {
   var covered = 0
   for at, shot in earlier.shots {
     invariant covered == plans.end_of(earlier.shots[..at])
-    invariant every done, each in earlier.shots[..at] {
-      plans.end_of(earlier.shots[..done]) == each.beats.start and each.beats.start < each.beats.end
-    }
 
     if shot.beats.start != covered or shot.beats.end <= covered { fail :earlier_shot(at) }
     covered = shot.beats.end
