@@ -131,7 +131,8 @@ spec fn Mistake.is_true_of_first_number(self, stored: Plan, first: Int) -> Bool 
       first <= number < first + stored.shots.size and stored.retired.has(labels.of_number(number))
     :taken_number(number) => first <= number < first + stored.shots.size
       and changes.shot_called(labels.of_number(number), stored) is some(holder)
-      and not holder.looks_like(stored.shots[number - first])
+      and stored.shots.get(number - first) is some(shot)
+      and (shot.camera != holder.camera or shot.framing != holder.framing)
     else => false
   }
 }
