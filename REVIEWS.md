@@ -58,3 +58,70 @@ README.md or NOTES.md allows each of these, but they could hurt a crew.
 I also saw three gaps that the owner has already accepted. With moves 8 times slower, 5 of 3,011 pinned shows
 that have a plan were refused as "not certain". A camera that's deleted from the show isn't listed to reprint.
 And renumbering passes on a cue whose time is damaged, such as -5 s.
+
+## 2027-01-08, at 6413b15
+
+A second review of the same code, which looked where the first didn't. One new bug, which is a slow revision.
+I saw no answer that the spec or the notes rule out. The notation and the defaults are as above.
+
+### What I tried
+All of it was from C++, against a release built as README.md says.
+- Long songs with cameras that can never make some moves (`Time::max()`), counting the questions to the models.
+  I also pinned 960 such shows from a known plan. None was refused or gained a blocked beat, and doubling the
+  pins or shuffling them and the lines changed no beat.
+- 1,500 plans and 1,500 revisions of up to 440 beats, with instant moves and no attention, against the exact
+  best. None had a needless blocked beat or changed beat. 5% lost points, and at most 244.
+- Who gets attention, when a member is visible for only part of the song, or the song is short.
+- Revising with a new pin and opened beats together, and after a change of tempo, start time, minimum, cameras
+  or framings. Revising one plan in two ways.
+- Time and memory with all views tied, 101 members, 39 framings a camera, 2,000 quarter beats or a breadth
+  of 128. The slowest plan took 36 s, and the most memory that I measured was 56 MB. Memory didn't grow over
+  3,000 rounds of planning, revising, renumbering and throwing from a model.
+- The largest weights, numbers and answers out of range, a move that's 1 µs too slow, and the demo as a plug-in.
+
+### Bug: if some moves are impossible, a small revision takes minutes
+**Input.** Each camera's lens is chosen before the song, from three. Take `Rehearsal(500, 13, 12)`, and give
+every camera 39 framings, none wide, where framing f features member f % 13 through lens f / 13. `view` and
+`move_time` ask the demo's models about framing f % 13, but `move_time` then returns `Time::max()` if the lenses
+differ, as cuts.hpp says to. For each camera c, pin c/c from beat 2c up to 2c + 2, and plan. The last shot is
+0/2 493–500. Now also pin 0/2 496–500, and revise.
+
+**Right answer.** The last two shots are retimed, within about 20 s. Planning that show afresh takes 6 s, and
+README.md says that a revision takes up to about three times as long as a first plan.
+
+**What it did.** It gave those two changes after 134 s, which is 22 times as long, and asked 184 times as many
+questions about moves. So each microsecond that the crew's `move_time` takes would cost 16 minutes.
+
+| Show | `plan` | Its calls of `move_time` | `revise` | Its calls of `move_time` |
+|-|-|-|-|-|
+| the one above | 6 s | 5 million | 134 s | 945 million |
+| with two lenses, so 26 framings | 4 s | 3 million | 72 s | 473 million |
+| with three lenses that take 10 s to change | 7 s | 2 million | 19 s | 9 million |
+
+The first revision still takes 28 s if the model returns `Time::max()` before it does any other work.
+
+### For the owner to decide
+README.md or NOTES.md allows each of these, but they could hurt a crew.
+
+6. **May a member go unseen because their only chances come early?** Take 400 beats, which member 0 sings, and
+   3 cameras, each with a framing on member 0 and one on member 1. Every quality is 70, and moves take no time.
+   If member 1 is clear only on beats 0–100, they're never shown, and that's reported. If they're clear only on
+   60–160, they get all 12 beats. Pinning them on 0–12 in the first show gains 690 points.
+7. **Should opening early beats give a member the attention that they lack?** Plan `Rehearsal(500, 13, 12)`, and
+   raise `attention` to 20, which leaves member 12 short by 8. Opening 8–72 changes nothing, even at a breadth
+   of 128, although shots that meet the wish fit there and gain 328 points. Opening 392–456 meets it. README.md
+   warns of this only for slow cameras, and these are the demo's.
+8. **May opening a few beats change shots all over the song?** Take `Rehearsal(400, 7, 6)`, where camera 0 can
+   never change its framing, and plan it. Give line 0 (beats 8–16) to member 3, and pin 4/0 384–392. Revising
+   makes 2 changes. Opening 8–16 as well makes 21, with 48 needlessly changed beats from 56 to the end. With the
+   demo's own models, opening beats made a pinned revision worse in 72 of 1,000 tries, by a changed beat or two
+   in those that I looked at.
+9. **How should a crew take out one framing?** Plan `Rehearsal(64, 5, 4)`, delete camera 2's framing 0 from the
+   show and the models, and revise. Framings are known by position, so shots 2, 4, 8 and 10 now show other
+   members, with the same labels and no listed change. README.md only says how to take out a whole camera.
+10. **May a director go back to an earlier plan once cards are printed?** Revise that same first plan with
+    3/3 36–40 pinned, and then revise the first plan again with 1/3 36–40 instead. 7A is 1/0 in one and 1/3 in
+    the other. The second doesn't list card 3, which the first changed. Rules 9 and 10 hold only along one chain.
+11. **Should everyone be seen before anyone gets all 12 beats?** In `Rehearsal(128, 13, 4)`, which is about a
+    minute long, five members get 12 beats and member 12 gets none. That's reported, but SPEC.md favors "some
+    attention for every member".
