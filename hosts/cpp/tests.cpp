@@ -3,8 +3,10 @@
 #include <cstdio>
 #include <cstdlib>
 #include <future>
+#include <typeinfo>
 
 #include "cuts.hpp"
+#include "rehearsal.hpp"
 
 using namespace std::chrono_literals;
 
@@ -134,6 +136,47 @@ void a_number_out_of_range_is_an_exception() {
   too_quick.time = -1us;
   CHECK(thrown<std::logic_error>(solo(), too_good).has_value());
   CHECK(thrown<std::logic_error>(solo(), too_quick).has_value());
+}
+
+// Returns the message of the plain std::logic_error that a call throws, or nothing if it returns.
+std::string error_from(auto call) {
+  try {
+    call();
+    return "";
+  } catch (const std::logic_error &error) {
+    CHECK(typeid(error) == typeid(std::logic_error));
+    return error.what();
+  }
+}
+
+const std::string size_range = ", but has to be from 0 to 72057594037927936";
+
+void an_error_says_which_number_is_wrong() {
+  const Rehearsal demo(64, 5, 4);
+  cuts::Wishes endless;
+  endless.longest_shot = INT64_MAX;
+  CHECK(error_from([&] { cuts::plan(demo.show, demo, endless); }) ==
+        "wishes.longest_shot is 9223372036854775807" + size_range);
+
+  cuts::Show show = demo.show;
+  show.lines[2].beats.start = -1;
+  CHECK(error_from([&] { cuts::plan(show, demo); }) ==
+        "show.lines[2].beats.start is -1" + size_range);
+
+  cuts::Plan plan = cuts::plan(demo.show, demo);
+  CHECK(error_from([&] { cuts::revise(demo.show, demo, plan, {{-4, 8}}); }) ==
+        "opened[0].start is -4" + size_range);
+
+  plan.shots[3].camera = -1;
+  CHECK(error_from([&] { cuts::revise(demo.show, demo, plan); }) ==
+        "earlier.shots[3].camera is -1" + size_range);
+  CHECK(error_from([&] { cuts::renumber(plan, 100); }) ==
+        "stored.shots[3].camera is -1" + size_range);
+
+  // A weight is unsigned, so this is the largest one.
+  cuts::Wishes no_cuts;
+  no_cuts.cut_weight = -1;
+  CHECK(!cuts::plan(demo.show, demo, no_cuts).shots.empty());
 }
 
 void the_crews_exception_reaches_the_caller() {
@@ -335,6 +378,7 @@ int main() {
   a_plan_has_shots_cards_and_unmet_wishes();
   the_callers_wishes_are_used();
   a_refusal_has_a_reason_and_a_message();
+  an_error_says_which_number_is_wrong();
   the_crews_exception_reaches_the_caller();
   a_move_can_be_impossible();
   a_number_out_of_range_is_an_exception();
