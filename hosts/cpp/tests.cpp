@@ -3,6 +3,7 @@
 #include <cstdio>
 #include <cstdlib>
 #include <future>
+#include <map>
 #include <typeinfo>
 
 #include "cuts.hpp"
@@ -177,6 +178,110 @@ void an_error_says_which_number_is_wrong() {
   cuts::Wishes no_cuts;
   no_cuts.cut_weight = -1;
   CHECK(!cuts::plan(demo.show, demo, no_cuts).shots.empty());
+}
+
+// All that a revision takes.
+struct Input {
+  cuts::Show show = solo();
+  cuts::Plan earlier = cuts::plan(show, FakeCrew());
+  std::vector<cuts::Span> opened{{0, 2}, {4, 8}};
+  cuts::Wishes wishes;
+  cuts::Effort effort;
+
+  Input() { show.pins = {earlier.shots[0], earlier.shots[2]}; }
+
+  std::string error() const {
+    return error_from([&] { cuts::revise(show, FakeCrew(), earlier, opened, wishes, effort); });
+  }
+
+  // Every count and position, by the name that a C++ caller knows it by.
+  std::map<std::string, int64_t *> sizes() {
+    std::map<std::string, int64_t *> all{{"show.member_count", &show.member_count},
+                                         {"show.min_shot", &show.min_shot},
+                                         {"wishes.attention", &wishes.attention},
+                                         {"wishes.longest_shot", &wishes.longest_shot}};
+    const auto add_each = [](const std::string &name, auto &items, auto add) {
+      for (size_t at = 0; at < items.size(); at++) {
+        add(name + "[" + std::to_string(at) + "]", items[at]);
+      }
+    };
+
+    const auto add = [&](const std::string &name, int64_t &number) { all[name] = &number; };
+    const auto add_span = [&](const std::string &name, cuts::Span &span) {
+      add(name + ".start", span.start);
+      add(name + ".end", span.end);
+    };
+
+    const auto add_shot = [&](const std::string &name, cuts::Shot &shot) {
+      add(name + ".camera", shot.camera);
+      add(name + ".framing", shot.framing);
+      add_span(name + ".beats", shot.beats);
+    };
+
+    add_each("show.lines", show.lines, [&](const std::string &name, cuts::Line &line) {
+      add(name + ".member", line.member);
+      add_span(name + ".beats", line.beats);
+    });
+    add_each("show.cameras", show.cameras, [&](const std::string &name, cuts::Camera &camera) {
+      add_each(name + ".framings", camera.framings, [&](const std::string &name, auto &framing) {
+        add_each(name + ".features", framing.features, add);
+      });
+    });
+    add_each("show.key_moves", show.key_moves, add_span);
+    add_each("show.pins", show.pins, add_shot);
+    add_each("earlier.shots", earlier.shots, add_shot);
+    add_each("opened", opened, add_span);
+    return all;
+  }
+};
+
+void every_count_and_position_out_of_range_is_named() {
+  for (const auto &[name, _] : Input().sizes()) {
+    for (int64_t number : {INT64_MIN, -1L, (1L << 56) + 1, INT64_MAX}) {
+      Input input;
+      *input.sizes().at(name) = number;
+      const std::string message = name + " is " + std::to_string(number) + size_range;
+      CHECK(input.error() == message);
+
+      const auto plan = [&] { cuts::plan(input.show, FakeCrew(), input.wishes); };
+      if (name.starts_with("show") || name.starts_with("wishes")) CHECK(error_from(plan) == message);
+
+      // To renumbering, a negative beat is a mistake in the list.
+      if (name.starts_with("earlier") && (number > 0 || name.find("beats") == std::string::npos)) {
+        CHECK(error_from([&] { cuts::renumber(input.earlier, 100); }) ==
+              "stored" + message.substr(message.find('.')));
+      }
+    }
+  }
+
+  Input largest;
+  largest.wishes.attention = largest.wishes.longest_shot = largest.effort.max_breadth = 1L << 56;
+  largest.earlier.shots[1].camera = 1L << 56;
+  largest.show.beat_times.back() = cuts::Time(1L << 60);
+  CHECK(largest.error() == "");
+}
+
+void every_other_number_out_of_range_is_named() {
+  for (int64_t number : {INT64_MIN, -(1L << 60) - 1, (1L << 60) + 1, INT64_MAX}) {
+    Input input;
+    input.show.beat_times[5] = cuts::Time(number);
+    CHECK(input.error() == "show.beat_times[5] is " + std::to_string(number) +
+                               ", but has to be from 0 to 1152921504606846976 microseconds");
+  }
+
+  for (int64_t number : {INT64_MIN, 0L, 129L, INT64_MAX}) {
+    Input input;
+    input.effort.breadth = number;
+    CHECK(input.error() == "effort.breadth is " + std::to_string(number) +
+                               ", but has to be from 1 to 128, which is effort.max_breadth");
+  }
+
+  for (int64_t number : {INT64_MIN, 0L, (1L << 56) + 1}) {
+    Input input;
+    input.effort.max_breadth = number;
+    CHECK(input.error() == "effort.max_breadth is " + std::to_string(number) +
+                               ", but has to be from 1 to 72057594037927936");
+  }
 }
 
 void the_crews_exception_reaches_the_caller() {
@@ -378,6 +483,8 @@ int main() {
   a_plan_has_shots_cards_and_unmet_wishes();
   the_callers_wishes_are_used();
   a_refusal_has_a_reason_and_a_message();
+  every_count_and_position_out_of_range_is_named();
+  every_other_number_out_of_range_is_named();
   an_error_says_which_number_is_wrong();
   the_crews_exception_reaches_the_caller();
   a_move_can_be_impossible();
