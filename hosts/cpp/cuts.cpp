@@ -6,11 +6,98 @@
 #include <new>
 #include <string_view>
 
+namespace {
+
 // The library's longest time stands for any longer one, since no song has room for either.
 constexpr cuts::Time never{cuts_impossible_move};
 
+constexpr int64_t largest_position = 1LL << 56;
+
+bool is_position(int64_t number) { return 0 <= number && number <= largest_position; }
+
+// The library stops at a number that its types can't hold, but can't say which it was. So they're
+// all checked here first, and named as the caller would write them.
+[[noreturn]] void reject(const std::string &name, int64_t number, int64_t least, int64_t most,
+                         const std::string &remark = "") {
+  throw std::logic_error(name + " is " + std::to_string(number) + ", but has to be from " +
+                         std::to_string(least) + " to " + std::to_string(most) + remark);
+}
+
+void check(const std::string &name, int64_t number) {
+  if (!is_position(number)) reject(name, number, 0, largest_position);
+}
+
+// A negative time that the library can hold is refused there, as a mistake in the show.
+void check(const std::string &name, cuts::Time time) {
+  if (time < -never || time > never) reject(name, time.count(), 0, never.count(), " microseconds");
+}
+
+template <class Item>
+void check(const std::string &name, const std::vector<Item> &items);
+
+void check(const std::string &name, const cuts::Span &span) {
+  check(name + ".start", span.start);
+  check(name + ".end", span.end);
+}
+
+void check(const std::string &name, const cuts::Line &line) {
+  check(name + ".member", line.member);
+  check(name + ".beats", line.beats);
+}
+
+void check(const std::string &name, const cuts::Shot &shot) {
+  check(name + ".camera", shot.camera);
+  check(name + ".framing", shot.framing);
+  check(name + ".beats", shot.beats);
+}
+
+void check(const std::string &name, const cuts::Framing &framing) {
+  check(name + ".features", framing.features);
+}
+
+void check(const std::string &name, const cuts::Camera &camera) {
+  check(name + ".framings", camera.framings);
+}
+
+template <class Item>
+void check(const std::string &name, const std::vector<Item> &items) {
+  for (size_t at = 0; at < items.size(); at++) {
+    check(name + "[" + std::to_string(at) + "]", items[at]);
+  }
+}
+
+void check(const cuts::Show &show, const cuts::Wishes &wishes, const cuts::Effort &effort) {
+  check("show.beat_times", show.beat_times);
+  check("show.member_count", show.member_count);
+  check("show.lines", show.lines);
+  check("show.key_moves", show.key_moves);
+  check("show.cameras", show.cameras);
+  check("show.min_shot", show.min_shot);
+  check("show.pins", show.pins);
+  check("wishes.attention", wishes.attention);
+  check("wishes.longest_shot", wishes.longest_shot);
+  if (effort.max_breadth < 1 || effort.max_breadth > largest_position) {
+    reject("effort.max_breadth", effort.max_breadth, 1, largest_position);
+  }
+
+  if (effort.breadth < 1 || effort.breadth > effort.max_breadth) {
+    reject("effort.breadth", effort.breadth, 1, effort.max_breadth, ", which is effort.max_breadth");
+  }
+}
+
+std::string text_of(const cuts::Aim &aim) {
+  return "{" + std::to_string(aim.camera) + ", " + std::to_string(aim.framing) + ", " +
+         std::to_string(aim.beat) + "}";
+}
+
+}  // namespace
+
 cuts_View cuts_Crew_view(cuts_Models models, const cuts_Aim *aim) {
   const std::optional<int> quality = static_cast<const cuts::Crew *>(models)->view(*aim);
+  if (quality && (*quality < 0 || *quality > 100)) {
+    reject("crew.view(" + text_of(*aim) + ")", *quality, 0, 100);
+  }
+
   cuts_View view{};
   view.kind = quality ? cuts_View_clear : cuts_View_blocked;
   if (quality) view.clear = *quality;
@@ -18,7 +105,13 @@ cuts_View cuts_Crew_view(cuts_Models models, const cuts_Aim *aim) {
 }
 
 cuts_Duration cuts_Crew_move_time(cuts_Models models, const cuts_Aim *from, const cuts_Aim *to) {
-  return std::min(static_cast<const cuts::Crew *>(models)->move_time(*from, *to), never).count();
+  const cuts::Time time = static_cast<const cuts::Crew *>(models)->move_time(*from, *to);
+  if (time < cuts::Time(0)) {
+    reject("crew.move_time(" + text_of(*from) + ", " + text_of(*to) + ")", time.count(), 0,
+           cuts::Time::max().count(), " microseconds");
+  }
+
+  return std::min(time, never).count();
 }
 
 namespace cuts {
@@ -99,10 +192,6 @@ class Loan {
   }
 
   cuts_CueCard lend(const CueCard &card) { return {lend_each<cuts_CueList>(card)}; }
-
-  static constexpr int64_t largest_position = 1LL << 56;
-
-  static bool is_position(int64_t number) { return 0 <= number && number <= largest_position; }
 
   static bool is_in_range(const Shot &shot) {
     const std::array positions{shot.camera, shot.framing, shot.beats.start, shot.beats.end};
@@ -209,6 +298,7 @@ NoPlan refusal(Heap &heap, const cuts_NoPlan &reason) {
 }  // namespace
 
 Plan plan(const Show &show, const Crew &crew, const Wishes &wishes, const Effort &effort) {
+  check(show, wishes, effort);
   Loan loan;
   const cuts_Show lent = loan.lend(show, crew);
   Heap heap;
@@ -220,6 +310,9 @@ Plan plan(const Show &show, const Crew &crew, const Wishes &wishes, const Effort
 
 Revision revise(const Show &show, const Crew &crew, const Plan &earlier,
                 const std::vector<Span> &opened, const Wishes &wishes, const Effort &effort) {
+  check(show, wishes, effort);
+  check("earlier.shots", earlier.shots);
+  check("opened", opened);
   Loan loan;
   const cuts_Show lent = loan.lend(show, crew);
   const cuts_Plan lent_plan = loan.lend(earlier);
@@ -239,6 +332,7 @@ Renumbering renumber(const Plan &stored, int64_t first) {
     if (shot.beats.start < 0 || shot.beats.end < 0) shot.beats = {};
   }
 
+  check("stored.shots", in_range.shots);
   Loan loan;
   const cuts_Plan lent = loan.lend(in_range);
   Heap heap;

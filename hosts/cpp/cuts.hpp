@@ -119,7 +119,8 @@ struct NoPlan : std::runtime_error {
 };
 
 // Throws NoPlan if the show has a mistake or its pins can't be kept. Throws std::logic_error for a
-// bug, such as a negative position, a quality over 100 or a negative time to move.
+// bug, such as a negative position, a quality over 100 or a negative time to move, and says which
+// number is wrong. Counts and positions go up to 2^56, which will do for "no limit".
 Plan plan(const Show &show, const Crew &crew, const Wishes &wishes = {}, const Effort &effort = {});
 
 // Plans the show as it now stands, changing as little of an earlier plan or revision as it can

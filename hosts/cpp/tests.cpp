@@ -282,6 +282,17 @@ void every_other_number_out_of_range_is_named() {
     CHECK(input.error() == "effort.max_breadth is " + std::to_string(number) +
                                ", but has to be from 1 to 72057594037927936");
   }
+
+  FakeCrew too_good, too_quick;
+  too_good.quality = 101;
+  too_quick.time = -1us;
+  cuts::Show show = solo();
+  show.pins = {{0, 0, {0, 4}}, {0, 1, {8, 12}}};
+  CHECK(error_from([&] { cuts::plan(show, too_good); }) ==
+        "crew.view({0, 0, 0}) is 101, but has to be from 0 to 100");
+  CHECK(error_from([&] { cuts::plan(show, too_quick); }) ==
+        "crew.move_time({0, 0, 3}, {0, 1, 8}) is -1, "
+        "but has to be from 0 to 9223372036854775807 microseconds");
 }
 
 void the_crews_exception_reaches_the_caller() {
