@@ -1,5 +1,6 @@
 // Mina sings the whole song, and Yuna can only be seen well for a part of it.
 
+import random
 import /crew { Aim, Crew, Models, MoveTime, View }
 import /cuts
 import /show { Shot, Show, Span }
@@ -33,5 +34,22 @@ test "a member is shown whether they're visible early, midway or late" {
     planned = cuts.plan(solo(400, 3), Wishes {})
     expect beats_of_yuna(planned.shots) == 12
     expect planned.unmet.all(wish => wish.kind is not :attention and wish.kind is not :clear_view)
+  }
+}
+
+// Each beat of Yuna earns 120 points and loses the singer's 60. Outside her glimpse, a picture of
+// quality 5 would lose more than it earns.
+test "a member gets all the attention that their chances allow, wherever those fall" (seed: u32) {
+  var rng = random.new(seed)
+  (beats, length) = (60 + rng.below(100), 4 + rng.below(30))
+
+  // The glimpse is at an end of the song, or leaves room for a shot on each side.
+  start = [0, beats - length, 2 + rng.below(beats - length - 3)][min(rng.below(5), 2)]
+  glimpse = span(start, start + length)
+  otherwise: View = if rng.below(2) == 0 { :blocked } else { :clear(5) }
+  with Crew = GlimpseCrew { glimpse, otherwise } {
+    shots = cuts.plan(solo(beats, 2 + rng.below(2)), Wishes {}).shots
+    expect shots.filter(shot => shot.framing == yuna).sum(shot => shot.beats.overlap(glimpse))
+      >= min(length, 12)
   }
 }
