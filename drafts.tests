@@ -18,7 +18,7 @@ test "a draft remembers its shots, and where each camera was left" {
 test "attention is paid by clear beats, and only until it's no longer owed" {
   show = duo(12, 2)
   draft = Draft.empty(show, weights).followed_by(scored(shot(0, mina, 0, 4), 2), show)
-  outlook = Outlook(show, weights, [])
+  outlook = Outlook(show, weights, [], [])
   expect draft.merit_with(scored(shot(1, mina, 4, 12), 4), show, outlook).points == 2 - 3000
   expect draft.merit_with(scored(shot(1, yuna, 4, 12), 4), show, outlook).points == 2 - 1000
 }

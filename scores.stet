@@ -28,6 +28,15 @@ pub fn Score.plus(self, other: Score) -> Score {
   }
 }
 
+fn Score.minus(self, other: Score) -> Score {
+  Score {
+    clear_beats: @clear_beats - other.clear_beats,
+    freshness: @freshness - other.freshness,
+    steadiness: @steadiness - other.steadiness,
+    points: @points - other.points,
+  }
+}
+
 // One framing of one camera.
 pub type Angle {
   pub readonly camera: Size,
@@ -104,14 +113,12 @@ pub spec fn Angle.has(self, shot: Shot) -> Bool {
   shot.camera == @camera and shot.framing == @framing
 }
 
+// Scores one beat, with no thought of cuts, dragging or attention.
+pub fn Angle.score_at(self, beat: Size) -> Score { @totals[beat + 1].minus(@totals[beat]) }
+
 // Scores a shot and the cut into it. That leaves out attention, which depends on the other shots.
 pub fn Angle.score(self, beats: Span, wishes: Wishes) -> Score {
-  (before, after) = (@totals[beats.start], @totals[beats.end])
   drag = max(beats.length() - wishes.longest_shot, 0) * wishes.drag_weight
   cut = if beats.start == 0 { 0 } else { wishes.cut_weight }
-  Score {
-    clear_beats: after.clear_beats - before.clear_beats,
-    steadiness: after.steadiness - before.steadiness,
-    points: after.points - before.points - drag - cut,
-  }
+  @totals[beats.end].minus(@totals[beats.start]).minus(Score { points: drag + cut })
 }

@@ -148,10 +148,10 @@ fn best_along(
     if routes.rule_out(show, angles, gap) { fail Unfilled { beats: gap, is_certain: true } }
   }
 
-  carefree = Outlook(show, Wishes { ..wishes, attention_weight: 0 }, [])
+  carefree = Outlook.carefree(show)
   var search = Search { show, wishes, pins: ordered_pins, routes, angles, outlook: carefree }
   sketch = search.run_widening(Effort { ..effort, breadth: 1 })
-  search.outlook = Outlook(show, wishes, sketch.shots())
+  search.outlook = Outlook(show, wishes, angles, sketch.shots())
 
   // The sketch obeys every rule, so it will do if the wish for attention only leads to dead ends.
   full = search.run_widening(effort) catch _ { return sketch }
