@@ -4,53 +4,11 @@
 #include <map>
 #include <random>
 
+#include "checks.hpp"
 #include "cuts.hpp"
 #include "rehearsal.hpp"
 
 namespace {
-
-void require(bool holds, const char *rule) {
-  if (!holds) throw std::logic_error(rule);
-}
-
-void check_rules(const cuts::Show &show, const cuts::Crew &crew, const cuts::Plan &plan) {
-  std::map<int64_t, cuts::Shot> by_camera, by_start;
-  int64_t covered = 0;
-  for (const cuts::Shot &shot : plan.shots) {
-    require(shot.beats.start == covered, "a gap or an overlap");
-    require(shot.beats.end - covered >= show.min_shot, "a short shot");
-    if (by_camera.contains(shot.camera)) {
-      const cuts::Shot &last = by_camera[shot.camera];
-      const cuts::Time needed = crew.move_time({last.camera, last.framing, last.beats.end - 1},
-                                               {shot.camera, shot.framing, covered});
-      require(show.beat_times[last.beats.end] + needed <= show.beat_times[covered], "a late camera");
-    }
-
-    by_camera[shot.camera] = by_start[covered] = shot;
-    covered = shot.beats.end;
-  }
-
-  require(covered + 1 == std::ssize(show.beat_times), "an early end");
-  for (const cuts::Shot &pin : show.pins) {
-    const cuts::Shot &shot = by_start.at(pin.beats.start);
-    require(shot.camera == pin.camera && shot.framing == pin.framing, "a changed pin");
-    require(shot.beats.end == pin.beats.end, "a pin of the wrong length");
-  }
-}
-
-cuts::Plan checked_plan(const cuts::Show &show, const cuts::Crew &crew,
-                        const cuts::Wishes &wishes = {}) {
-  const cuts::Plan plan = cuts::plan(show, crew, wishes);
-  check_rules(show, crew, plan);
-  return plan;
-}
-
-cuts::Revision checked_revision(const cuts::Show &show, const cuts::Crew &crew,
-                                const cuts::Plan &earlier) {
-  const cuts::Revision revision = cuts::revise(show, crew, earlier);
-  check_rules(show, crew, revision.plan);
-  return revision;
-}
 
 void time_plan(int beats, int members, int cameras) {
   const Rehearsal rehearsal(beats, members, cameras);
@@ -64,16 +22,6 @@ void time_plan(int beats, int members, int cameras) {
     require(wish.kind != cuts_WishKind_attention, "a neglected member");
   }
 }
-
-// These cameras often move more slowly than the dancers, so many of their pins need a detour.
-template <int slowness>
-struct SlowRehearsal : Rehearsal {
-  using Rehearsal::Rehearsal;
-
-  cuts::Time move_time(const cuts::Aim &from, const cuts::Aim &to) const override {
-    return slowness * Rehearsal::move_time(from, to);
-  }
-};
 
 // Pins that are picked from a plan can all be kept, so the search has no excuse for giving up.
 // That plan cuts as fast as its few cameras can, to leave little slack.
