@@ -49,6 +49,22 @@ inline cuts::Revision checked_revision(const cuts::Show &show, const cuts::Crew 
   return revision;
 }
 
+inline std::vector<cuts::Aim> aims_of(const cuts::Plan &plan) {
+  std::vector<cuts::Aim> aims;
+  for (const auto &[camera, framing, beats] : plan.shots) {
+    for (int64_t beat = beats.start; beat < beats.end; beat++) aims.push_back({camera, framing, beat});
+  }
+
+  return aims;
+}
+
+inline int64_t changed_beats(const cuts::Plan &plan, const cuts::Plan &earlier) {
+  const std::vector<cuts::Aim> before = aims_of(earlier);
+  return std::ranges::count_if(aims_of(plan), [&](const cuts::Aim &aim) {
+    return aim.camera != before[aim.beat].camera || aim.framing != before[aim.beat].framing;
+  });
+}
+
 // These cameras often move more slowly than the dancers, so many of their pins need a detour.
 template <int slowness>
 struct SlowRehearsal : Rehearsal {
