@@ -1,6 +1,7 @@
 // Tests that the rehearsal isn't kept waiting. Most of a wait goes on questions about moves, and a
 // count of those is the same on any machine.
 #include <cstdio>
+#include <random>
 #include <utility>
 
 #include "checks.hpp"
@@ -62,12 +63,50 @@ void retime_the_last_shot() {
   require(changed_beats(quick_revision(crew, earlier), earlier) <= 2, "a needless change");
 }
 
+// Any camera may be pinned anywhere. If the lenses aren't pinned at the start, the new pin may need
+// another. The last few beats are left clear, since a shot has to fit there.
+void pin_anywhere(unsigned seed) {
+  std::mt19937 random(seed);
+  Lenses crew(240, 4 + random() % 4, 3 + random() % 2, 2 + random() % 2);
+  if (seed % 3 == 0) crew.lens_change = 1min;
+  if (seed % 2 == 0) crew.pin_first_lenses();
+  const cuts::Plan earlier = checked_plan(crew.show, crew);
+
+  const int64_t camera = random() % crew.show.cameras.size(), start = 20 + random() % 210;
+  const int64_t framing = random() % ((1 + seed % 2) * crew.show.member_count);
+  crew.show.pins.push_back({camera, framing, {start, start + 4}});
+  quick_revision(crew, earlier);
+}
+
+// A first plan looks for detours too, if it can't avoid a blocked view.
+void plan_through_a_blackout() {
+  struct Blackout : Lenses {
+    using Lenses::Lenses;
+
+    std::optional<int> view(const cuts::Aim &aim) const override {
+      return aim.beat == 50 ? std::nullopt : Lenses::view(aim);
+    }
+  };
+
+  const auto questions_for = [](int beats) {
+    Blackout crew(beats, 5, 3, 3);
+    crew.pin_first_lenses();
+    crew.show.pins.push_back({0, 0, {beats - 4, beats}});
+    checked_plan(crew.show, crew);
+    return crew.questions;
+  };
+
+  require(questions_for(800) <= 6 * questions_for(200), "questions that grow faster than the song");
+}
+
 }  // namespace
 
 int main(int count, char **arguments) {
   std::setbuf(stdout, nullptr);
   const std::string part = count == 2 ? arguments[1] : "";
   if (part == "impossible_moves") {
+    for (unsigned seed = 0; seed < 12; seed++) pin_anywhere(seed);
+    plan_through_a_blackout();
     retime_the_last_shot();
   } else {
     std::fputs("usage: waits impossible_moves\n", stderr);
