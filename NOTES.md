@@ -44,7 +44,8 @@ The owner has settled these:
 Planning:
 - Plans in which each camera could go straight from every shot to its next pin are searched first.
   Detours through other shots are searched if none is found, or if the one that's found has a repeat
-  or a blocked view that isn't pinned. The better plan wins.
+  or a blocked view that isn't pinned. The better plan wins. With a plan in hand, the questions that
+  are spent on finding detours are limited by `breadth`, so one that's far from its pin may be missed.
 - A blocked beat counts for no singer, key move or member.
 - Wishes count only the members that a framing lists, so a wide view needn't count as attention.
 - Lines or key moves that overlap each count, so a duet favors a framing with both singers.

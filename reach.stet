@@ -18,7 +18,14 @@ pub type Reach {
   // After a pin, these are the aims with which its camera could go off air. Before one, they're
   // those with which it could go on air, and still keep the pin. The first is the pin's own.
   stops: List<Aim>,
+  // If the walk away from the pin was cut short, anything is allowed from this beat outward.
+  horizon: Size? = none,
 }
+
+// Finding that a framing is out of reach takes a question for every stop, and so for one that's
+// never in reach, they grow with the square of the song. A patience limits those questions, as an
+// average for each beat and framing. With none, the reach is exact.
+pub type Patience = Int?
 
 // The reach allows every shot that any plan gives the camera on this side of its pin, as far as the
 // nearest of its other pins.
@@ -41,7 +48,7 @@ pub fn Reach.direct(pin: Shot, side: Side) -> Reach {
 }
 
 // The camera may take any shots on the way, on beats that aren't pinned.
-pub fn Reach.with_detours(show: Show, pin: Shot, side: Side) -> Reach {
+pub fn Reach.with_detours(show: Show, pin: Shot, side: Side, patience: Patience = none) -> Reach {
   proved require mistakes.is_plannable(show) and show.pins.has(pin)
   claim result.is_complete(show, pin, side)
 
@@ -49,14 +56,20 @@ pub fn Reach.with_detours(show: Show, pin: Shot, side: Side) -> Reach {
 
   // Walking away from the pin, the most beats in a row that each framing could be on air for.
   var held = List.filled(show.cameras[pin.camera].framings.size, 0)
+  var wasted = 0
   room = side.room(show, pin)
   for step in 0..room {
     // Each shot that a plan could fit in so far has its stop, so any that starts here is found too.
-    invariant reach.side == side and reach.has_stops_within(step, show, pin)
+    invariant reach.side == side and reach.horizon is none
+    invariant reach.has_stops_within(step, show, pin)
 
     beat = if side is :after { pin.beats.end + step } else { pin.beats.start - 1 - step }
-    is_free = show.is_free(beat)
+    if patience is some(limit) and wasted / (room * held.size) > limit {
+      proof stops_lead_on(reach, step, show, pin)
+      return Reach { ..reach, horizon: beat }
+    }
 
+    is_free = show.is_free(beat)
     for framing in 0..held.size {
       invariant every beats in held { beats >= 0 }
       invariant every shot: Shot {
@@ -68,6 +81,7 @@ pub fn Reach.with_detours(show: Show, pin: Shot, side: Side) -> Reach {
       proof stops_lead_on(reach, step, show, pin)
       aim = Aim { camera: pin.camera, framing, beat }
       can_air = is_free and (held[framing] > 0 or reach.connects_with(show, aim))
+      if is_free and not can_air { wasted += reach.stops.size }
 
       held[framing] = if can_air { held[framing] + 1 } else { 0 }
       if held[framing] >= show.min_shot { reach.stops.push(aim) }
@@ -88,10 +102,14 @@ pub fn Reach.allows(self, show: Show, shot: Shot) -> Bool {
 fn Reach.connects_with(self, show: Show, aim: Aim) -> Bool {
   claim result == @has_way_to(show, aim)
 
-  @stops.any(stop => {
+  @is_past_horizon(aim) or @stops.any(stop => {
     (from, to) = if @side is :after { (stop, aim) } else { (aim, stop) }
     from.beat < to.beat and rules.move_from(show, from, to).fits()
   })
+}
+
+fn Reach.is_past_horizon(self, aim: Aim) -> Bool {
+  @horizon is some(beat) and if @side is :after { aim.beat >= beat } else { aim.beat <= beat }
 }
 
 // Counts the beats from a pin to its camera's nearest pin on this side, or else to the song's edge.

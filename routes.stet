@@ -3,7 +3,7 @@
 import ./mistakes
 import ./pins { are_in_order, is_gap }
 import ./plans
-import ./reach { Reach }
+import ./reach { Patience, Reach }
 import ./rules
 import ./scores { Angle }
 import ./show { Shot, Show, Span }
@@ -35,14 +35,14 @@ pub fn Routes.direct(pins: [Shot]) -> Routes {
 }
 
 // A camera may take other shots on its way to or from its pins, which have to be in order.
-pub fn Routes.with_detours(show: Show, pins: [Shot]) -> Routes {
+pub fn Routes.with_detours(show: Show, pins: [Shot], patience: Patience = none) -> Routes {
   proved require mistakes.is_plannable(show) and are_in_order(show, pins)
   claim result.are_complete(show)
 
   pinned = pins.map(pin => Pinned {
     pin,
-    before: Reach.with_detours(show, pin, :before),
-    after: Reach.with_detours(show, pin, :after),
+    before: Reach.with_detours(show, pin, :before, patience),
+    after: Reach.with_detours(show, pin, :after, patience),
   })
 
   Routes { pinned }

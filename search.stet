@@ -98,11 +98,14 @@ pub fn best_shots(
     return draft.shots()
   }
 
-  detours = Routes.with_detours(show, ordered_pins)
-  straight =
-    found else return best_along(detours, show, wishes, ordered_pins, angles, effort).shots()
+  straight = found else {
+    exact = Routes.with_detours(show, ordered_pins)
+    return best_along(exact, show, wishes, ordered_pins, angles, effort).shots()
+  }
 
-  // With a plan in hand, a dead end isn't worth a broader search.
+  // With a plan in hand, a dead end isn't worth a broader search, or many more questions than that
+  // plan took.
+  detours = Routes.with_detours(show, ordered_pins, patience: 2 * effort.breadth)
   narrow = Effort { ..effort, max_breadth: effort.breadth }
   other = best_along(detours, show, wishes, ordered_pins, angles, narrow) catch _ { straight }
   better(straight, other, wishes).shots()

@@ -3,7 +3,7 @@
 part of reach
 
 spec fn Reach.has_way_to(self, show: Show, aim: Aim) -> Bool {
-  any stop in @stops {
+  @is_past_horizon(aim) or any stop in @stops {
     if @side is :after { can_move(show, stop, aim) } else { can_move(show, aim, stop) }
   }
 }

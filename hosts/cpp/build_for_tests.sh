@@ -1,8 +1,8 @@
 # The scripts in test/ source this, with `out` set to a folder of their own. It builds the library
-# for C, with sanitizers to catch leaks.
+# for C, with sanitizers to catch leaks unless the script sets `flags` too.
 
 stet build --lib c cuts.stet -o $out
-flags="-O1 -fsanitize=address,undefined -fno-sanitize-recover=all"
+flags=${flags:-"-O1 -fsanitize=address,undefined -fno-sanitize-recover=all"}
 for name in cuts_rt cuts_try; do cc $flags -fexceptions -c $out/$name.c -o $out/$name.o; done
 
 # Builds hosts/cpp/NAME.cpp as $out/NAME.
