@@ -1,6 +1,7 @@
 // Tests that the rehearsal isn't kept waiting. Most of a wait goes on questions about moves, and a
 // count of those is the same on any machine.
 #include <cstdio>
+#include <ctime>
 #include <random>
 #include <utility>
 
@@ -99,6 +100,56 @@ void plan_through_a_blackout() {
   require(questions_for(800) <= 6 * questions_for(200), "questions that grow faster than the song");
 }
 
+// Every move takes some time, even to the same framing.
+struct Sluggish : Rehearsal {
+  cuts::Time least;
+
+  Sluggish(int beats, int members, int cameras, cuts::Time least)
+      : Rehearsal(beats, members, cameras), least(least) {}
+
+  cuts::Time move_time(const cuts::Aim &from, const cuts::Aim &to) const override {
+    return std::max(least, Rehearsal::move_time(from, to));
+  }
+};
+
+// Returns the reason. The time is the processor's, so that other work on the machine doesn't count.
+cuts_Unfilled quick_refusal(auto call) {
+  const std::clock_t start = std::clock();
+  try {
+    call();
+  } catch (const cuts::NoPlan &refusal) {
+    const double taken = double(std::clock() - start) / CLOCKS_PER_SEC;
+    std::printf("%.2f s: %s\n", taken, refusal.what());
+    require(taken <= 5, "a slow refusal");
+    require(refusal.reason.kind == cuts_NoPlan_unfilled, "the wrong kind of refusal");
+    return refusal.reason.unfilled;
+  }
+
+  throw std::logic_error("a plan for impossible pins");
+}
+
+void refuse(Sluggish crew, const std::vector<cuts::Shot> &pins) {
+  const cuts::Plan earlier = checked_plan(crew.show, crew);
+  crew.show.pins = pins;
+  for (const cuts_Unfilled &reason : {
+           quick_refusal([&] { cuts::plan(crew.show, crew); }),
+           quick_refusal([&] { cuts::revise(crew.show, crew, earlier); }),
+           quick_refusal([&] { cuts::revise(crew.show, crew, earlier, {{8, 16}}); }),
+       }) {
+    require(reason.beats.start >= pins[0].beats.end, "a gap that isn't to blame");
+  }
+}
+
+void refuse_late_pins() {
+  refuse({500, 13, 4, 4s}, {{0, 0, {490, 492}}, {1, 1, {494, 496}}, {2, 2, {498, 500}}});
+  refuse({500, 13, 3, 0s},
+         {{0, 13, {486, 488}}, {2, 0, {490, 492}}, {1, 0, {494, 496}}, {0, 0, {498, 500}}});
+
+  std::vector<cuts::Shot> pins{{0, 0, {474, 476}}, {1, 1, {478, 480}}};
+  for (int at = 2; at <= 10; at++) pins.push_back({at, at, {478 + 2 * at, 480 + 2 * at}});
+  refuse({500, 13, 12, 12s}, pins);
+}
+
 }  // namespace
 
 int main(int count, char **arguments) {
@@ -108,8 +159,10 @@ int main(int count, char **arguments) {
     for (unsigned seed = 0; seed < 12; seed++) pin_anywhere(seed);
     plan_through_a_blackout();
     retime_the_last_shot();
+  } else if (part == "impossible_pins") {
+    refuse_late_pins();
   } else {
-    std::fputs("usage: waits impossible_moves\n", stderr);
+    std::fputs("usage: waits impossible_moves | impossible_pins\n", stderr);
     return 2;
   }
 }
