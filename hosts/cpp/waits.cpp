@@ -128,9 +128,15 @@ cuts_Unfilled quick_refusal(auto call) {
   throw std::logic_error("a plan for impossible pins");
 }
 
-void refuse(Sluggish crew, const std::vector<cuts::Shot> &pins) {
+// Some of the rehearsed shots may be pinned as well, long before the pins that are at fault.
+void refuse(Sluggish crew, const std::vector<cuts::Shot> &pins, size_t pin_every = 0) {
   const cuts::Plan earlier = checked_plan(crew.show, crew);
   crew.show.pins = pins;
+  for (size_t at = 0; pin_every > 0 && at < earlier.shots.size(); at += pin_every) {
+    const cuts::Shot &shot = earlier.shots[at];
+    if (shot.beats.end + 60 < pins[0].beats.start) crew.show.pins.push_back(shot);
+  }
+
   for (const cuts_Unfilled &reason : {
            quick_refusal([&] { cuts::plan(crew.show, crew); }),
            quick_refusal([&] { cuts::revise(crew.show, crew, earlier); }),
@@ -150,6 +156,21 @@ void refuse_late_pins() {
   refuse({500, 13, 12, 12s}, pins);
 }
 
+// No camera can be on air twice in 25 beats, and these pins leave one more gap in that time than
+// there are cameras to spare. The beats before them are one of those gaps.
+void refuse_too_many_gaps(unsigned seed) {
+  std::mt19937 random(seed);
+  const int spare = 1 + seed % 4;
+  std::vector<cuts::Shot> pins;
+  int64_t start = 200 + random() % 270;
+  for (int64_t camera = 0; camera <= spare; camera++) {
+    pins.push_back({camera, int64_t(random() % 7), {start, start + 2}});
+    start += 4 + random() % 2;
+  }
+
+  refuse({500, 7, 2 * spare + 1, 12s}, pins, seed % 3 * 5);
+}
+
 }  // namespace
 
 int main(int count, char **arguments) {
@@ -160,6 +181,7 @@ int main(int count, char **arguments) {
     plan_through_a_blackout();
     retime_the_last_shot();
   } else if (part == "impossible_pins") {
+    for (unsigned seed = 0; seed < 8; seed++) refuse_too_many_gaps(seed);
     refuse_late_pins();
   } else {
     std::fputs("usage: waits impossible_moves | impossible_pins\n", stderr);
