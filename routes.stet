@@ -8,7 +8,7 @@ import ./rules
 import ./scores { Angle }
 import ./show { Shot, Show, Span }
 
-pub type Routes { pinned: List<Pinned> }
+pub type Routes { pinned: List<Pinned>, pub readonly are_direct: Bool }
 
 type Pinned { pin: Shot, before: Reach, after: Reach }
 
@@ -31,13 +31,13 @@ pub fn Routes.direct(pins: [Shot]) -> Routes {
     after: Reach.direct(pin, :after),
   })
 
-  Routes { pinned }
+  Routes { pinned, are_direct: true }
 }
 
 // A camera may take other shots on its way to or from its pins, which have to be in order.
 pub fn Routes.with_detours(show: Show, pins: [Shot], patience: Patience = none) -> Routes {
   proved require mistakes.is_plannable(show) and are_in_order(show, pins)
-  claim result.are_complete(show)
+  claim result.are_complete(show) and result.pins() == pins
 
   pinned = pins.map(pin => Pinned {
     pin,
@@ -45,7 +45,7 @@ pub fn Routes.with_detours(show: Show, pins: [Shot], patience: Patience = none) 
     after: Reach.with_detours(show, pin, :after, patience),
   })
 
-  Routes { pinned }
+  Routes { pinned, are_direct: false }
 }
 
 // Whether a camera could come from its last pin to this shot in time.

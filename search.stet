@@ -6,9 +6,10 @@
 // weaker shot that frees a camera for a better one. Among those few, it prefers drafts that leave
 // the other cameras in different places.
 //
-// It runs twice. A quick sketch shows who'll be seen anyway, which guides the full search.
+// It runs twice. A quick sketch shows that there's a plan and who'll be seen anyway, which guides
+// the full search.
 
-part proofs/search
+part probes, proofs/search
 
 import ./baseline { Baseline }
 import ./drafts { Draft, ScoredShot }
@@ -27,6 +28,9 @@ import ./wishes { Wishes }
 // The breadth is how many drafts are kept for each angle at each beat, and the time that a search
 // takes grows with it. If a search finds no plan, it's run again twice as broad, up to the maximum.
 pub data Effort { breadth: Size = 8, max_breadth: Size = 128 } where 1 <= breadth <= max_breadth
+
+// This lets finding detours ask about as many questions as a search does.
+fn Effort.patience(self) -> Int { 2 * @breadth }
 
 // No sequence of shots was found for these beats, which lie between pins or the ends of the song.
 // They're where the search ran out, and the cause may lie earlier.
@@ -58,6 +62,8 @@ type Search {
   emphasis: Emphasis = :places,
   // Whether the breadth has made it pass over any sequence.
   has_pruned: Bool = false,
+  // A probe only looks for a way past this gap, and the pins that follow it.
+  dead_end: Span? = none,
 }
   claim is_searchable(@show, @pins) and scores.are_angles_of(@angles, @show) and @breadth >= 1
   claim @routes.pins() == @pins
@@ -89,25 +95,30 @@ pub fn best_shots(
   // Moving straight to and from each pin leads to far fewer dead ends, so that's tried first. But
   // only a search that allows detours can tell that there's no plan.
   direct = Routes.direct(ordered_pins)
-  var found: Frozen<Draft>? = none
+  var found: Frozen<Draft>? = none, dead_end: Span? = none
   if ordered_pins.all(pin => direct.can_leave_last_pin(show, pin)) {
-    found = best_along(direct, show, wishes, ordered_pins, angles, effort) catch _ { none }
+    found = Search(show, wishes, ordered_pins, direct, angles).best(effort) catch unfilled {
+      dead_end = unfilled.beats
+      none
+    }
   }
 
   if found is some(draft) and not is_worth_detours(show, wishes, baseline, draft.shots()) {
     return draft.shots()
   }
 
+  detours = Routes.with_detours(show, ordered_pins, effort.patience())
+  rough = Search(show, wishes, ordered_pins, detours, angles)
   straight = found else {
+    // Exact routes can take far longer to work out, and most refusals don't need them.
+    rough.check_gaps()
+    if dead_end is some(gap) { rough.probe(gap, effort) }
     exact = Routes.with_detours(show, ordered_pins)
-    return best_along(exact, show, wishes, ordered_pins, angles, effort).shots()
+    return Search(show, wishes, ordered_pins, exact, angles).best(effort).shots()
   }
 
-  // With a plan in hand, a dead end isn't worth a broader search, or many more questions than that
-  // plan took.
-  detours = Routes.with_detours(show, ordered_pins, patience: 2 * effort.breadth)
-  narrow = Effort { ..effort, max_breadth: effort.breadth }
-  other = best_along(detours, show, wishes, ordered_pins, angles, narrow) catch _ { straight }
+  // With a plan in hand, a dead end isn't worth a broader search.
+  other = rough.best(Effort { ..effort, max_breadth: effort.breadth }) catch _ { straight }
   better(straight, other, wishes).shots()
 }
 
@@ -129,36 +140,85 @@ fn is_worth_detours(show: Show, wishes: Wishes, baseline: Baseline, shots: [Shot
   })
 }
 
-fn best_along(
-  take routes: Routes,
+fn Search.new(
   show: Show,
   wishes: Wishes,
   ordered_pins: [Shot],
+  take routes: Routes,
   angles: [Angle],
-  effort: Effort,
-) -> Frozen<Draft> fails Unfilled {
+) -> Search {
   proved require is_searchable(show, ordered_pins) and scores.are_angles_of(angles, show)
   proved require routes.pins() == ordered_pins
+
+  Search { show, wishes, pins: ordered_pins, routes, angles, outlook: Outlook.carefree(show) }
+}
+
+fn Search.best(take self, effort: Effort) -> Frozen<Draft> fails Unfilled {
+  spec show = old @show
+
+  proved require @dead_end is none
   claim if succeeds { rules.is_plan(show, result.list()) }
   claim if fails Unfilled(unfilled) { pins.is_gap(show, unfilled.beats) }
-  claim if routes.are_complete(show) and fails Unfilled(unfilled) and unfilled.is_certain {
+  claim if (old @routes).are_complete(show) and fails Unfilled(unfilled) and unfilled.is_certain {
     rules.has_no_plan(show)
   }
 
   claim if pins.is_unconstrained(show) { succeeds }
 
-  for gap in pins.gaps(show, ordered_pins) {
-    if routes.rule_out(show, angles, gap) { fail Unfilled { beats: gap, is_certain: true } }
-  }
-
-  carefree = Outlook.carefree(show)
-  var search = Search { show, wishes, pins: ordered_pins, routes, angles, outlook: carefree }
-  sketch = search.run_widening(Effort { ..effort, breadth: 1 })
-  search.outlook = Outlook(show, wishes, angles, sketch.shots())
+  @check_gaps()
+  sketch = @sketch(effort)
+  @outlook = Outlook(@show, @wishes, @angles, sketch.shots())
 
   // The sketch obeys every rule, so it will do if the wish for attention only leads to dead ends.
-  full = search.run_widening(effort) catch _ { return sketch }
-  better(full, sketch, wishes)
+  full = @run_widening(effort) catch _ { return sketch }
+  better(full, sketch, @wishes)
+}
+
+fn Search.check_gaps(self) fails Unfilled {
+  claim if fails Unfilled(unfilled) { pins.is_gap(@show, unfilled.beats) }
+  claim if @routes.are_complete(@show) and fails { rules.has_no_plan(@show) }
+  claim if pins.is_unconstrained(@show) { succeeds }
+
+  for gap in pins.gaps(@show, @pins) {
+    if @routes.rule_out(@show, @angles, gap) { fail Unfilled { beats: gap, is_certain: true } }
+  }
+}
+
+// Widens the narrowest search until it finds a plan, unless a probe finds that to be hopeless.
+fn Search.sketch(edit self, effort: Effort) -> Frozen<Draft> fails Unfilled {
+  proved require @dead_end is none
+  claim if succeeds { rules.is_plan(@show, result.list()) }
+  claim if fails Unfilled(unfilled) { pins.is_gap(@show, unfilled.beats) }
+  claim if @routes.are_complete(@show) and fails Unfilled(unfilled) and unfilled.is_certain {
+    rules.has_no_plan(@show)
+  }
+
+  claim if pins.is_unconstrained(@show) { succeeds }
+  claim terminates
+
+  @breadth = 1
+  @emphasis = :places
+  var probed = Set<Span>()
+  loop {
+    decreases effort.max_breadth - @breadth
+
+    return @run() catch unfilled {
+      if unfilled.is_certain or @breadth == effort.max_breadth { fail unfilled }
+
+      // A dead end that has passed its probe may be hiding a worse one, a gap or two later.
+      unprobed = pins.gaps(@show, @pins).filter(gap => {
+        gap.start >= unfilled.beats.start and gap.length() > 0 and not probed.has(gap)
+      })
+
+      for gap in unprobed.first_items(@breadth) {
+        probed.add(gap)
+        @probe(gap, effort)
+      }
+
+      @widen(effort)
+      continue
+    }
+  }
 }
 
 // Chooses between two drafts of the whole song. The first wins a tie.
@@ -167,7 +227,7 @@ fn better(first: Frozen<Draft>, second: Frozen<Draft>, wishes: Wishes) -> Frozen
 }
 
 fn Search.run_widening(edit self, effort: Effort) -> Frozen<Draft> fails Unfilled {
-  claim if succeeds { rules.is_plan(@show, result.list()) }
+  claim if succeeds and @dead_end is none { rules.is_plan(@show, result.list()) }
   claim if fails Unfilled(unfilled) { pins.is_gap(@show, unfilled.beats) }
   claim if @routes.are_complete(@show) and fails Unfilled(unfilled) and unfilled.is_certain {
     rules.has_no_plan(@show)
@@ -178,7 +238,7 @@ fn Search.run_widening(edit self, effort: Effort) -> Frozen<Draft> fails Unfille
     @breadth == effort.max_breadth and @has_pruned
   }
 
-  claim if pins.is_unconstrained(@show) { succeeds }
+  claim if pins.is_unconstrained(@show) and @dead_end is none { succeeds }
   claim terminates
 
   @breadth = effort.breadth
@@ -188,21 +248,25 @@ fn Search.run_widening(edit self, effort: Effort) -> Frozen<Draft> fails Unfille
 
     return @run() catch unfilled {
       if unfilled.is_certain or @breadth == effort.max_breadth { fail unfilled }
-      @breadth = min(2 * @breadth, effort.max_breadth)
-      @emphasis = @emphasis.other()
+      @widen(effort)
       continue
     }
   }
 }
 
+fn Search.widen(edit self, effort: Effort) {
+  @breadth = min(2 * @breadth, effort.max_breadth)
+  @emphasis = @emphasis.other()
+}
+
 fn Search.run(edit self) -> Frozen<Draft> fails Unfilled {
-  claim if succeeds { rules.is_plan(@show, result.list()) }
+  claim if succeeds and @dead_end is none { rules.is_plan(@show, result.list()) }
   claim if fails Unfilled(unfilled) { pins.is_gap(@show, unfilled.beats) }
   claim if @routes.are_complete(@show) and fails Unfilled(unfilled) and unfilled.is_certain {
     rules.has_no_plan(@show)
   }
 
-  claim if pins.is_unconstrained(@show) { succeeds }
+  claim if pins.is_unconstrained(@show) and @dead_end is none { succeeds }
 
   @has_pruned = false
   gaps = pins.gaps(@show, @pins)
@@ -220,8 +284,10 @@ fn Search.run(edit self) -> Frozen<Draft> fails Unfilled {
       are_complete(best, @show, reached)
     }
 
+    if @is_through(gap, best) { return best[0].draft }
     if gap.length() > 0 { last_gap = gap }
-    best = @fill(gap, best)
+    is_lead_in = @dead_end is not none and gap.start == 0 and gap.end >= @show.min_shot
+    best = if is_lead_in { @fill_with_one_shot(gap) } else { @fill(gap, best) }
     if @pins.get(at) is some(pin) { best = @add_pin(pin, best) }
     if best.is_empty() {
       proof tidy.passes_every_pin(@show, @pins.get(at)?.beats.end else gap.end)

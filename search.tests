@@ -58,6 +58,36 @@ test "a long gap is ruled out if every camera has to leave it for a pin" with Cr
   }
 }
 
+// Every camera needs 10 s between any two of its shots.
+type SluggishCrew {}
+
+SluggishCrew is Crew {
+  forward view
+
+  fn move_time(self, _models: Models, _from: Aim, _to: Aim) -> MoveTime { 10s }
+}
+
+test "late pins that need a spare camera twice are refused for certain"
+    with Crew = SluggishCrew {} {
+  // Only camera 2 could cover the beats just before the last two pins, or those between them.
+  ordered = [shot(2, wide, 20, 24), shot(0, mina, 100, 102), shot(1, mina, 104, 106)]
+  show = Show { ..duo(106, 3), pins: ordered }
+  expect best_shots(show, Wishes {}, ordered, Effort {}) fails Unfilled {
+    beats: Span { start: 102, end: 104 },
+    is_certain: true,
+  }
+}
+
+test "a long gap that no camera is ready for is refused for certain" with Crew = SluggishCrew {} {
+  // Cameras 2 and 3 cover the beats before and between the pins, which leaves none for after them.
+  ordered = [shot(0, mina, 100, 102), shot(1, mina, 104, 106)]
+  show = Show { ..duo(400, 4), pins: ordered }
+  expect best_shots(show, Wishes {}, ordered, Effort {}) fails Unfilled {
+    beats: Span { start: 106, end: 400 },
+    is_certain: true,
+  }
+}
+
 test "a search keeps to its baseline, except where that's opened" {
   show = Show { ..duo(12, 2), lines: [line(mina, 0, 12)] }
   baseline = Baseline([shot(0, wide, 0, 12)], [span(4, 8)])

@@ -1,14 +1,18 @@
-// A tidy plan only cuts to the same picture beside a pin. The search tries no others, and these
-// lemmas show that it loses nothing by that. Only proofs use them.
+// A tidy plan only cuts to the same picture beside a pin, and has no cut before its first pin. A
+// probe tries no others, and these lemmas show that it loses nothing by that. Nor does a search,
+// which tries more. Only proofs use them.
 
 import ./mistakes
 import ./plans { end_of }
 import ./rules
 import ./show { Shot, Show, Span }
 
-// These shots could be one, since no pin needs the cut between them.
+// These shots could be one, since no pin needs the cut between them. A camera's first shot needs no
+// time to reposition, so the song's second shot could just as well start it.
 pub spec fn is_needless_cut(show: Show, before: Shot, after: Shot) -> Bool {
-  before.looks_like(after) and not show.pins.has(before) and not show.pins.has(after)
+  (before.looks_like(after) or before.beats.start == 0)
+    and not show.pins.has(before)
+    and not show.pins.has(after)
 }
 
 spec fn is_tidy_plan(show: Show, shots: [Shot]) -> Bool {
@@ -66,6 +70,28 @@ pub proof fn last_steps(show: Show) {
   }
 }
 
+// A viable start that ends before any pin begins is a single shot.
+pub proof fn lead_in_is_one_shot(show: Show, end: Size) {
+  require mistakes.is_plannable(show), end > 0
+  require every pin in show.pins { end <= pin.beats.start }
+  claim every start: List<Shot> {
+    if is_viable(show, start) and end_of(start) == end {
+      start.size == 1 and start[0].beats.start == 0
+    }
+  } by {
+    unfold is_viable(show, start)
+    prove every shots: List<Shot> {
+      if is_tidy_plan(show, shots) and start.is_prefix_of(shots) {
+        start.size == 1 and start[0].beats.start == 0
+      }
+    } by {
+      plans.plan_is_whole(show, shots)
+      rules.shots_are_in_order(show, shots)
+      if start.size > 1 { prove is_needless_cut(show, shots[0], shots[1]) }
+    }
+  }
+}
+
 spec fn has_tidy_plan(show: Show) -> Bool {
   any shots: List<Shot> { is_tidy_plan(show, shots) }
 }
@@ -97,7 +123,7 @@ spec fn joined_at(shots: [Shot], at: Int) -> [Shot] {
 }
 
 spec fn joined(before: Shot, after: Shot) -> Shot {
-  Shot { ..before, beats: Span { start: before.beats.start, end: after.beats.end } }
+  Shot { ..after, beats: Span { start: before.beats.start, end: after.beats.end } }
 }
 
 proof fn joining_keeps_rules(show: Show, shots: [Shot], at: Int) {
@@ -107,6 +133,7 @@ proof fn joining_keeps_rules(show: Show, shots: [Shot], at: Int) {
 
   fewer = joined_at(shots, at)
   plans.plan_is_whole(show, shots)
+  rules.shots_are_in_order(show, shots)
   prove rules.has_no_short_shot(show, fewer)
   prove rules.keeps_pins(show, fewer)
   prove every later in 0..fewer.size {
@@ -123,7 +150,7 @@ proof fn joining_keeps_rules(show: Show, shots: [Shot], at: Int) {
 }
 
 proof fn joining_keeps_neighbors(shots: [Shot], at: Int, earlier: Int, later: Int) {
-  require 1 <= at < shots.size, shots[at - 1].camera == shots[at].camera
+  require 1 <= at < shots.size, at == 1 or shots[at - 1].camera == shots[at].camera
   require rules.is_next_on_camera(joined_at(shots, at), earlier, later)
   claim rules.is_next_on_camera(shots, earlier + Int(earlier >= at - 1), later + Int(later >= at))
 }
