@@ -43,8 +43,9 @@ inline cuts::Plan checked_plan(const cuts::Show &show, const cuts::Crew &crew,
 }
 
 inline cuts::Revision checked_revision(const cuts::Show &show, const cuts::Crew &crew,
-                                       const cuts::Plan &earlier) {
-  const cuts::Revision revision = cuts::revise(show, crew, earlier);
+                                       const cuts::Plan &earlier,
+                                       const std::vector<cuts::Span> &opened = {}) {
+  const cuts::Revision revision = cuts::revise(show, crew, earlier, opened);
   check_rules(show, crew, revision.plan);
   return revision;
 }
@@ -58,9 +59,13 @@ inline std::vector<cuts::Aim> aims_of(const cuts::Plan &plan) {
   return aims;
 }
 
-inline int64_t changed_beats(const cuts::Plan &plan, const cuts::Plan &earlier) {
+inline bool has(const cuts::Span &span, int64_t beat) { return span.start <= beat && beat < span.end; }
+
+inline int64_t changed_beats(const cuts::Plan &plan, const cuts::Plan &earlier,
+                             const std::vector<cuts::Span> &opened = {}) {
   const std::vector<cuts::Aim> before = aims_of(earlier);
   return std::ranges::count_if(aims_of(plan), [&](const cuts::Aim &aim) {
+    if (std::ranges::any_of(opened, [&](auto &span) { return has(span, aim.beat); })) return false;
     return aim.camera != before[aim.beat].camera || aim.framing != before[aim.beat].framing;
   });
 }
