@@ -3,6 +3,7 @@
 import ./cards
 import ./changes { Change }
 import ./crew { Crew }
+import ./drafts
 import ./labels
 import ./mistakes { Mistake }
 import ./paperwork { Plan }
@@ -159,6 +160,37 @@ export fn revise(
 spec fn is_refused(show: Show, wishes: Wishes, effort: Effort) -> Bool {
   _ = plan(show, wishes, effort) catch _ { return true }
   false
+}
+
+// Opening beats never causes a refusal, and never makes a revision worse than opening none.
+pub proof fn opening_does_no_harm(
+  show: Show,
+  wishes: Wishes,
+  earlier: Plan,
+  opened: [Span],
+  effort: Effort,
+) {
+  require mistakes.revision_has_none(show, earlier, opened)
+  claim if revised_shots(show, wishes, earlier, [], effort) is some(closed) {
+    revised_shots(show, wishes, earlier, opened, effort) is some(shots) and {
+      flaws = revising.flaws_in(shots, earlier.shots, opened, show)
+      closed_flaws = revising.flaws_in(closed, earlier.shots, opened, show)
+      flaws < closed_flaws
+        or (flaws == closed_flaws
+          and drafts.points_of(shots, show, wishes) >= drafts.points_of(closed, show, wishes))
+    }
+  }
+}
+
+fn revised_shots(
+  show: Show,
+  wishes: Wishes,
+  earlier: Plan,
+  opened: [Span],
+  effort: Effort,
+) -> List<Shot>? {
+  revision = revise(show, wishes, earlier, opened, effort) catch _ { return none }
+  revision.plan.shots
 }
 
 // Labels a stored plan's shots with plain numbers that count up from the first. The result is a

@@ -19,6 +19,22 @@ pub spec fn are_no_worse(shots: [Shot], earlier: [Shot], opened: [Span], show: S
   if opened.size == 0 { shots == earlier } else { change_no_beat(shots, earlier, opened) }
 }
 
+// The blocked beats, the repeats and the changed beats. Fewer are better, in that order.
+pub spec fn flaws_in(
+  shots: [Shot],
+  earlier: [Shot],
+  opened: [Span],
+  show: Show,
+) -> (Int, Int, Int) {
+  changed = shots.sum(shot => changed_until(shot.beats.end, shot, earlier, opened))
+  (blocked_beats(shots, show), repeats_in(shots), changed)
+}
+
+spec fn changed_until(end: Int, shot: Shot, earlier: [Shot], opened: [Span]) -> Int {
+  range_list(shot.beats.start, end)
+    .count(beat => Size.of(beat) is some(at) and is_change(shot.aim_at(at), earlier, opened))
+}
+
 spec fn blocked_beats(shots: [Shot], show: Show) -> Int {
   shots.sum(shot => blocked_until(shot.beats.end, shot, show))
 }

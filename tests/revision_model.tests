@@ -149,6 +149,22 @@ test "the narrowest search is never worse than a list that can stay, or than a f
   }
 }
 
+test "opening beats never makes a revision worse, or causes a refusal" {
+  set_time_limit(120s)
+  for seed in u32(0)..1_000 {
+    var rng = random.new(seed)
+    (show, wishes) = (random_show(edit rng, 24, 1 + rng.below(3)), random_wishes(edit rng))
+    opened = List.filled_by(1 + rng.below(3), _ => random_span(edit rng, 24))
+    with Crew = RandomCrew { seed, is_erratic: seed % 2 == 0 } {
+      earlier = cuts.plan(Show { ..show, pins: [] }, random_wishes(edit rng), narrowest)
+      closed = cuts.revise(show, wishes, earlier, [], narrowest) catch _ { continue }
+      revision = cuts.revise(show, wishes, earlier, opened, narrowest)
+      expect rank(show, wishes, revision.plan.shots, earlier.shots, opened)
+        <= rank(show, wishes, closed.plan.shots, earlier.shots, opened)
+    }
+  }
+}
+
 fn all_letters() -> List<Text> {
   alphabet = "ABCDEFGHIJKLMNOPQRSTUVWXYZ".char_list().map(letter => "{letter}")
   alphabet + alphabet.flat_map(first => alphabet.map(second => first + second))

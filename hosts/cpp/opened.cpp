@@ -1,5 +1,6 @@
 // Opens beats for replanning in songs of real length, and counts the points as README.md says.
-#include <cstdio>
+#include <random>
+#include <tuple>
 
 #include "checks.hpp"
 
@@ -79,9 +80,48 @@ void open_five_reassigned_lines() {
   require(tally(crew, plan).points >= tally(crew, earlier).points + 1500, "the old singers kept");
 }
 
+// A director gains nothing by pinning every shot that isn't wholly inside the opened spans.
+template <class Models>
+void compare_with_pinning_by_hand(unsigned seed) {
+  std::mt19937 random(seed);
+  Models crew(160, 4 + random() % 4, 3 + random() % 3);
+  const cuts::Plan earlier = checked_plan(crew.show, crew);
+  std::vector<cuts::Span> opened;
+  for (int64_t from = 0; from <= seed % 2 * 80; from += 80) {
+    const int64_t start = from + random() % 30;
+    opened.push_back({start, start + 8 + int64_t(random() % 32)});
+    for (cuts::Line &line : crew.show.lines) {
+      if (has(opened.back(), line.beats.start)) line.member = random() % crew.show.member_count;
+    }
+  }
+
+  cuts::Show by_hand = crew.show;
+  for (const cuts::Shot &shot : earlier.shots) {
+    const auto holds_it = [&](const cuts::Span &span) {
+      return span.start <= shot.beats.start && shot.beats.end <= span.end;
+    };
+
+    if (std::ranges::none_of(opened, holds_it)) by_hand.pins.push_back(shot);
+  }
+
+  const auto rank = [&](const cuts::Plan &plan) {
+    const auto [blocked, repeats, points] = tally(crew, plan);
+    return std::tuple(blocked, repeats, changed_beats(plan, earlier, opened), -points);
+  };
+
+  const cuts::Plan plan = checked_revision(crew.show, crew, earlier, opened).plan;
+  require(rank(plan) <= rank(checked_plan(by_hand, crew)), "a revision that pins would improve");
+}
+
 }  // namespace
 
 int main() {
+  for (unsigned seed = 0; seed < 20; seed++) {
+    compare_with_pinning_by_hand<Rehearsal>(seed);
+    compare_with_pinning_by_hand<SlowRehearsal<4>>(seed);
+    compare_with_pinning_by_hand<SlowRehearsal<8>>(seed);
+  }
+
   open_beats_far_from_a_new_pin();
   open_five_reassigned_lines();
 }
