@@ -25,6 +25,7 @@
     outdated card.
 11. Renumbering changes no shot, position, time, move or unmet wish.
 12. Every cue has the same label as its shot in the running list.
+13. Opening beats never makes a revision worse than opening none, and never causes a refusal.
 
 ## Other rules
 The owner has settled these:
@@ -65,6 +66,8 @@ Revising:
   has fewer blocked beats, or as many and fewer repeats.
 - Valid input is refused only if planning afresh would be, and for the same reason. If the search
   for a revision finds nothing and the earlier list can't stay, the shots are planned afresh.
+- With beats opened, the revision is the one with nothing opened, unless other shots are strictly
+  better in that order, counting only changed beats outside the opened spans.
 - Detours are also searched if a beat that isn't pinned would change.
 - A label is a number with no leading zero, and perhaps capital letters. In a first plan it's the
   shot's position.

@@ -19,12 +19,6 @@ spec fn is_opened(beat: Int, opened: [Span]) -> Bool {
   any beats in opened { beats.start <= beat < beats.end }
 }
 
-pub spec fn Baseline.is_kept_by(self, shots: [Shot]) -> Bool {
-  every shot in shots {
-    every beat in shot.beats.start..shot.beats.end { not @is_changed_by(shot.aim_at(beat)) }
-  }
-}
-
 // Each shot has some beats, and starts where the one before it ends.
 pub spec fn is_unbroken(shots: [Shot]) -> Bool {
   every at, shot in shots {
@@ -69,6 +63,21 @@ pub fn Baseline.new(earlier: [Shot], opened: [Span]) -> Baseline {
   }
 
   Baseline { aims }
+}
+
+// Returns the opened beats in order, with any spans that touch or overlap joined.
+pub fn Baseline.opened_spans(self) -> List<Span> {
+  var spans = List<Span>()
+  for beat, aim in @aims {
+    if aim is not none { continue }
+    if spans.last()?.end == beat {
+      spans[spans.size - 1].end = beat + 1
+    } else {
+      spans.push(Span { start: beat, end: beat + 1 })
+    }
+  }
+
+  spans
 }
 
 pub fn Baseline.is_changed_by(self, aim: Aim) -> Bool {

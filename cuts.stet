@@ -1,9 +1,9 @@
 // Plans a performance's camera shots on musical beats.
 
+import ./baseline
 import ./cards
 import ./changes { Change }
 import ./crew { Crew }
-import ./drafts
 import ./labels
 import ./mistakes { Mistake }
 import ./paperwork { Plan }
@@ -118,6 +118,18 @@ export fn revise(
     succeeds and revising.are_no_worse(result.plan.shots, earlier.shots, opened, show)
   }
 
+  // This is what `opening_does_no_harm` follows from.
+  claim if is_valid {
+    if closed_shots(show, wishes, earlier, effort) is some(closed) {
+      succeeds
+        and (result.plan.shots == closed
+          or (opened.size > 0
+            and revising.outranks(result.plan.shots, closed, show, wishes, earlier.shots, opened)))
+    } else if opened.size == 0 {
+      fails
+    }
+  }
+
   claim if succeeds {
     result.plan.is_labeled() and labels.are_honored(earlier, result.plan)
   }
@@ -162,7 +174,13 @@ spec fn is_refused(show: Show, wishes: Wishes, effort: Effort) -> Bool {
   false
 }
 
-// Opening beats never causes a refusal, and never makes a revision worse than opening none.
+spec fn closed_shots(show: Show, wishes: Wishes, earlier: Plan, effort: Effort) -> List<Shot>? {
+  if not mistakes.is_plannable(show) or not baseline.is_unbroken(earlier.shots) { return none }
+  ordered_pins = pins.in_order(show) catch _ { return none }
+  revising.closed_shots(show, wishes, ordered_pins, effort, earlier.shots)
+}
+
+// Opening beats never causes a refusal. It gives the same shots as opening none, or better ones.
 pub proof fn opening_does_no_harm(
   show: Show,
   wishes: Wishes,
@@ -171,26 +189,23 @@ pub proof fn opening_does_no_harm(
   effort: Effort,
 ) {
   require mistakes.revision_has_none(show, earlier, opened)
-  claim if revised_shots(show, wishes, earlier, [], effort) is some(closed) {
-    revised_shots(show, wishes, earlier, opened, effort) is some(shots) and {
-      flaws = revising.flaws_in(shots, earlier.shots, opened, show)
-      closed_flaws = revising.flaws_in(closed, earlier.shots, opened, show)
-      flaws < closed_flaws
-        or (flaws == closed_flaws
-          and drafts.points_of(shots, show, wishes) >= drafts.points_of(closed, show, wishes))
-    }
+  claim if revise(show, wishes, earlier, [], effort) returns _
+      and is_revised(show, wishes, earlier, opened, effort) returns is_accepted {
+    is_accepted
+  }
+
+  claim if revise(show, wishes, earlier, [], effort) returns closed
+      and revise(show, wishes, earlier, opened, effort) returns revision {
+    revision.plan.shots == closed.plan.shots
+      or revising.outranks(
+        revision.plan.shots, closed.plan.shots, show, wishes, earlier.shots, opened,
+      )
   }
 }
 
-fn revised_shots(
-  show: Show,
-  wishes: Wishes,
-  earlier: Plan,
-  opened: [Span],
-  effort: Effort,
-) -> List<Shot>? {
-  revision = revise(show, wishes, earlier, opened, effort) catch _ { return none }
-  revision.plan.shots
+fn is_revised(show: Show, wishes: Wishes, earlier: Plan, opened: [Span], effort: Effort) -> Bool {
+  _ = revise(show, wishes, earlier, opened, effort) catch _ { return false }
+  true
 }
 
 // Labels a stored plan's shots with plain numbers that count up from the first. The result is a

@@ -39,5 +39,10 @@ test "a shot changes each beat that had another camera or framing, unless it's o
   expect baseline.beats_changed_by(shot(0, yuna, 2, 9)) == 2
 }
 
+test "opened spans are put in order, and joined where they touch or overlap" {
+  baseline = Baseline([shot(0, yuna, 0, 12)], [span(9, 12), span(2, 5), span(0, 2), span(4, 8)])
+  expect baseline.opened_spans() == [span(0, 8), span(9, 12)]
+}
+
 expect Score { freshness: 0, steadiness: -1_000 } > Score { freshness: -1, steadiness: 0 }
 expect Score { steadiness: 0, points: -5 } > Score { steadiness: -1, points: 1_000_000 }

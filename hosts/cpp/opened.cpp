@@ -113,6 +113,27 @@ void compare_with_pinning_by_hand(unsigned seed) {
   require(rank(plan) <= rank(checked_plan(by_hand, crew)), "a revision that pins would improve");
 }
 
+// A dead end in one span mustn't leave the others untouched.
+void open_many_spans(int cameras) {
+  SlowRehearsal<8> crew(300, 6, cameras);
+  const cuts::Plan earlier = checked_plan(crew.show, crew);
+  for (cuts::Line &line : crew.show.lines) line.member = (line.member + 3) % 6;
+
+  std::vector<cuts::Span> opened;
+  cuts::Plan in_turn = earlier;
+  for (int64_t start = 10; start < 280; start += 24) {
+    opened.push_back({start, start + 12});
+    in_turn = checked_revision(crew.show, crew, in_turn, {opened.back()}).plan;
+  }
+
+  const auto gain = [&](const cuts::Plan &plan) {
+    return tally(crew, plan).points - tally(crew, earlier).points;
+  };
+
+  const cuts::Plan at_once = checked_revision(crew.show, crew, earlier, opened).plan;
+  require(gain(in_turn) > 0 && 2 * gain(at_once) >= gain(in_turn), "spans that spoil each other");
+}
+
 }  // namespace
 
 int main() {
@@ -122,6 +143,7 @@ int main() {
     compare_with_pinning_by_hand<SlowRehearsal<8>>(seed);
   }
 
+  for (int cameras : {4, 5}) open_many_spans(cameras);
   open_beats_far_from_a_new_pin();
   open_five_reassigned_lines();
 }
