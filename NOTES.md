@@ -48,7 +48,8 @@ Planning:
   or a blocked view that isn't pinned. The better plan wins. With a plan in hand, the questions that
   are spent on finding detours are limited by `breadth`, so one that's far from its pin may be missed.
 - At a dead end, the few beats around it are searched alone, with the earlier pins dropped and the other
-  cameras free to be anywhere. If even those can't be filled by `max_breadth`, the show is refused.
+  cameras free to be anywhere. The show is refused if they certainly can't be filled, or if they aren't by
+  `max_breadth` and are at most an eighth of the unpinned beats so far.
 - A blocked beat counts for no singer, key move or member.
 - Wishes count only the members that a framing lists, so a wide view needn't count as attention.
 - Lines or key moves that overlap each count, so a duet favors a framing with both singers.

@@ -19,16 +19,22 @@ fn Search.probe(self, dead_end: Span, effort: Effort) fails Unfilled {
     pins.gaps(@show, @pins).filter(gap => gap.start <= dead_end.start).map(gap => gap.length())
   if dead_end.length() > few_beats(@show) and lengths.size > 1 { lengths[lengths.size - 1] = 0 }
 
-  // A probe has to save time. It also has to be short, since a long one may miss a way through that
-  // a search from the start would find. The shares were found by trying shows that have a plan.
+  // A probe that prunes may miss a way through that a search from the start would find. So it's
+  // only believed if it's far shorter than that search. The share was found by trying shows with a
+  // plan.
   whole = lengths.sum()
-  longest = min(whole / 2, max(whole / 8, few_beats(@show)))
+  believed = whole / 8
+  longest = max(believed, min(whole / 2, few_beats(@show)))
   var target = 0
   for first in reverse 0..min(lengths.size, @pins.size) {
     beats = lengths[first + 1..].sum()
     if beats > longest { return }
     if first > 0 and beats + lengths[first] <= min(target, longest) { continue }
-    @probe_from(first, dead_end, effort)
+    @probe_from(first, dead_end, effort) catch unfilled {
+      if not unfilled.is_certain and beats > believed { return }
+      fail Unfilled { beats: dead_end, is_certain: unfilled.is_certain and not @routes.are_direct }
+    }
+
     target = 2 * beats
   }
 }
@@ -39,14 +45,14 @@ fn few_beats(show: Show) -> Int { 6 * show.min_shot }
 // Searches the show as if it had no pins before the first.
 fn Search.probe_from(self, first: Size, dead_end: Span, effort: Effort) fails Unfilled {
   proved require first < @pins.size
-  claim if fails Unfilled(unfilled) { unfilled.beats == dead_end }
-  claim if fails Unfilled(unfilled) and unfilled.is_certain { rules.has_no_plan(@show) }
+  claim if not @routes.are_direct and fails Unfilled(unfilled) and unfilled.is_certain {
+    rules.has_no_plan(@show)
+  }
 
   kept = @pins[first..]
   looser = Show { ..@show, pins: kept }
   proof fewer_pins_lose_no_plan(@show, @pins, looser, first)
-  are_direct = @routes.are_direct
-  routes = if are_direct {
+  routes = if @routes.are_direct {
     Routes.direct(kept)
   } else {
     Routes.with_detours(looser, kept, effort.patience())
@@ -54,9 +60,7 @@ fn Search.probe_from(self, first: Size, dead_end: Span, effort: Effort) fails Un
 
   var search = Search(looser, @wishes, kept, routes, @angles)
   search.dead_end = dead_end
-  _ = search.run_widening(Effort { ..effort, breadth: 1 }) catch unfilled {
-    fail Unfilled { beats: dead_end, is_certain: unfilled.is_certain and not are_direct }
-  }
+  _ = search.run_widening(Effort { ..effort, breadth: 1 })
 }
 
 // Whether this is a probe, and the drafts that have come to this gap are past its dead end. A long

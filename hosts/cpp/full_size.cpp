@@ -77,6 +77,17 @@ void keep_random_pins(unsigned seed) {
   checked_plan(show, rehearsal);
 }
 
+// A search of just the beats around this show's dead end misses the way through it.
+void keep_pins_that_mislead_a_probe() {
+  const SlowRehearsal<8> rehearsal(200, 5, 6);
+  cuts::Show show = rehearsal.show;
+  show.pins = {{4, 2, {4, 12}},    {1, 2, {12, 14}},   {0, 3, {14, 16}},   {3, 0, {16, 18}},
+               {4, 2, {18, 36}},   {2, 3, {44, 58}},   {5, 4, {74, 82}},   {3, 1, {82, 84}},
+               {4, 3, {96, 110}},  {2, 0, {110, 112}}, {3, 0, {112, 120}}, {1, 0, {120, 136}},
+               {3, 0, {152, 164}}, {5, 2, {164, 176}}, {4, 2, {176, 184}}, {3, 3, {184, 190}}};
+  checked_plan(show, rehearsal);
+}
+
 // Whether the shots obey the hard rules, and have no blocked beat or repeat.
 bool is_flawless(const Rehearsal &rehearsal, const cuts::Plan &plan) {
   try {
@@ -207,6 +218,7 @@ int main(int count, char **arguments) {
     }
   } else if (part == "slow_cameras") {
     for (unsigned seed = 0; seed < 60; seed++) keep_random_pins(seed);
+    keep_pins_that_mislead_a_probe();
   } else if (part == "swapped_shots") {
     swap_shots(Rehearsal(500, 13, 12), 2);
     swap_shots(SlowRehearsal<8>(200, 6, 5), 10);
