@@ -1,13 +1,7 @@
 # Notes
 
 ## Open questions about the spec
-- **May renumbering bring back a retired label, or give a label to another camera or framing?** The
-  ticket lets the director choose any first number, but a renumbering is a revision, and rule 9 forbids
-  both. So just those first numbers are refused, as a mistake. That rules out most renumbering from 0
-  or 1: if 0, 0A, 1 became 0, 1, 2, a call of "1" would mean another picture. A first number above
-  every number used so far always works.
-- **May a label pass to another shot with the same camera and framing?** Yes, since rule 9 allows it.
-  Such a label is one shot's old label and another's new one, and isn't retired.
+None.
 
 ## Rules that must always hold
 1. Every beat of the song is in exactly one shot.
@@ -41,6 +35,10 @@ The owner has settled these:
 - A revision lists only the show's cameras to reprint, so the operator of one that has left has to be
   told from the dropped shots. A camera that's kept with no framings does get an empty card.
 - An earlier shot with no beats is a mistake, and not just too short.
+- A renumbering is a revision, so a first number that would bring back a retired label, or give a label
+  to another camera or framing, is refused as a mistake. That rules out most renumbering from 0 or 1.
+- A label may pass to another shot with the same camera and framing. It's then one shot's old label and
+  another's new one, and isn't retired.
 
 Planning:
 - Plans in which each camera could go straight from every shot to its next pin are searched first.
