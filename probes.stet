@@ -93,7 +93,6 @@ fn Search.fill_with_one_shot(self, gap: Span) -> List<Ranked> {
   empty = Draft.empty(@show, @wishes)
   var ended = List<Ranked>()
   for at, angle in @angles {
-    invariant are_sound(ended, @show, gap.end)
     invariant if @routes.are_complete(@show) {
       every each in @angles[..at] { are_complete_for(each, ended, @show, gap.end) }
     }

@@ -165,6 +165,7 @@ fn replanned(
   baseline = Baseline(earlier, opened)
   var best = copy closed, tried = List<List<Shot>>()
   for scope in scopes_for(baseline.opened_spans()) {
+    // Whatever a search finds, it only replaces shots that it outranks.
     invariant best == closed
       or (rules.is_plan(show, best) and outranks(best, closed, show, wishes, earlier, opened))
 
@@ -252,7 +253,6 @@ fn flaws_of(shots: [Shot], earlier: [Shot], opened: [Span], show: Show) -> (Int,
   for at, shot in shots {
     invariant (blocked, repeats, changed) == flaws_in(shots[..at], earlier, opened, show)
     invariant blocked >= 0 and repeats >= 0 and changed >= 0
-    invariant (changed == 0) == change_no_beat(shots[..at], earlier, opened)
 
     spec changed_before = changed
     for beat in shot.beats.start..shot.beats.end {

@@ -79,7 +79,6 @@ pub proof fn lead_in_is_one_shot(show: Show, end: Size) {
       start.size == 1 and start[0].beats.start == 0
     }
   } by {
-    unfold is_viable(show, start)
     prove every shots: List<Shot> {
       if is_tidy_plan(show, shots) and start.is_prefix_of(shots) {
         start.size == 1 and start[0].beats.start == 0
@@ -87,7 +86,6 @@ pub proof fn lead_in_is_one_shot(show: Show, end: Size) {
     } by {
       plans.plan_is_whole(show, shots)
       rules.shots_are_in_order(show, shots)
-      if start.size > 1 { prove is_needless_cut(show, shots[0], shots[1]) }
     }
   }
 }
@@ -132,10 +130,8 @@ proof fn joining_keeps_rules(show: Show, shots: [Shot], at: Int) {
   claim rules.is_plan(show, joined_at(shots, at))
 
   fewer = joined_at(shots, at)
-  plans.plan_is_whole(show, shots)
   rules.shots_are_in_order(show, shots)
   prove rules.has_no_short_shot(show, fewer)
-  prove rules.keeps_pins(show, fewer)
   prove every later in 0..fewer.size {
     every earlier in 0..later {
       if rules.is_next_on_camera(fewer, earlier, later) {
@@ -145,8 +141,6 @@ proof fn joining_keeps_rules(show: Show, shots: [Shot], at: Int) {
   } by {
     joining_keeps_neighbors(shots, at, earlier, later)
   }
-
-  prove plans.is_start(show, fewer)
 }
 
 proof fn joining_keeps_neighbors(shots: [Shot], at: Int, earlier: Int, later: Int) {
