@@ -1,5 +1,5 @@
-import ./crew { Crew }
-import ./show { Span }
+import ./crew { Crew, Quality }
+import ./show { Camera, Framing, Span }
 import ./studio { FakeCrew, duo, line, mina, shot, span, wide, yuna }
 
 with Crew = FakeCrew {}
@@ -27,6 +27,26 @@ test "in a first plan, each shot and its cue are labeled with the shot's positio
   expect planned.labels == ["0", "1", "2", "3", "4", "5", "6", "7", "8", "9", "10"]
   expect planned.cards[1].cues.map(cue => cue.label) == ["1", "3", "5", "7", "9"]
   expect planned.retired == []
+}
+
+fn duet(quality_of_both: Quality) -> Plan {
+  cameras: List<Camera> = [
+    Camera { framings: [Framing { features: [mina] }] },
+    Camera { framings: [Framing { features: [mina, yuna] }] },
+  ]
+  show = Show { ..duo(8, 0), cameras, lines: [line(mina, 0, 8), line(yuna, 0, 8)] }
+  with Crew = FakeCrew {
+    reframe_time: 0s,
+    views: [(shot(0, 0, 0, 8), :clear(80)), (shot(1, 0, 0, 8), :clear(quality_of_both))],
+  } {
+    plan(show, no_attention)
+  }
+}
+
+test "a duet's second singer is worth a singer's weight in quality" {
+  expect duet(21).shots == [shot(1, 0, 0, 8)] and duet(21).unmet == []
+  expect duet(19).shots == [shot(0, 0, 0, 8)]
+  expect duet(19).unmet == [UnmetWish { kind: :singer, subject: 1, beats: 8 }]
 }
 
 test "a member who never sings still gets attention" {

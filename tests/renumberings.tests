@@ -84,6 +84,26 @@ test "a damaged plan is refused as a mistake" {
   expect renumber(Plan { ..rehearsed(), cards: [] }, 100) fails :mistake(:missing_cue(0))
 }
 
+test "mistakes are looked for in the list, then the labels, then the cards, then the first number" {
+  var stored = rehearsed()
+  stored.shots[1].beats.start = 5
+  stored.retired = ["2"]
+  stored.cards[1].cues.truncate(1)
+  expect renumber(stored, -1) fails :mistake(:earlier_shot(1))
+
+  stored.shots = rehearsed().shots
+  expect renumber(stored, -1) fails :mistake(:repeated_label(LabelId {
+    position: 0,
+    is_retired: true,
+  }))
+
+  stored.retired = []
+  expect renumber(stored, -1) fails :mistake(:missing_cue(3))
+
+  stored.cards = rehearsed().cards
+  expect renumber(stored, -1) fails :mistake(:negative_number)
+}
+
 test "a retired label doesn't return, and none passes to another camera or framing" {
   expect renumber(with_dropped_shot(), 0) fails :mistake(:retired_number(1))
   expect renumber(renumber(rehearsed(), 100).plan, 0) fails :mistake(:retired_number(0))

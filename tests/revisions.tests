@@ -123,6 +123,32 @@ test "a shot whose framing has gone is dropped" {
   expect revision.reprints == [1, 2]
 }
 
+test "a framing that's blocked throughout is taken out, and the others keep their numbers" {
+  blocked = List.filled_by(16, beat => Aim { camera: 2, framing: 1, beat })
+  with Crew = StageCrew { blocked } {
+    revision = revise(song())
+    expect listed(revision) == "0: 1/0 0-4, 1: 0/0 4-8, 3: 1/0 8-16"
+    expect changes_in(revision) == "2 dropped, 3 retimed"
+    expect revision.reprints == [1, 2] and revision.plan.unmet == []
+  }
+}
+
+test "two revisions of one plan know nothing of each other" {
+  one = revise(song([shot(0, 0, 14, 16)]))
+  expect listed(one) == "0: 1/0 0-4, 1: 0/0 4-8, 2: 2/1 8-12, 3: 1/0 12-14, 3A: 0/0 14-16"
+  expect changes_in(one) == "3 retimed, 3A new" and one.reprints == [0, 1]
+
+  other = revise(song([shot(2, 1, 14, 16)]))
+  expect listed(other) == "0: 1/0 0-4, 1: 0/0 4-8, 2: 2/1 8-12, 3: 1/0 12-14, 3A: 2/1 14-16"
+  expect changes_in(other) == "3 retimed, 3A new" and other.reprints == [1, 2]
+}
+
+test "opened spans may overlap, repeat and come in any order" {
+  show = Show { ..song(), lines: [line(1, 4, 8)] }
+  expect revise(show, [span(6, 8), span(4, 7)]) == revise(show, [span(4, 8)])
+  expect revise(show, [span(4, 6), span(6, 8), span(4, 6)]) == revise(show, [span(4, 8)])
+}
+
 test "opened beats are replanned for points" {
   revision = revise(Show { ..song(), lines: [line(1, 4, 8)] }, [span(4, 8)])
   expect listed(revision) == "0: 1/0 0-4, 2: 2/1 4-12, 3: 1/0 12-16"

@@ -112,8 +112,8 @@ struct Sluggish : Rehearsal {
   }
 };
 
-// Returns the reason. The time is the processor's, so that other work on the machine doesn't count.
-cuts_Unfilled quick_refusal(auto call) {
+// The time is the processor's, so that other work on the machine doesn't count.
+cuts::NoPlan quick_refusal(auto call) {
   const std::clock_t start = std::clock();
   try {
     call();
@@ -122,14 +122,16 @@ cuts_Unfilled quick_refusal(auto call) {
     std::printf("%.2f s: %s\n", taken, refusal.what());
     require(taken <= 5, "a slow refusal");
     require(refusal.reason.kind == cuts_NoPlan_unfilled, "the wrong kind of refusal");
-    return refusal.reason.unfilled;
+    return refusal;
   }
 
   throw std::logic_error("a plan for impossible pins");
 }
 
 // Some of the rehearsed shots may be pinned as well, long before the pins that are at fault.
-void refuse(Sluggish crew, const std::vector<cuts::Shot> &pins, size_t pin_every = 0) {
+// Returns the refusals to plan, to revise, and to revise with beats opened.
+std::vector<cuts::NoPlan> refuse(Sluggish crew, const std::vector<cuts::Shot> &pins,
+                                 size_t pin_every = 0) {
   const cuts::Plan earlier = checked_plan(crew.show, crew);
   crew.show.pins = pins;
   for (size_t at = 0; pin_every > 0 && at < earlier.shots.size(); at += pin_every) {
@@ -137,17 +139,27 @@ void refuse(Sluggish crew, const std::vector<cuts::Shot> &pins, size_t pin_every
     if (shot.beats.end + 60 < pins[0].beats.start) crew.show.pins.push_back(shot);
   }
 
-  for (const cuts_Unfilled &reason : {
-           quick_refusal([&] { cuts::plan(crew.show, crew); }),
-           quick_refusal([&] { cuts::revise(crew.show, crew, earlier); }),
-           quick_refusal([&] { cuts::revise(crew.show, crew, earlier, {{8, 16}}); }),
-       }) {
-    require(reason.beats.start >= pins[0].beats.end, "a gap that isn't to blame");
+  const std::vector refusals{
+      quick_refusal([&] { cuts::plan(crew.show, crew); }),
+      quick_refusal([&] { cuts::revise(crew.show, crew, earlier); }),
+      quick_refusal([&] { cuts::revise(crew.show, crew, earlier, {{8, 16}}); }),
+  };
+  for (const cuts::NoPlan &refusal : refusals) {
+    require(refusal.reason.unfilled.beats.start >= pins[0].beats.end, "a gap that isn't to blame");
   }
+
+  return refusals;
 }
 
 void refuse_late_pins() {
-  refuse({500, 13, 4, 4s}, {{0, 0, {490, 492}}, {1, 1, {494, 496}}, {2, 2, {498, 500}}});
+  const std::string message =
+      "the cameras can't reposition in time for every pin, "
+      "because of the gap between beats 492 and 494 or an earlier one";
+  for (const cuts::NoPlan &refusal :
+       refuse({500, 13, 4, 4s}, {{0, 0, {490, 492}}, {1, 1, {494, 496}}, {2, 2, {498, 500}}})) {
+    require(refusal.what() == message, "the wrong message");
+  }
+
   refuse({500, 13, 3, 0s},
          {{0, 13, {486, 488}}, {2, 0, {490, 492}}, {1, 0, {494, 496}}, {0, 0, {498, 500}}});
 
