@@ -1,7 +1,7 @@
 // The picture that a revision should keep at each beat.
 
 import ./crew { Aim }
-import ./plans { end_of }
+import ./proofs/sequences { end_of }
 import ./show { Shot, Span }
 
 // There's an entry for each of the earlier plan's beats, which is none if that beat is opened.

@@ -1,7 +1,7 @@
 // A draft is a plan for the first part of the song. Drafts that begin alike share those shots.
 
 import ./outlook { Outlook }
-import ./plans
+import ./proofs/sequences
 import ./rules
 import ./scores { Score }
 import ./show { Shot, Show }
@@ -60,8 +60,8 @@ pub fn Draft.ends_like(self, shot: Shot) -> Bool {
 
 // Whether a shot's camera has had time to reposition for it.
 pub fn Draft.is_ready_for(self, shot: Shot, show: Show) -> Bool {
-  claim if rules.is_running_list(show, @list()) and plans.end_of(@list()) <= shot.beats.start {
-    result == plans.is_ready_after(show, @list(), shot)
+  claim if rules.is_running_list(show, @list()) and sequences.end_of(@list()) <= shot.beats.start {
+    result == sequences.is_ready_after(show, @list(), shot)
   }
 
   latest = @latest[shot.camera] else return true

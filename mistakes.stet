@@ -4,7 +4,7 @@ import ./baseline
 import ./changes
 import ./labels
 import ./paperwork { Plan }
-import ./plans
+import ./proofs/sequences
 import ./renumbering
 import ./rules
 import ./show { Shot, Show, Span }
@@ -105,7 +105,7 @@ pub spec fn Mistake.is_true_of(self, show: Show) -> Bool {
 pub spec fn Mistake.is_true_of_revision(self, show: Show, earlier: Plan, opened: [Span]) -> Bool {
   match self {
     :earlier_shot(at) => is_broken_at(earlier.shots, at)
-    :earlier_end => plans.end_of(earlier.shots) != show.beat_times.size - 1
+    :earlier_end => sequences.end_of(earlier.shots) != show.beat_times.size - 1
     :opened_span(at) => opened.get(at) is some(beats) and not is_in_song(beats, show)
     else => @is_true_of(show) or @is_true_of_labels(earlier)
   }
@@ -162,7 +162,7 @@ spec fn is_on_its_card(stored: Plan, at: Int) -> Bool {
 
 spec fn is_broken_at(shots: [Shot], at: Int) -> Bool {
   shots.get(at) is some(shot)
-    and (shot.beats.start != plans.end_of(shots[..at]) or shot.beats.end <= shot.beats.start)
+    and (shot.beats.start != sequences.end_of(shots[..at]) or shot.beats.end <= shot.beats.start)
 }
 
 spec fn Mistake.is_true_of_labels(self, earlier: Plan) -> Bool {
@@ -311,7 +311,7 @@ fn check_running_list(earlier: Plan) fails Mistake {
 
   var covered = 0
   for at, shot in earlier.shots {
-    invariant covered == plans.end_of(earlier.shots[..at])
+    invariant covered == sequences.end_of(earlier.shots[..at])
 
     if shot.beats.start != covered or shot.beats.end <= covered { fail :earlier_shot(at) }
     covered = shot.beats.end

@@ -2,7 +2,7 @@
 
 import ./crew { Aim, Crew }
 import ./mistakes
-import ./plans
+import ./proofs/sequences
 import ./reach { Reach }
 import ./rules { Move }
 import ./show { Shot, Show, Span }
@@ -93,7 +93,7 @@ pub fn in_order(show: Show) -> List<Shot> fails Conflict {
   claim if succeeds { are_in_order(show, result) }
   claim if is_unconstrained(show) { succeeds }
 
-  proof plans.pins_can_air(show)
+  proof sequences.pins_can_air(show)
   pins = sorted_once_each(show.pins)
   for at, pin in pins {
     if pin.beats.length() < show.min_shot { fail :short_pin(position_of(show, pin)) }
@@ -115,7 +115,7 @@ pub fn in_order(show: Show) -> List<Shot> fails Conflict {
 
   for gap in gaps(show, pins) {
     if 0 < gap.length() < show.min_shot {
-      proof plans.beat_can_air(show, gap.start)
+      proof sequences.beat_can_air(show, gap.start)
       fail :short_gap(gap)
     }
   }

@@ -7,7 +7,7 @@ part proofs/reach
 
 import ./crew { Aim, Crew }
 import ./mistakes
-import ./plans
+import ./proofs/sequences
 import ./rules
 import ./show { Shot, Show }
 

@@ -2,7 +2,7 @@
 
 import ./mistakes
 import ./pins { are_in_order, is_gap }
-import ./plans
+import ./proofs/sequences
 import ./reach { Patience, Reach }
 import ./rules
 import ./scores { Angle }
@@ -52,7 +52,7 @@ pub fn Routes.with_detours(show: Show, pins: [Shot], patience: Patience = none) 
 pub fn Routes.can_leave_last_pin(self, show: Show, shot: Shot) -> Bool {
   claim if @are_complete(show) and not result {
     every aired: Shot {
-      not (plans.can_air(show, aired)
+      not (sequences.can_air(show, aired)
         and aired.looks_like(shot)
         and aired.beats.start == shot.beats.start)
     }
@@ -69,7 +69,7 @@ pub fn Routes.can_leave_last_pin(self, show: Show, shot: Shot) -> Bool {
 pub fn Routes.can_reach_next_pin(self, show: Show, shot: Shot) -> Bool {
   claim if @are_complete(show) and not result {
     every aired: Shot {
-      not (plans.can_air(show, aired)
+      not (sequences.can_air(show, aired)
         and aired.looks_like(shot)
         and aired.beats.end == shot.beats.end)
     }
@@ -95,7 +95,7 @@ pub fn Routes.rule_out(self, show: Show, angles: [Angle], gap: Span) -> Bool {
   claim if is_open and gap.length() >= show.min_shot { not result }
 
   prove every shot: Shot {
-    if plans.can_air(show, shot) {
+    if sequences.can_air(show, shot) {
       any angle in angles { angle.has(shot) }
     }
   } by {
@@ -110,7 +110,7 @@ pub fn Routes.rule_out(self, show: Show, angles: [Angle], gap: Span) -> Bool {
 
     invariant if beat == gap.start { can_cut }
     invariant every earliest in earliest_starts { (earliest else 0) <= beat }
-    invariant if is_complete and plans.can_cut_at(show, beat) { can_cut }
+    invariant if is_complete and sequences.can_cut_at(show, beat) { can_cut }
     invariant if is_complete {
       every k, each in angles {
         is_early_enough(earliest_starts[k], show, each, gap.start, beat)
@@ -118,11 +118,11 @@ pub fn Routes.rule_out(self, show: Show, angles: [Angle], gap: Span) -> Bool {
     }
 
     prove every shot: Shot {
-      if plans.can_air(show, shot) and shot.beats.start == beat and beat > 0 {
-        plans.can_cut_at(show, beat)
+      if sequences.can_air(show, shot) and shot.beats.start == beat and beat > 0 {
+        sequences.can_cut_at(show, beat)
       }
     } by {
-      plans.has_shot_before(show, shot)
+      sequences.has_shot_before(show, shot)
     }
 
     var can_end = false
@@ -153,14 +153,14 @@ pub fn Routes.rule_out(self, show: Show, angles: [Angle], gap: Span) -> Bool {
     can_cut = can_end
   }
 
-  proof if gap.start < gap.end { plans.beat_can_air(show, gap.end - 1) }
+  proof if gap.start < gap.end { sequences.beat_can_air(show, gap.end - 1) }
   not can_cut
 }
 
 // No plan starts a shot on this angle from `from` up to `to`, unless it's at `earliest` or later.
 spec fn is_early_enough(earliest: Size?, show: Show, angle: Angle, from: Int, to: Int) -> Bool {
   every shot: Shot {
-    if plans.can_air(show, shot) and angle.has(shot) and from <= shot.beats.start < to {
+    if sequences.can_air(show, shot) and angle.has(shot) and from <= shot.beats.start < to {
       earliest is some(start) and start <= shot.beats.start
     }
   }
@@ -168,6 +168,6 @@ spec fn is_early_enough(earliest: Size?, show: Show, angle: Angle, from: Int, to
 
 spec fn never_ends_at(show: Show, angle: Angle, end: Int) -> Bool {
   every shot: Shot {
-    if plans.can_air(show, shot) and angle.has(shot) { shot.beats.end != end }
+    if sequences.can_air(show, shot) and angle.has(shot) { shot.beats.end != end }
   }
 }

@@ -16,12 +16,12 @@ import ./drafts { Draft, ScoredShot }
 import ./mistakes
 import ./outlook { Outlook }
 import ./pins
-import ./plans
+import ./proofs/sequences
+import ./proofs/tidy
 import ./routes { Routes }
 import ./rules
 import ./scores { Angle, Score }
 import ./show { Shot, Show, Span }
-import ./tidy
 import ./variety { Emphasis, Variety }
 import ./wishes { Wishes }
 
@@ -295,7 +295,7 @@ fn Search.run(edit self) -> Frozen<Draft> fails Unfilled {
     }
   }
 
-  proof plans.whole_start_is_plan(@show, best[0].draft.list())
+  proof sequences.whole_start_is_plan(@show, best[0].draft.list())
   best[0].draft
 }
 
@@ -306,7 +306,7 @@ fn Search.add_pin(self, pin: Shot, best: [Ranked]) -> List<Ranked> {
     are_complete(result, @show, pin.beats.end)
   }
 
-  prove plans.is_allowed(@show, pin)
+  prove sequences.is_allowed(@show, pin)
   angle =
     @angles.first_where(angle => angle.shot(pin.beats) == pin) else panic("a pin has no angle")
   var pinned = List<Ranked>()
@@ -423,7 +423,7 @@ fn Search.open(edit self, angle: Angle, start: Size, gap: Span, best: [Ranked]) 
     }
 
     proof if are_sound(best, @show, start) {
-      plans.start_has_no_later_shot(@show, ranked.draft.list())
+      sequences.start_has_no_later_shot(@show, ranked.draft.list())
     }
 
     // One longer shot does all that a repeat would, but a pin can't be made longer.
@@ -557,11 +557,11 @@ fn Search.scored(self, angle: Angle, beats: Span) -> ScoredShot {
 
 fn Search.extend(self, draft: Draft, next: ScoredShot) -> Ranked {
   claim result.draft.list() == draft.list() + [next.shot]
-  claim if plans.can_follow(@show, draft.list(), next.shot) {
-    plans.is_start(@show, result.draft.list())
+  claim if sequences.can_follow(@show, draft.list(), next.shot) {
+    sequences.is_start(@show, result.draft.list())
   } by {
     // Every draft is built by this step, which is why the search's shots obey the rules.
-    plans.one_more_shot(@show, draft.list(), next.shot)
+    sequences.one_more_shot(@show, draft.list(), next.shot)
   }
 
   Ranked {

@@ -20,7 +20,7 @@ spec fn Side.distance(self, pin: Shot, shot: Shot) -> Int {
 }
 
 spec fn Side.can_air(self, show: Show, pin: Shot, shot: Shot) -> Bool {
-  plans.can_air(show, shot) and shot.camera == pin.camera and @distance(pin, shot) >= 0
+  sequences.can_air(show, shot) and shot.camera == pin.camera and @distance(pin, shot) >= 0
 }
 
 spec fn Side.is_within_room(self, show: Show, pin: Shot, beats: Int) -> Bool {
@@ -62,9 +62,9 @@ proof fn stops_lead_on(reach: Reach, steps: Int, show: Show, pin: Shot) {
     }
   } by {
     if reach.side is :after {
-      plans.has_earlier_stop(show, pin, shot)
+      sequences.has_earlier_stop(show, pin, shot)
     } else {
-      plans.has_later_stop(show, pin, shot)
+      sequences.has_later_stop(show, pin, shot)
     }
   }
 }

@@ -6,16 +6,16 @@ part of search
 // Each draft obeys the rules so far, and ends at this beat.
 spec fn are_sound(best: [Ranked], show: Show, end: Int) -> Bool {
   every ranked in best {
-    plans.is_start(show, ranked.draft.list()) and plans.end_of(ranked.draft.list()) == end
+    sequences.is_start(show, ranked.draft.list()) and sequences.end_of(ranked.draft.list()) == end
   }
 }
 
 // The shots before it obey the rules, its camera is ready, and the gap has room for it.
 spec fn Opening.is_sound(self, show: Show, angle: Angle, gap: Span) -> Bool {
-  plans.is_start(show, @before.list())
-    and plans.end_of(@before.list()) == @start
+  sequences.is_start(show, @before.list())
+    and sequences.end_of(@before.list()) == @start
     and gap.start <= @start <= gap.end - show.min_shot
-    and plans.is_ready_after(show, @before.list(), angle.shot(@until(gap.end)))
+    and sequences.is_ready_after(show, @before.list(), angle.shot(@until(gap.end)))
 }
 
 spec fn all_are_sound(openings: [List<Opening>], show: Show, angles: [Angle], gap: Span) -> Bool {
@@ -33,7 +33,7 @@ spec fn is_among(opening: Opening, openings: [Opening]) -> Bool {
 // Every viable start that ends at this beat is among the drafts.
 spec fn are_complete(best: [Ranked], show: Show, end: Int) -> Bool {
   every start: List<Shot> {
-    if tidy.is_viable(show, start) and plans.end_of(start) == end { has_draft(best, start) }
+    if tidy.is_viable(show, start) and sequences.end_of(start) == end { has_draft(best, start) }
   }
 }
 
@@ -83,7 +83,7 @@ spec fn has_opening(openings: [Opening], before: [Shot], start: Int) -> Bool {
 
 spec fn may_cut_to(shot: Shot, before: [Shot], show: Show, gap: Span) -> Bool {
   is_repeat = before.last() is some(last) and last.looks_like(shot)
-  plans.is_ready_after(show, before, shot) and (shot.beats.start == gap.start or not is_repeat)
+  sequences.is_ready_after(show, before, shot) and (shot.beats.start == gap.start or not is_repeat)
 }
 
 proof fn angles_are_enough(angles: [Angle], best: [Ranked], show: Show, end: Int) {
@@ -105,7 +105,7 @@ proof fn angles_are_enough(angles: [Angle], best: [Ranked], show: Show, end: Int
 spec fn go_on_to(pin: Shot, best: [Ranked], pinned: [Ranked], show: Show) -> Bool {
   every ranked in best {
     shots = ranked.draft.list()
-    if plans.is_ready_after(show, shots, pin) { has_draft(pinned, shots + [pin]) }
+    if sequences.is_ready_after(show, shots, pin) { has_draft(pinned, shots + [pin]) }
   }
 }
 

@@ -1,8 +1,8 @@
 // Terms and lemmas about lists of shots that obey the rules. Only proofs use them.
 
-import ./mistakes
-import ./rules
-import ./show { Shot, Show }
+import ../mistakes
+import ../rules
+import ../show { Shot, Show }
 
 pub spec fn end_of(shots: [Shot]) -> Int { shots.last()?.beats.end else 0 }
 

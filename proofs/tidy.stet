@@ -2,10 +2,10 @@
 // probe tries no others, and these lemmas show that it loses nothing by that. Nor does a search,
 // which tries more. Only proofs use them.
 
-import ./mistakes
-import ./plans { end_of }
-import ./rules
-import ./show { Shot, Show, Span }
+import ../mistakes
+import ../rules
+import ../show { Shot, Show, Span }
+import ./sequences { end_of }
 
 // These shots could be one, since no pin needs the cut between them. A camera's first shot needs no
 // time to reposition, so the song's second shot could just as well start it.
@@ -45,7 +45,7 @@ pub proof fn passes_every_pin(show: Show, end: Size) {
   prove every shots: List<Shot> {
     if is_tidy_plan(show, shots) { can_end_at(show, end) }
   } by {
-    plans.plan_is_whole(show, shots)
+    sequences.plan_is_whole(show, shots)
     if shots.find_where(shot => shot.beats.end == end) is some(at) {
       prove is_viable(show, shots[..at + 1]) and end_of(shots[..at + 1]) == end
     }
@@ -58,8 +58,8 @@ pub spec fn has_good_last_step(show: Show, start: [Shot]) -> Bool {
   earlier = start[..start.size - 1]
   is_viable(show, earlier)
     and end_of(earlier) == last.beats.start
-    and plans.can_air(show, last)
-    and plans.is_ready_after(show, earlier, last)
+    and sequences.can_air(show, last)
+    and sequences.is_ready_after(show, earlier, last)
     and not (earlier.last() is some(before) and is_needless_cut(show, before, last))
 }
 
@@ -84,7 +84,7 @@ pub proof fn lead_in_is_one_shot(show: Show, end: Size) {
         start.size == 1 and start[0].beats.start == 0
       }
     } by {
-      plans.plan_is_whole(show, shots)
+      sequences.plan_is_whole(show, shots)
       rules.shots_are_in_order(show, shots)
     }
   }
