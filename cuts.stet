@@ -1,5 +1,7 @@
 // Plans a performance's camera shots on musical beats.
 
+part proofs/cuts
+
 import ./baseline
 import ./cards
 import ./changes { Change }
@@ -42,6 +44,29 @@ NoPlan is Shown {
   }
 }
 
+// What both `plan` and `revise` promise of a plan. Its shots obey the hard rules, its cards are
+// true to them, and it reports every unmet wish.
+spec fn is_right_plan(made: Plan, show: Show, wishes: Wishes) -> Bool {
+  rules.is_plan(show, made.shots)
+    and made.cards.size == show.cameras.size
+    and (every camera, card in made.cards {
+      cards.is_card_for(card, camera, show, made.shots, made.labels)
+        and cards.has_true_moves(card, show)
+        and cards.is_never_rushed(card)
+    })
+    and wishes.is_full_report(made.unmet, show, made.shots)
+}
+
+// What they both promise of a refusal that blames the pins. Each has its own claim about mistakes.
+spec fn is_true_of_pins(refusal: NoPlan, show: Show) -> Bool {
+  match refusal {
+    :mistake(_) => true
+    :conflict(conflict) => conflict.is_true_of(show) and rules.has_no_plan(show)
+    :unfilled(unfilled) => pins.is_gap(show, unfilled.beats)
+      and if unfilled.is_certain { rules.has_no_plan(show) }
+  }
+}
+
 // Says why there's no plan, in words for the crew.
 export fn NoPlan.message(self) -> Text { "{self}" }
 
@@ -51,31 +76,11 @@ export fn default_effort() -> Effort { Effort {} }
 
 // Plans the show's shots, asking the crew's tool about views and moves as it goes.
 export fn plan(show: Show, wishes: Wishes, effort: Effort = Effort {}) -> Plan fails NoPlan {
-  claim if succeeds { rules.is_running_list(show, result.shots) }
-  claim if succeeds { rules.covers_every_beat_once(show, result.shots) }
-  claim if succeeds { rules.has_no_short_shot(show, result.shots) }
-  claim if succeeds { rules.lets_cameras_reposition(show, result.shots) }
-  claim if succeeds { rules.keeps_pins(show, result.shots) }
-  claim if succeeds {
-    result.cards.size == show.cameras.size and every camera, card in result.cards {
-      cards.is_card_for(card, camera, show, result.shots, result.labels)
-    }
-  }
-
-  claim if succeeds {
-    every card in result.cards {
-      cards.has_true_moves(card, show) and cards.is_never_rushed(card)
-    }
-  }
-
-  claim if succeeds { wishes.is_full_report(result.unmet, show, result.shots) }
+  claim if succeeds { is_right_plan(result, show, wishes) }
+  claim if fails NoPlan(refusal) { is_true_of_pins(refusal, show) }
 
   // A show is refused for a mistake just when it has one, and that's the one that's named.
   claim if fails :mistake(mistake) { mistake.is_true_of(show) } else { mistakes.has_none(show) }
-  claim if fails :conflict(conflict) { conflict.is_true_of(show) and rules.has_no_plan(show) }
-  claim if fails :unfilled(unfilled) { pins.is_gap(show, unfilled.beats) }
-  claim if fails :unfilled(unfilled) and unfilled.is_certain { rules.has_no_plan(show) }
-
   claim if mistakes.has_none(show) and pins.is_unconstrained(show) { succeeds }
   claim terminates
 
@@ -99,19 +104,8 @@ export fn revise(
 ) -> Revision fails NoPlan {
   spec is_valid = mistakes.revision_has_none(show, earlier, opened)
 
-  // A revision obeys every rule that a plan does.
-  claim if succeeds { rules.is_plan(show, result.plan.shots) }
-  claim if succeeds {
-    result.plan.cards.size == show.cameras.size and every camera, card in result.plan.cards {
-      cards.is_card_for(card, camera, show, result.plan.shots, result.plan.labels)
-        and cards.has_true_moves(card, show)
-        and cards.is_never_rushed(card)
-    }
-  }
-
-  claim if succeeds {
-    wishes.is_full_report(result.plan.unmet, show, result.plan.shots)
-  }
+  claim if succeeds { is_right_plan(result.plan, show, wishes) }
+  claim if fails NoPlan(refusal) { is_true_of_pins(refusal, show) }
 
   // An earlier list that still obeys the rules is never refused, and is never made worse.
   claim if is_valid and rules.is_plan(show, earlier.shots) {
@@ -120,7 +114,7 @@ export fn revise(
 
   // This is what `opening_does_no_harm` follows from.
   claim if is_valid {
-    if closed_shots(show, wishes, earlier, effort) is some(closed) {
+    if shots_with_nothing_opened(show, wishes, earlier, effort) is some(closed) {
       succeeds
         and (result.plan.shots == closed
           or (opened.size > 0
@@ -145,9 +139,6 @@ export fn revise(
     is_valid
   }
 
-  claim if fails :conflict(conflict) { conflict.is_true_of(show) and rules.has_no_plan(show) }
-  claim if fails :unfilled(unfilled) { pins.is_gap(show, unfilled.beats) }
-  claim if fails :unfilled(unfilled) and unfilled.is_certain { rules.has_no_plan(show) }
   claim if is_valid and pins.is_unconstrained(show) { succeeds }
   claim if is_valid and fails { is_refused(show, wishes, effort) }
   claim terminates
@@ -167,45 +158,6 @@ export fn revise(
     reprints: cards.to_reprint(earlier.cards, revised.cards),
     plan: revised,
   }
-}
-
-spec fn is_refused(show: Show, wishes: Wishes, effort: Effort) -> Bool {
-  _ = plan(show, wishes, effort) catch _ { return true }
-  false
-}
-
-spec fn closed_shots(show: Show, wishes: Wishes, earlier: Plan, effort: Effort) -> List<Shot>? {
-  if not mistakes.is_plannable(show) or not baseline.is_unbroken(earlier.shots) { return none }
-  ordered_pins = pins.in_order(show) catch _ { return none }
-  revising.closed_shots(show, wishes, ordered_pins, effort, earlier.shots)
-}
-
-// Opening beats never causes a refusal. It gives the same shots as opening none, or better ones.
-pub proof fn opening_does_no_harm(
-  show: Show,
-  wishes: Wishes,
-  earlier: Plan,
-  opened: [Span],
-  effort: Effort,
-) {
-  require mistakes.revision_has_none(show, earlier, opened)
-  claim if revise(show, wishes, earlier, [], effort) returns _
-      and is_revised(show, wishes, earlier, opened, effort) returns is_accepted {
-    is_accepted
-  }
-
-  claim if revise(show, wishes, earlier, [], effort) returns closed
-      and revise(show, wishes, earlier, opened, effort) returns revision {
-    revision.plan.shots == closed.plan.shots
-      or revising.outranks(
-        revision.plan.shots, closed.plan.shots, show, wishes, earlier.shots, opened,
-      )
-  }
-}
-
-fn is_revised(show: Show, wishes: Wishes, earlier: Plan, opened: [Span], effort: Effort) -> Bool {
-  _ = revise(show, wishes, earlier, opened, effort) catch _ { return false }
-  true
 }
 
 // Labels a stored plan's shots with plain numbers that count up from the first. The result is a
@@ -258,6 +210,29 @@ export fn renumber(stored: Plan, first: Int) -> Renumbering fails NoPlan {
     changes: renumbering.changes_between(stored, renumbered),
     reprints: cards.to_reprint(stored.cards, renumbered.cards),
     plan: renumbered,
+  }
+}
+
+// Opening beats never causes a refusal. It gives the same shots as opening none, or better ones.
+pub proof fn opening_does_no_harm(
+  show: Show,
+  wishes: Wishes,
+  earlier: Plan,
+  opened: [Span],
+  effort: Effort,
+) {
+  require mistakes.revision_has_none(show, earlier, opened)
+  claim if revise(show, wishes, earlier, [], effort) returns _
+      and is_revised(show, wishes, earlier, opened, effort) returns is_accepted {
+    is_accepted
+  }
+
+  claim if revise(show, wishes, earlier, [], effort) returns closed
+      and revise(show, wishes, earlier, opened, effort) returns revision {
+    revision.plan.shots == closed.plan.shots
+      or revising.outranks(
+        revision.plan.shots, closed.plan.shots, show, wishes, earlier.shots, opened,
+      )
   }
 }
 
