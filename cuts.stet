@@ -6,6 +6,7 @@ import ./baseline
 import ./cards
 import ./changes { Change }
 import ./crew { Crew }
+import ./dead_ends
 import ./labels
 import ./mistakes { Mistake }
 import ./paperwork { Plan }
@@ -13,7 +14,7 @@ import ./pins { Conflict }
 import ./renumbering { LabelChange }
 import ./revising
 import ./rules
-import ./search { Effort, Unfilled }
+import ./search { DeadEnd, Effort, Unfilled }
 import ./show { Shot, Show, Span }
 import ./wishes { UnmetWish, Wishes }
 
@@ -78,6 +79,7 @@ export fn default_effort() -> Effort { Effort {} }
 export fn plan(show: Show, wishes: Wishes, effort: Effort = Effort {}) -> Plan fails NoPlan {
   claim if succeeds { is_right_plan(result, show, wishes) }
   claim if fails NoPlan(refusal) { is_true_of_pins(refusal, show) }
+  claim before DeadEnd.refusal(dead_end) { dead_ends.justifies_refusal(dead_end, show, effort) }
 
   // A show is refused for a mistake just when it has one, and that's the one that's named.
   claim if fails :mistake(mistake) { mistake.is_true_of(show) } else { mistakes.has_none(show) }
@@ -89,7 +91,10 @@ export fn plan(show: Show, wishes: Wishes, effort: Effort = Effort {}) -> Plan f
 
   mistakes.check(show) catch mistake { fail :mistake(mistake) }
   ordered_pins = pins.in_order(show) catch conflict { fail :conflict(conflict) }
-  shots = search.best_shots(show, wishes, ordered_pins, effort) catch gap { fail :unfilled(gap) }
+  shots = search.best_shots(show, wishes, ordered_pins, effort) catch dead_end {
+    fail :unfilled(dead_end.refusal())
+  }
+
   write_up(show, wishes, shots, labels.by_position(shots.size), [])
 }
 
@@ -106,6 +111,7 @@ export fn revise(
 
   claim if succeeds { is_right_plan(result.plan, show, wishes) }
   claim if fails NoPlan(refusal) { is_true_of_pins(refusal, show) }
+  claim before DeadEnd.refusal(dead_end) { dead_ends.justifies_refusal(dead_end, show, effort) }
 
   // An earlier list that still obeys the rules is never refused, and is never made worse.
   claim if is_valid and rules.is_plan(show, earlier.shots) {
@@ -147,8 +153,10 @@ export fn revise(
   mistakes.check(show) catch mistake { fail :mistake(mistake) }
   mistakes.check_revision(show, earlier, opened) catch mistake { fail :mistake(mistake) }
   ordered_pins = pins.in_order(show) catch conflict { fail :conflict(conflict) }
-  shots = revising.best_shots(show, wishes, ordered_pins, effort, earlier.shots, opened) catch gap {
-    fail :unfilled(gap)
+  shots = revising.best_shots(
+    show, wishes, ordered_pins, effort, earlier.shots, opened,
+  ) catch dead_end {
+    fail :unfilled(dead_end.refusal())
   }
 
   shot_labels = labels.for_revision(earlier, shots)

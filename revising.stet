@@ -3,11 +3,12 @@
 
 import ./baseline { Baseline, is_change, is_unbroken }
 import ./crew { Crew }
+import ./dead_ends
 import ./drafts
 import ./mistakes
 import ./pins
 import ./rules
-import ./search { Effort, Unfilled }
+import ./search { DeadEnd, Effort }
 import ./show { Shot, Show, Span }
 import ./wishes { Wishes }
 
@@ -77,12 +78,11 @@ pub fn best_shots(
   effort: Effort,
   earlier: [Shot],
   opened: [Span],
-) -> List<Shot> fails Unfilled {
+) -> List<Shot> fails DeadEnd {
   proved require search.is_searchable(show, ordered_pins) and is_unbroken(earlier)
   claim if rules.is_plan(show, earlier) { succeeds and are_no_worse(result, earlier, opened, show) }
   claim if succeeds { rules.is_plan(show, result) }
-  claim if fails Unfilled(unfilled) { pins.is_gap(show, unfilled.beats) }
-  claim if fails Unfilled(unfilled) and unfilled.is_certain { rules.has_no_plan(show) }
+  claim if fails DeadEnd(dead_end) { dead_ends.justifies_refusal(dead_end, show, effort) }
   claim if pins.is_unconstrained(show) { succeeds }
 
   // Opening beats can only improve on opening none.
@@ -95,7 +95,7 @@ pub fn best_shots(
   }
 
   closed = with_nothing_opened(show, wishes, ordered_pins, effort, earlier) catch refusal {
-    if opened.is_empty() or refusal.is_certain { fail refusal }
+    if opened.is_empty() or refusal.is_certain() { fail refusal }
 
     // The opened beats may lead this search around the dead end.
     baseline = Baseline(earlier, opened)
@@ -125,12 +125,11 @@ fn with_nothing_opened(
   ordered_pins: [Shot],
   effort: Effort,
   earlier: [Shot],
-) -> List<Shot> fails Unfilled {
+) -> List<Shot> fails DeadEnd {
   proved require search.is_searchable(show, ordered_pins) and is_unbroken(earlier)
   claim if rules.is_plan(show, earlier) { succeeds and are_no_worse(result, earlier, [], show) }
   claim if succeeds { rules.is_plan(show, result) }
-  claim if fails Unfilled(unfilled) { pins.is_gap(show, unfilled.beats) }
-  claim if fails Unfilled(unfilled) and unfilled.is_certain { rules.has_no_plan(show) }
+  claim if fails DeadEnd(dead_end) { dead_ends.justifies_refusal(dead_end, show, effort) }
   claim if pins.is_unconstrained(show) { succeeds }
 
   baseline = Baseline(earlier, [])

@@ -12,6 +12,7 @@
 part probes, proofs/search
 
 import ./baseline { Baseline }
+import ./dead_ends
 import ./drafts { Draft, ScoredShot }
 import ./mistakes
 import ./outlook { Outlook }
@@ -30,7 +31,9 @@ import ./wishes { Wishes }
 pub data Effort { breadth: Size = 8, max_breadth: Size = 128 } where 1 <= breadth <= max_breadth
 
 // This lets finding detours ask about as many questions as a search does.
-fn Effort.patience(self) -> Int { 2 * @breadth }
+pub fn Effort.patience(self) -> Int { 2 * @breadth }
+
+pub fn Effort.narrowest(self) -> Effort { Effort { ..self, breadth: 1 } }
 
 // No sequence of shots was found for these beats, which lie between pins or the ends of the song.
 // They're where the search ran out, and the cause may lie earlier.
@@ -51,22 +54,45 @@ Unfilled is Shown {
   }
 }
 
-type Search {
-  show: read Show,
-  wishes: Wishes,
-  pins: [Shot],
-  routes: Routes,
-  angles: [Angle],
-  outlook: Outlook,
-  breadth: Size = 1,
-  emphasis: Emphasis = :places,
-  // Whether the breadth has made it pass over any sequence.
-  has_pruned: Bool = false,
-  // A probe only looks for a way past this gap, and the pins that follow it.
-  dead_end: Span? = none,
+// How many drafts a walk keeps for each angle at each beat, and how it varies them.
+pub data Beam { breadth: Size, emphasis: Emphasis = :places } where breadth >= 1
+
+// A walk found no way to fill this gap. The cause may lie earlier.
+pub type DeadEnd {
+  pub readonly gap: Span,
+  // The walk's breadth, if that made it pass over any sequence.
+  pub readonly pruned_at: Size?,
 }
-  claim is_searchable(@show, @pins) and scores.are_angles_of(@angles, @show) and @breadth >= 1
+
+// Whether no breadth would get through, along the same routes.
+pub fn DeadEnd.is_certain(self) -> Bool { @pruned_at is none }
+
+pub fn DeadEnd.refusal(self) -> Unfilled { Unfilled { beats: @gap, is_certain: @is_certain() } }
+
+pub type Search {
+  pub readonly show: read Show,
+  pub readonly wishes: Wishes,
+  pub readonly pins: [Shot],
+  pub readonly routes: Routes,
+  pub readonly angles: [Angle],
+  outlook: Outlook,
+  // These two are of the latest walk.
+  beam: Beam = Beam { breadth: 1 },
+  has_pruned: Bool = false,
+}
+  claim is_searchable(@show, @pins) and scores.are_angles_of(@angles, @show)
   claim @routes.pins() == @pins
+
+// Only such a search can tell that the show has no plan.
+pub spec fn Search.allows_detours(self) -> Bool {
+  not @routes.are_direct and @routes.are_complete(@show)
+}
+
+// Either this beam was too narrow to tell, or no plan goes along the search's routes.
+pub spec fn Search.bears_out(self, dead_end: DeadEnd, beam: Beam) -> Bool {
+  if dead_end.pruned_at is some(breadth) { return breadth == beam.breadth }
+  if @routes.are_complete(@show) { rules.has_no_plan(@show) }
+}
 
 pub spec fn is_searchable(show: Show, ordered_pins: [Shot]) -> Bool {
   mistakes.is_plannable(show) and pins.are_in_order(show, ordered_pins)
@@ -83,11 +109,10 @@ pub fn best_shots(
   ordered_pins: [Shot],
   effort: Effort,
   baseline: Baseline = Baseline.empty(),
-) -> List<Shot> fails Unfilled {
+) -> List<Shot> fails DeadEnd {
   proved require is_searchable(show, ordered_pins)
   claim if succeeds { rules.is_plan(show, result) }
-  claim if fails Unfilled(unfilled) { pins.is_gap(show, unfilled.beats) }
-  claim if fails Unfilled(unfilled) and unfilled.is_certain { rules.has_no_plan(show) }
+  claim if fails DeadEnd(dead_end) { dead_ends.justifies_refusal(dead_end, show, effort) }
   claim if pins.is_unconstrained(show) { succeeds }
 
   angles = scores.angles_of(show, wishes, baseline)
@@ -97,8 +122,8 @@ pub fn best_shots(
   direct = Routes.direct(ordered_pins)
   var found: Frozen<Draft>? = none, dead_end: Span? = none
   if ordered_pins.all(pin => direct.can_leave_last_pin(show, pin)) {
-    found = Search(show, wishes, ordered_pins, direct, angles).best(effort) catch unfilled {
-      dead_end = unfilled.beats
+    found = Search(show, wishes, ordered_pins, direct, angles).best(effort) catch failure {
+      dead_end = failure.gap
       none
     }
   }
@@ -112,7 +137,7 @@ pub fn best_shots(
   straight = found else {
     // Exact routes can take far longer to work out, and most refusals don't need them.
     rough.check_gaps()
-    if dead_end is some(gap) { rough.probe(gap, effort) }
+    if dead_end is some(gap) { dead_ends.probe_gap(rough, gap, effort) }
     exact = Routes.with_detours(show, ordered_pins)
     return Search(show, wishes, ordered_pins, exact, angles).best(effort).shots()
   }
@@ -140,7 +165,7 @@ fn is_worth_detours(show: Show, wishes: Wishes, baseline: Baseline, shots: [Shot
   })
 }
 
-fn Search.new(
+pub fn Search.new(
   show: Show,
   wishes: Wishes,
   ordered_pins: [Shot],
@@ -153,71 +178,33 @@ fn Search.new(
   Search { show, wishes, pins: ordered_pins, routes, angles, outlook: Outlook.carefree(show) }
 }
 
-fn Search.best(take self, effort: Effort) -> Frozen<Draft> fails Unfilled {
+fn Search.best(take self, effort: Effort) -> Frozen<Draft> fails DeadEnd {
   spec show = old @show
 
-  proved require @dead_end is none
   claim if succeeds { rules.is_plan(show, result.list()) }
-  claim if fails Unfilled(unfilled) { pins.is_gap(show, unfilled.beats) }
-  claim if (old @routes).are_complete(show) and fails Unfilled(unfilled) and unfilled.is_certain {
-    rules.has_no_plan(show)
+  claim if fails DeadEnd(dead_end) { pins.is_gap(show, dead_end.gap) }
+  claim if (old self).allows_detours() and fails DeadEnd(dead_end) {
+    dead_ends.justifies_refusal(dead_end, show, effort)
   }
 
   claim if pins.is_unconstrained(show) { succeeds }
 
   @check_gaps()
-  sketch = @sketch(effort)
+  sketch = dead_ends.run_probing(edit self, effort)
   @outlook = Outlook(@show, @wishes, @angles, sketch.shots())
 
   // The sketch obeys every rule, so it will do if the wish for attention only leads to dead ends.
-  full = @run_widening(effort) catch _ { return sketch }
+  full = dead_ends.widening(effort, beam => @run(beam)) catch _ { return sketch }
   better(full, sketch, @wishes)
 }
 
-fn Search.check_gaps(self) fails Unfilled {
-  claim if fails Unfilled(unfilled) { pins.is_gap(@show, unfilled.beats) }
+fn Search.check_gaps(self) fails DeadEnd {
+  claim if fails DeadEnd(dead_end) { pins.is_gap(@show, dead_end.gap) and dead_end.is_certain() }
   claim if @routes.are_complete(@show) and fails { rules.has_no_plan(@show) }
   claim if pins.is_unconstrained(@show) { succeeds }
 
   for gap in pins.gaps(@show, @pins) {
-    if @routes.rule_out(@show, @angles, gap) { fail Unfilled { beats: gap, is_certain: true } }
-  }
-}
-
-// Widens the narrowest search until it finds a plan, unless a probe finds that to be hopeless.
-fn Search.sketch(edit self, effort: Effort) -> Frozen<Draft> fails Unfilled {
-  proved require @dead_end is none
-  claim if succeeds { rules.is_plan(@show, result.list()) }
-  claim if fails Unfilled(unfilled) { pins.is_gap(@show, unfilled.beats) }
-  claim if @routes.are_complete(@show) and fails Unfilled(unfilled) and unfilled.is_certain {
-    rules.has_no_plan(@show)
-  }
-
-  claim if pins.is_unconstrained(@show) { succeeds }
-  claim terminates
-
-  @breadth = 1
-  @emphasis = :places
-  var probed = Set<Span>()
-  loop {
-    decreases effort.max_breadth - @breadth
-
-    return @run() catch unfilled {
-      if unfilled.is_certain or @breadth == effort.max_breadth { fail unfilled }
-
-      // A dead end that has passed its probe may be hiding a worse one, a gap or two later.
-      unprobed = pins.gaps(@show, @pins).filter(gap => {
-        gap.start >= unfilled.beats.start and gap.length() > 0 and not probed.has(gap)
-      })
-
-      for gap in unprobed.first_items(@breadth) {
-        probed.add(gap)
-        @probe(gap, effort)
-      }
-
-      @widen(effort)
-      continue
-    }
+    if @routes.rule_out(@show, @angles, gap) { fail DeadEnd { gap, pruned_at: none } }
   }
 }
 
@@ -226,52 +213,17 @@ fn better(first: Frozen<Draft>, second: Frozen<Draft>, wishes: Wishes) -> Frozen
   if second.final_merit(wishes) > first.final_merit(wishes) { second } else { first }
 }
 
-fn Search.run_widening(edit self, effort: Effort) -> Frozen<Draft> fails Unfilled {
-  claim if succeeds and @dead_end is none { rules.is_plan(@show, result.list()) }
-  claim if fails Unfilled(unfilled) { pins.is_gap(@show, unfilled.beats) }
-  claim if @routes.are_complete(@show) and fails Unfilled(unfilled) and unfilled.is_certain {
-    rules.has_no_plan(@show)
+// Walks through the whole song, and returns the best plan that the beam has kept.
+pub fn Search.run(edit self, beam: Beam) -> Frozen<Draft> fails DeadEnd {
+  claim if succeeds { rules.is_plan(@show, result.list()) }
+  claim if fails DeadEnd(dead_end) {
+    pins.is_gap(@show, dead_end.gap) and @bears_out(dead_end, beam)
   }
 
-  // It only gives up without being certain once the greatest breadth has proved too narrow.
-  claim if fails Unfilled(unfilled) and not unfilled.is_certain {
-    @breadth == effort.max_breadth and @has_pruned
-  }
+  claim if pins.is_unconstrained(@show) { succeeds }
 
-  claim if pins.is_unconstrained(@show) and @dead_end is none { succeeds }
-  claim terminates
-
-  @breadth = effort.breadth
-  @emphasis = :places
-  loop {
-    decreases effort.max_breadth - @breadth
-
-    return @run() catch unfilled {
-      if unfilled.is_certain or @breadth == effort.max_breadth { fail unfilled }
-      @widen(effort)
-      continue
-    }
-  }
-}
-
-fn Search.widen(edit self, effort: Effort) {
-  @breadth = min(2 * @breadth, effort.max_breadth)
-  @emphasis = @emphasis.other()
-}
-
-fn Search.run(edit self) -> Frozen<Draft> fails Unfilled {
-  claim if succeeds and @dead_end is none { rules.is_plan(@show, result.list()) }
-  claim if fails Unfilled(unfilled) { pins.is_gap(@show, unfilled.beats) }
-  claim if @routes.are_complete(@show) and fails Unfilled(unfilled) and unfilled.is_certain {
-    rules.has_no_plan(@show)
-  }
-
-  claim if pins.is_unconstrained(@show) and @dead_end is none { succeeds }
-
-  @has_pruned = false
   gaps = pins.gaps(@show, @pins)
-  empty = Frozen.of(Draft.empty(@show, @wishes))
-  var best: List<Ranked> = [Ranked { draft: empty, merit: Score {} }]
+  var best = @begin(beam)
   proof tidy.last_steps(@show)
 
   // If a camera isn't ready for one of several pins in a row, the gap before them all is to blame.
@@ -280,23 +232,53 @@ fn Search.run(edit self) -> Frozen<Draft> fails Unfilled {
     spec reached = if at < gaps.size { gaps[at].start } else { @show.beat_count() }
 
     invariant are_sound(best, @show, reached)
+    invariant if at == 0 { has_empty_draft(best) }
     invariant if @routes.are_complete(@show) and not @has_pruned {
       are_complete(best, @show, reached)
     }
 
-    if @is_through(gap, best) { return best[0].draft }
     if gap.length() > 0 { last_gap = gap }
-    is_lead_in = @dead_end is not none and gap.start == 0 and gap.end >= @show.min_shot
-    best = if is_lead_in { @fill_with_one_shot(gap) } else { @fill(gap, best) }
-    if @pins.get(at) is some(pin) { best = @add_pin(pin, best) }
-    if best.is_empty() {
-      proof tidy.passes_every_pin(@show, @pins.get(at)?.beats.end else gap.end)
-      fail Unfilled { beats: last_gap, is_certain: not @has_pruned }
-    }
+    filled = @fill(gap, best)
+    best = @leave_gap(at, filled, blamed: last_gap)
   }
 
   proof sequences.whole_start_is_plan(@show, best[0].draft.list())
   best[0].draft
+}
+
+// Starts a walk, whose one draft has no shots yet.
+fn Search.begin(edit self, beam: Beam) -> List<Ranked> {
+  @beam = beam
+  @has_pruned = false
+  [Ranked { draft: Frozen.of(Draft.empty(@show, @wishes)), merit: Score {} }]
+}
+
+// Takes the drafts that have filled the gap at this position, and adds any pin that follows it. If
+// no draft is left, that's a dead end.
+fn Search.leave_gap(self, at: Size, take filled: List<Ranked>, blamed: Span) -> List<Ranked>
+    fails DeadEnd {
+  spec from = @pins.get(at)?.beats.start else @show.beat_count()
+  spec to = @pins.get(at)?.beats.end else @show.beat_count()
+  spec is_sound = are_sound(old filled, @show, from)
+  spec is_complete = is_sound and are_complete(old filled, @show, from)
+
+  claim if succeeds { result.size > 0 }
+  claim if succeeds and is_sound { are_sound(result, @show, to) }
+  claim if succeeds and is_complete { are_complete(result, @show, to) }
+  claim if fails and is_complete { rules.has_no_plan(@show) }
+  claim if fails DeadEnd(dead_end) {
+    dead_end.gap == blamed and dead_end.pruned_at == if @has_pruned { @beam.breadth } else { none }
+  }
+
+  claim if @pins.size == 0 and (old filled).size > 0 { succeeds }
+
+  best = if @pins.get(at) is some(pin) { @add_pin(pin, filled) } else { filled }
+  if best.is_empty() {
+    proof tidy.passes_every_pin(@show, to)
+    fail DeadEnd { gap: blamed, pruned_at: if @has_pruned { @beam.breadth } else { none } }
+  }
+
+  best
 }
 
 fn Search.add_pin(self, pin: Shot, best: [Ranked]) -> List<Ranked> {
@@ -404,7 +386,7 @@ fn Search.open(edit self, angle: Angle, start: Size, gap: Span, best: [Ranked]) 
 
   // Many drafts leave the camera in the same place, and the crew's tool may be slow to answer.
   var fits_after = Map<Shot, Bool>(), opened = List<Opening>()
-  var others = Variety(angle.camera, @emphasis)
+  var others = Variety(angle.camera, @beam.emphasis)
   for at, ranked in best {
     invariant if are_sound(best, @show, start) {
       every done in best[..at] {
@@ -434,7 +416,7 @@ fn Search.open(edit self, angle: Angle, start: Size, gap: Span, best: [Ranked]) 
       if not fits { continue }
     }
 
-    if others.new_count == @breadth {
+    if others.new_count == @beam.breadth {
       @has_pruned = true
       break
     }
@@ -442,8 +424,8 @@ fn Search.open(edit self, angle: Angle, start: Size, gap: Span, best: [Ranked]) 
     opened.insert(others.add(ranked.draft.value), Opening { before: ranked.draft, start })
   }
 
-  if opened.size > @breadth { @has_pruned = true }
-  opened.truncate(@breadth)
+  if opened.size > @beam.breadth { @has_pruned = true }
+  opened.truncate(@beam.breadth)
   opened
 }
 
@@ -480,7 +462,7 @@ fn Search.close(
 
   proof tidy.last_steps(@show)
   ripe = @varied_first(angle, @ripe_by_merit(angle, end, openings))
-  if ripe.size > @breadth { @has_pruned = true }
+  if ripe.size > @beam.breadth { @has_pruned = true }
   openings.retain(opening => end - opening.start < @show.min_shot)
   openings.append(@contenders(ripe, Span { start: end, end: gap.end }))
 
@@ -488,7 +470,7 @@ fn Search.close(
     return []
   }
 
-  ripe.first_items(@breadth)
+  ripe.first_items(@beam.breadth)
     .map(opening => @extend(opening.before.value, @scored(angle, opening.until(end))))
 }
 
@@ -523,7 +505,7 @@ fn Search.varied_first(self, angle: Angle, by_merit: [Opening]) -> List<Opening>
   claim every opening in result { is_among(opening, by_merit) }
   claim every opening in by_merit { is_among(opening, result) }
 
-  var varied = List<Opening>(), others = Variety(angle.camera, @emphasis)
+  var varied = List<Opening>(), others = Variety(angle.camera, @beam.emphasis)
   for opening in by_merit { varied.insert(others.add(opening.before.value), opening) }
   varied
 }
@@ -534,7 +516,7 @@ fn Search.varied_first(self, angle: Angle, by_merit: [Opening]) -> List<Opening>
 fn Search.contenders(self, ripe: [Opening], left: Span) -> List<Opening> {
   claim every opening in result { is_among(opening, ripe) }
   claim if ripe.size > 0 { result.size > 0 }
-  claim if ripe.size <= @breadth { identical(result, ripe) }
+  claim if ripe.size <= @beam.breadth { identical(result, ripe) }
 
   var kept = List<Opening>(), rooms = List<Int>()
   for opening in ripe {
@@ -543,7 +525,7 @@ fn Search.contenders(self, ripe: [Opening], left: Span) -> List<Opening> {
       end: opening.start + min(@wishes.longest_shot, left.end),
     })
 
-    if rooms.count(other => other >= room) >= @breadth { continue }
+    if rooms.count(other => other >= room) >= @beam.breadth { continue }
     kept.push(opening)
     rooms.push(room)
   }

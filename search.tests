@@ -29,7 +29,7 @@ test "a search that meets a dead end tries again, more broadly" with Crew = Cran
   expect best_shots(show, Wishes {}, show.pins, Effort {
     breadth: 1,
     max_breadth: 1,
-  }) fails Unfilled { beats: Span { start: 12, end: 32 }, is_certain: false }
+  }) fails DeadEnd { gap: Span { start: 12, end: 32 }, pruned_at: some(1) }
 
   expect best_shots(show, Wishes {}, show.pins, Effort { breadth: 1 })
     == [shot(0, mina, 0, 8), show.pins[0], shot(1, yuna, 12, 32), show.pins[1]]
@@ -43,18 +43,18 @@ test "a gap that the pins rule out is certain, however late in the song it comes
     shot(1, wide, 128, 132),
   ]
   show = Show { ..duo(140, 2), pins: ordered }
-  expect best_shots(show, Wishes {}, ordered, Effort {
-    breadth: 8,
-    max_breadth: 8,
-  }) fails Unfilled { beats: Span { start: 108, end: 124 }, is_certain: true }
+  expect best_shots(show, Wishes {}, ordered, Effort { breadth: 8, max_breadth: 8 }) fails DeadEnd {
+    gap: Span { start: 108, end: 124 },
+    pruned_at: none,
+  }
 }
 
 test "a long gap is ruled out if every camera has to leave it for a pin" with Crew = CraneCrew {} {
   var show = Show { ..duo(108, 3), pins: [shot(1, mina, 100, 104), shot(2, mina, 104, 108)] }
   show.cameras[0].framings.clear()
-  expect best_shots(show, Wishes {}, show.pins, Effort {}) fails Unfilled {
-    beats: Span { start: 0, end: 100 },
-    is_certain: true,
+  expect best_shots(show, Wishes {}, show.pins, Effort {}) fails DeadEnd {
+    gap: Span { start: 0, end: 100 },
+    pruned_at: none,
   }
 }
 
@@ -72,9 +72,9 @@ test "late pins that need a spare camera twice are refused for certain"
   // Only camera 2 could cover the beats just before the last two pins, or those between them.
   ordered = [shot(2, wide, 20, 24), shot(0, mina, 100, 102), shot(1, mina, 104, 106)]
   show = Show { ..duo(106, 3), pins: ordered }
-  expect best_shots(show, Wishes {}, ordered, Effort {}) fails Unfilled {
-    beats: Span { start: 102, end: 104 },
-    is_certain: true,
+  expect best_shots(show, Wishes {}, ordered, Effort {}) fails DeadEnd {
+    gap: Span { start: 102, end: 104 },
+    pruned_at: none,
   }
 }
 
@@ -82,9 +82,9 @@ test "a long gap that no camera is ready for is refused for certain" with Crew =
   // Cameras 2 and 3 cover the beats before and between the pins, which leaves none for after them.
   ordered = [shot(0, mina, 100, 102), shot(1, mina, 104, 106)]
   show = Show { ..duo(400, 4), pins: ordered }
-  expect best_shots(show, Wishes {}, ordered, Effort {}) fails Unfilled {
-    beats: Span { start: 106, end: 400 },
-    is_certain: true,
+  expect best_shots(show, Wishes {}, ordered, Effort {}) fails DeadEnd {
+    gap: Span { start: 106, end: 400 },
+    pruned_at: none,
   }
 }
 
