@@ -6,15 +6,16 @@ import ./baseline
 import ./cards
 import ./changes { Change }
 import ./crew { Crew }
-import ./dead_ends
+import ./dead_ends { Unfilled }
+import ./effort { Effort }
 import ./labels
 import ./mistakes { Mistake }
 import ./paperwork { Plan }
 import ./pins { Conflict }
+import ./planning
 import ./renumbering { LabelChange }
 import ./revising
 import ./rules
-import ./search { DeadEnd, Effort, Unfilled }
 import ./show { Shot, Show, Span }
 import ./wishes { UnmetWish, Wishes }
 
@@ -79,7 +80,9 @@ export fn default_effort() -> Effort { Effort {} }
 export fn plan(show: Show, wishes: Wishes, effort: Effort = Effort {}) -> Plan fails NoPlan {
   claim if succeeds { is_right_plan(result, show, wishes) }
   claim if fails NoPlan(refusal) { is_true_of_pins(refusal, show) }
-  claim before DeadEnd.refusal(dead_end) { dead_ends.justifies_refusal(dead_end, show, effort) }
+  claim before dead_ends.refusal_for(dead_end) {
+    dead_ends.justifies_refusal(dead_end, show, effort)
+  }
 
   // A show is refused for a mistake just when it has one, and that's the one that's named.
   claim if fails :mistake(mistake) { mistake.is_true_of(show) } else { mistakes.has_none(show) }
@@ -91,8 +94,8 @@ export fn plan(show: Show, wishes: Wishes, effort: Effort = Effort {}) -> Plan f
 
   mistakes.check(show) catch mistake { fail :mistake(mistake) }
   ordered_pins = pins.in_order(show) catch conflict { fail :conflict(conflict) }
-  shots = search.best_shots(show, wishes, ordered_pins, effort) catch dead_end {
-    fail :unfilled(dead_end.refusal())
+  shots = planning.best_shots(show, wishes, ordered_pins, effort) catch dead_end {
+    fail :unfilled(dead_ends.refusal_for(dead_end))
   }
 
   write_up(show, wishes, shots, labels.by_position(shots.size), [])
@@ -111,7 +114,9 @@ export fn revise(
 
   claim if succeeds { is_right_plan(result.plan, show, wishes) }
   claim if fails NoPlan(refusal) { is_true_of_pins(refusal, show) }
-  claim before DeadEnd.refusal(dead_end) { dead_ends.justifies_refusal(dead_end, show, effort) }
+  claim before dead_ends.refusal_for(dead_end) {
+    dead_ends.justifies_refusal(dead_end, show, effort)
+  }
 
   // An earlier list that still obeys the rules is never refused, and is never made worse.
   claim if is_valid and rules.is_plan(show, earlier.shots) {
@@ -156,7 +161,7 @@ export fn revise(
   shots = revising.best_shots(
     show, wishes, ordered_pins, effort, earlier.shots, opened,
   ) catch dead_end {
-    fail :unfilled(dead_end.refusal())
+    fail :unfilled(dead_ends.refusal_for(dead_end))
   }
 
   shot_labels = labels.for_revision(earlier, shots)

@@ -4,11 +4,35 @@
 part proofs/dead_ends
 
 import ./drafts { Draft }
+import ./effort { Effort }
 import ./pins
 import ./routes { Routes }
 import ./rules
-import ./search { Beam, DeadEnd, Effort, Search, few_beats, is_searchable, is_too_long_to_probe }
+import ./search { Beam, DeadEnd, Search, few_beats, is_searchable, is_too_long_to_probe }
 import ./show { Shot, Show, Span }
+
+// No sequence of shots was found for these beats, which lie between pins or the ends of the song.
+// They're where the search ran out, and the cause may lie earlier.
+pub data Unfilled {
+  beats: Span,
+  // Whether there's known to be no plan. If not, a higher `max_breadth` might find one.
+  is_certain: Bool,
+}
+
+Unfilled is Shown {
+  fn text(self) -> Text {
+    gap = "the gap between beats {@beats.start} and {@beats.end}"
+    if @is_certain {
+      return "the cameras can't reposition in time for every pin, because of {gap} or an earlier one"
+    }
+
+    "the search reached max_breadth without finding cameras to cover {gap}"
+  }
+}
+
+pub fn refusal_for(dead_end: DeadEnd) -> Unfilled {
+  Unfilled { beats: dead_end.gap, is_certain: dead_end.is_certain() }
+}
 
 // The dead end is at a gap between pins. Either there's no plan, or a walk or a probe has found the
 // greatest breadth too narrow.

@@ -5,10 +5,12 @@ import ./baseline { Baseline, is_change, is_unbroken }
 import ./crew { Crew }
 import ./dead_ends
 import ./drafts
+import ./effort { Effort }
 import ./mistakes
 import ./pins
+import ./planning
 import ./rules
-import ./search { DeadEnd, Effort }
+import ./search { DeadEnd }
 import ./show { Shot, Show, Span }
 import ./wishes { Wishes }
 
@@ -99,7 +101,9 @@ pub fn best_shots(
 
     // The opened beats may lead this search around the dead end.
     baseline = Baseline(earlier, opened)
-    return search.best_shots(show, wishes, ordered_pins, effort, baseline) catch _ { fail refusal }
+    return planning.best_shots(show, wishes, ordered_pins, effort, baseline) catch _ {
+      fail refusal
+    }
   }
 
   if opened.is_empty() { return closed }
@@ -135,15 +139,18 @@ fn with_nothing_opened(
   baseline = Baseline(earlier, [])
   if not rules.are_obeyed(show, earlier) {
     // Keeping to the earlier shots can lead into a dead end that a first plan would avoid.
-    return search.best_shots(show, wishes, ordered_pins, effort, baseline) catch _ {
-      search.best_shots(show, wishes, ordered_pins, effort)
+    return planning.best_shots(show, wishes, ordered_pins, effort, baseline) catch _ {
+      planning.best_shots(show, wishes, ordered_pins, effort)
     }
   }
 
   proof rules.shots_are_in_order(show, earlier)
   before = flaws_of(earlier, earlier, [], show)
   if before == (0, 0, 0) { return earlier }
-  found = search.best_shots(show, wishes, ordered_pins, effort, baseline) catch _ { return earlier }
+  found = planning.best_shots(show, wishes, ordered_pins, effort, baseline) catch _ {
+    return earlier
+  }
+
   if flaws_of(found, earlier, [], show) < before { found } else { earlier }
 }
 
@@ -220,7 +227,7 @@ fn best_around(
 
   tighter = Show { ..show, pins: held }
   ordered_pins = pins.in_order(tighter) catch _ { return none }
-  search.best_shots(tighter, wishes, ordered_pins, effort, baseline) catch _ { return none }
+  planning.best_shots(tighter, wishes, ordered_pins, effort, baseline) catch _ { return none }
 }
 
 fn is_better(

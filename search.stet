@@ -1,18 +1,13 @@
-// Searches for a good sequence of shots.
+// Walks through the song a beat at a time, looking for a good sequence of shots. planning.stet
+// decides which searches to run.
 //
-// It walks through the song a beat at a time. At each beat it cuts to every angle from the best
-// drafts in which that camera is ready, and then, for every angle, finds the best few drafts that
-// end with it. Keeping a few for each angle, and not just the best overall, leaves room for a
-// weaker shot that frees a camera for a better one. Among those few, it prefers drafts that leave
-// the other cameras in different places.
-//
-// It runs twice. A quick sketch shows that there's a plan and who'll be seen anyway, which guides
-// the full search.
+// At each beat a walk cuts to every angle from the best drafts in which that camera is ready, and
+// then, for every angle, finds the best few drafts that end with it. Keeping a few for each angle,
+// and not just the best overall, leaves room for a weaker shot that frees a camera for a better
+// one. Among those few, it prefers drafts that leave the other cameras in different places.
 
 part probes, proofs/search
 
-import ./baseline { Baseline }
-import ./dead_ends
 import ./drafts { Draft, ScoredShot }
 import ./mistakes
 import ./outlook { Outlook }
@@ -26,34 +21,6 @@ import ./show { Shot, Show, Span }
 import ./variety { Emphasis, Variety }
 import ./wishes { Wishes }
 
-// The breadth is how many drafts are kept for each angle at each beat, and the time that a search
-// takes grows with it. If a search finds no plan, it's run again twice as broad, up to the maximum.
-pub data Effort { breadth: Size = 8, max_breadth: Size = 128 } where 1 <= breadth <= max_breadth
-
-// This lets finding detours ask about as many questions as a search does.
-pub fn Effort.patience(self) -> Int { 2 * @breadth }
-
-pub fn Effort.narrowest(self) -> Effort { Effort { ..self, breadth: 1 } }
-
-// No sequence of shots was found for these beats, which lie between pins or the ends of the song.
-// They're where the search ran out, and the cause may lie earlier.
-pub data Unfilled {
-  beats: Span,
-  // Whether there's known to be no plan. If not, a higher `max_breadth` might find one.
-  is_certain: Bool,
-}
-
-Unfilled is Shown {
-  fn text(self) -> Text {
-    gap = "the gap between beats {@beats.start} and {@beats.end}"
-    if @is_certain {
-      return "the cameras can't reposition in time for every pin, because of {gap} or an earlier one"
-    }
-
-    "the search reached max_breadth without finding cameras to cover {gap}"
-  }
-}
-
 // How many drafts a walk keeps for each angle at each beat, and how it varies them.
 pub data Beam { breadth: Size, emphasis: Emphasis = :places } where breadth >= 1
 
@@ -66,8 +33,6 @@ pub type DeadEnd {
 
 // Whether no breadth would get through, along the same routes.
 pub fn DeadEnd.is_certain(self) -> Bool { @pruned_at is none }
-
-pub fn DeadEnd.refusal(self) -> Unfilled { Unfilled { beats: @gap, is_certain: @is_certain() } }
 
 pub type Search {
   pub readonly show: read Show,
@@ -103,68 +68,6 @@ type Opening { before: Frozen<Draft>, start: Size }
 
 type Ranked { draft: Frozen<Draft>, merit: Score }
 
-pub fn best_shots(
-  show: Show,
-  wishes: Wishes,
-  ordered_pins: [Shot],
-  effort: Effort,
-  baseline: Baseline = Baseline.empty(),
-) -> List<Shot> fails DeadEnd {
-  proved require is_searchable(show, ordered_pins)
-  claim if succeeds { rules.is_plan(show, result) }
-  claim if fails DeadEnd(dead_end) { dead_ends.justifies_refusal(dead_end, show, effort) }
-  claim if pins.is_unconstrained(show) { succeeds }
-
-  angles = scores.angles_of(show, wishes, baseline)
-
-  // Moving straight to and from each pin leads to far fewer dead ends, so that's tried first. But
-  // only a search that allows detours can tell that there's no plan.
-  direct = Routes.direct(ordered_pins)
-  var found: Frozen<Draft>? = none, dead_end: Span? = none
-  if ordered_pins.all(pin => direct.can_leave_last_pin(show, pin)) {
-    found = Search(show, wishes, ordered_pins, direct, angles).best(effort) catch failure {
-      dead_end = failure.gap
-      none
-    }
-  }
-
-  if found is some(draft) and not is_worth_detours(show, wishes, baseline, draft.shots()) {
-    return draft.shots()
-  }
-
-  detours = Routes.with_detours(show, ordered_pins, effort.patience())
-  rough = Search(show, wishes, ordered_pins, detours, angles)
-  straight = found else {
-    // Exact routes can take far longer to work out, and most refusals don't need them.
-    rough.check_gaps()
-    if dead_end is some(gap) { dead_ends.probe_gap(rough, gap, effort) }
-    exact = Routes.with_detours(show, ordered_pins)
-    return Search(show, wishes, ordered_pins, exact, angles).best(effort).shots()
-  }
-
-  // With a plan in hand, a dead end isn't worth a broader search.
-  other = rough.best(Effort { ..effort, max_breadth: effort.breadth }) catch _ { straight }
-  better(straight, other, wishes).shots()
-}
-
-// A search with detours can ask the crew's tool many times as many questions, and seldom gains many
-// points. So it only tries to improve on a plan that has had to use a last resort, or to change a
-// rehearsed beat that no pin asked for.
-fn is_worth_detours(show: Show, wishes: Wishes, baseline: Baseline, shots: [Shot]) -> Bool {
-  proved require rules.is_running_list(show, shots) and rules.covers_every_beat_once(show, shots)
-
-  if show.pins.is_empty() { return false }
-  if shots.any(shot => baseline.beats_changed_by(shot) > 0 and not show.pins.has(shot)) {
-    return true
-  }
-
-  wishes.unmet_by(show, shots).any(wish => match wish.kind {
-    :clear_view => not show.pins.has(shots[wish.subject])
-    :visible_cut => true
-    :singer | :key_move | :attention | :pace => false
-  })
-}
-
 pub fn Search.new(
   show: Show,
   wishes: Wishes,
@@ -178,27 +81,20 @@ pub fn Search.new(
   Search { show, wishes, pins: ordered_pins, routes, angles, outlook: Outlook.carefree(show) }
 }
 
-fn Search.best(take self, effort: Effort) -> Frozen<Draft> fails DeadEnd {
-  spec show = old @show
+// The same search, along other routes.
+pub fn Search.along(self, take routes: Routes) -> Search {
+  proved require routes.pins() == @pins
 
-  claim if succeeds { rules.is_plan(show, result.list()) }
-  claim if fails DeadEnd(dead_end) { pins.is_gap(show, dead_end.gap) }
-  claim if (old self).allows_detours() and fails DeadEnd(dead_end) {
-    dead_ends.justifies_refusal(dead_end, show, effort)
-  }
-
-  claim if pins.is_unconstrained(show) { succeeds }
-
-  @check_gaps()
-  sketch = dead_ends.run_probing(edit self, effort)
-  @outlook = Outlook(@show, @wishes, @angles, sketch.shots())
-
-  // The sketch obeys every rule, so it will do if the wish for attention only leads to dead ends.
-  full = dead_ends.widening(effort, beam => @run(beam)) catch _ { return sketch }
-  better(full, sketch, @wishes)
+  Search(@show, @wishes, @pins, routes, @angles)
 }
 
-fn Search.check_gaps(self) fails DeadEnd {
+// Makes later walks think of attention, given a rough plan that shows who'll be seen anyway.
+pub fn Search.guide_by(edit self, sketch: [Shot]) {
+  @outlook = Outlook(@show, @wishes, @angles, sketch)
+}
+
+// Finds, without a walk, any gap that the routes alone rule out.
+pub fn Search.check_gaps(self) fails DeadEnd {
   claim if fails DeadEnd(dead_end) { pins.is_gap(@show, dead_end.gap) and dead_end.is_certain() }
   claim if @routes.are_complete(@show) and fails { rules.has_no_plan(@show) }
   claim if pins.is_unconstrained(@show) { succeeds }
@@ -206,11 +102,6 @@ fn Search.check_gaps(self) fails DeadEnd {
   for gap in pins.gaps(@show, @pins) {
     if @routes.rule_out(@show, @angles, gap) { fail DeadEnd { gap, pruned_at: none } }
   }
-}
-
-// Chooses between two drafts of the whole song. The first wins a tie.
-fn better(first: Frozen<Draft>, second: Frozen<Draft>, wishes: Wishes) -> Frozen<Draft> {
-  if second.final_merit(wishes) > first.final_merit(wishes) { second } else { first }
 }
 
 // Walks through the whole song, and returns the best plan that the beam has kept.

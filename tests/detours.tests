@@ -2,9 +2,9 @@
 
 import /crew { Aim, Crew, Models, MoveTime, View }
 import /cuts
+import /dead_ends { Unfilled }
 import /pins { PinPair, RushedMove }
 import /rules { Move }
-import /search { Unfilled }
 import /show { Camera, Framing, Shot, Show, Span }
 import /studio { duo, mina, shot }
 import /wishes { Wishes }

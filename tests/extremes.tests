@@ -3,8 +3,8 @@
 import /cards { Cue, CueCard }
 import /crew { Crew, MoveTime }
 import /cuts
+import /effort { Effort }
 import /paperwork { Plan }
-import /search { Effort }
 import /show { Camera, Framing, Shot, Show, Span }
 import /studio { FakeCrew, duo, line, mina, shot, span, wide, yuna }
 import /wishes { UnmetWish, Wishes }

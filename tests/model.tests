@@ -4,7 +4,7 @@
 import random
 import /crew { Aim, Crew, Models, MoveTime, View }
 import /cuts
-import /search { Effort }
+import /effort { Effort }
 import /show { Camera, Framing, Line, Shot, Show, Span }
 import /studio
 import /wishes { UnmetWish, WishKind, Wishes }

@@ -4,7 +4,7 @@
 import random
 import /crew { Aim, Crew, Models, MoveTime, View }
 import /cuts
-import /search { Effort }
+import /effort { Effort }
 import /show { Shot, Show, Span }
 import /studio { duo, shot }
 import /wishes { Wishes }

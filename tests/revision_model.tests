@@ -6,9 +6,9 @@ import /cards { Cue }
 import /changes { Change }
 import /crew { Crew }
 import /cuts { Renumbering, Revision }
+import /effort { Effort }
 import /paperwork { Plan }
 import /renumbering { LabelChange }
-import /search { Effort }
 import /show { Shot, Show, Span }
 import /studio { listing }
 import /wishes { Wishes }
