@@ -26,7 +26,7 @@ type Prospect {
 // At first, a debt is likely to find a cheap moment later. So it's charged at this share of its
 // weight, which rises to all of it as the song or the member's chances run out. The number was
 // found by trying rehearsals.
-const opening_percent = 30
+const starting_percent = 30
 
 // Attention counts for nothing.
 pub fn Outlook.carefree(show: Show) -> Outlook {
@@ -94,7 +94,7 @@ fn gains_at(
 }
 
 fn percent_after(part: Int, whole: Int) -> Int {
-  if part == whole { 100 } else { opening_percent + (100 - opening_percent) * part / whole }
+  if part == whole { 100 } else { starting_percent + (100 - starting_percent) * part / whole }
 }
 
 // Returns the points to charge a draft that ends at `end`, given the beats that it owes each

@@ -47,7 +47,7 @@ fn Search.is_past(edit self, suspect: Span, gap: Span, best: [Ranked]) -> Bool {
   if gap.start > suspect.start { return true }
   if gap != suspect or not is_too_long_to_probe(gap, @show) { return false }
   for angle in @angles {
-    if not @open(angle, gap.start, gap, best).is_empty() { return true }
+    if not @cut_to(angle, gap.start, gap, best).is_empty() { return true }
   }
 
   false

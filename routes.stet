@@ -85,14 +85,14 @@ pub fn Routes.can_reach_next_pin(self, show: Show, shot: Shot) -> Bool {
 // Whether a gap can't be filled even if each shot only has to suit its own camera's pins. That's
 // the usual reason for there being no plan, and a search would take far longer to give up.
 pub fn Routes.rule_out(self, show: Show, angles: [Angle], gap: Span) -> Bool {
-  spec is_open = @pins().size == 0 and angles.size > 0
+  spec is_unpinned = @pins().size == 0 and angles.size > 0
   spec is_complete = @are_complete(show)
 
   proved require is_gap(show, gap)
     and scores.are_angles_of(angles, show)
     and mistakes.is_plannable(show)
   claim if is_complete and result { rules.has_no_plan(show) }
-  claim if is_open and gap.length() >= show.min_shot { not result }
+  claim if is_unpinned and gap.length() >= show.min_shot { not result }
 
   prove every shot: Shot {
     if sequences.can_air(show, shot) {
@@ -104,9 +104,9 @@ pub fn Routes.rule_out(self, show: Show, angles: [Angle], gap: Span) -> Bool {
 
   var earliest_starts = List<Size?>.filled(angles.size, none), can_cut = true
   for beat in gap.start..gap.end {
-    invariant if is_open and beat > gap.start { earliest_starts[0] == gap.start }
-    invariant if is_open and beat == gap.start { can_cut and earliest_starts[0] is none }
-    invariant if is_open and beat - gap.start >= show.min_shot { can_cut }
+    invariant if is_unpinned and beat > gap.start { earliest_starts[0] == gap.start }
+    invariant if is_unpinned and beat == gap.start { can_cut and earliest_starts[0] is none }
+    invariant if is_unpinned and beat - gap.start >= show.min_shot { can_cut }
 
     invariant if beat == gap.start { can_cut }
     invariant every earliest in earliest_starts { (earliest else 0) <= beat }
@@ -137,7 +137,7 @@ pub fn Routes.rule_out(self, show: Show, angles: [Angle], gap: Span) -> Bool {
         every k in 0..at { never_ends_at(show, angles[k], beat + 1) }
       }
 
-      invariant if is_open and at > 0 and beat + 1 - gap.start >= show.min_shot { can_end }
+      invariant if is_unpinned and at > 0 and beat + 1 - gap.start >= show.min_shot { can_end }
 
       if can_cut and earliest_starts[at] is none {
         shot = angle.shot(Span { start: beat, end: gap.end })

@@ -63,8 +63,8 @@ pub spec fn is_searchable(show: Show, ordered_pins: [Shot]) -> Bool {
   mistakes.is_plannable(show) and pins.are_in_order(show, ordered_pins)
 }
 
-// A shot that has begun, and whose end isn't chosen yet.
-type Opening { before: Frozen<Draft>, start: Size }
+// A cut from a draft to some angle. It starts a shot whose end isn't chosen yet.
+type Cut { before: Frozen<Draft>, start: Size }
 
 type Ranked { draft: Frozen<Draft>, merit: Score }
 
@@ -214,33 +214,31 @@ fn Search.fill(edit self, gap: Span, take entering: List<Ranked>) -> List<Ranked
   claim if is_complete and not @has_pruned { are_complete(result, @show, gap.end) }
   claim if old @has_pruned { @has_pruned }
 
-  var best = entering, openings = @angles.map(_ => List<Opening>())
+  var best = entering, cuts = @angles.map(_ => List<Cut>())
   for beat in gap.start..gap.end {
     invariant if is_sound {
-      are_sound(best, @show, beat) and all_are_sound(openings, @show, @angles, gap)
+      are_sound(best, @show, beat) and all_are_sound(cuts, @show, @angles, gap)
     }
 
     invariant if has_room_for_one_shot and beat == gap.start { has_empty_draft(best) }
-    invariant if has_room_for_one_shot and beat > gap.start { openings[0].size > 0 }
+    invariant if has_room_for_one_shot and beat > gap.start { cuts[0].size > 0 }
     invariant if has_room_for_one_shot and beat == gap.end { best.size > 0 }
     invariant if is_complete and not @has_pruned {
       are_complete(best, @show, beat)
-        and every k, each in @angles { are_all_open(openings[k], @show, each, gap, beat) }
+        and every k, each in @angles { has_all_cuts(cuts[k], @show, each, gap, beat) }
     }
 
     var ended = List<Ranked>()
     for at, angle in @angles {
-      invariant openings.size == @angles.size
-      invariant if has_room_for_one_shot and (beat > gap.start or at > 0) { openings[0].size > 0 }
+      invariant cuts.size == @angles.size
+      invariant if has_room_for_one_shot and (beat > gap.start or at > 0) { cuts[0].size > 0 }
       invariant if has_room_for_one_shot and beat + 1 == gap.end and at > 0 { ended.size > 0 }
       invariant if is_sound {
-        are_sound(ended, @show, beat + 1) and all_are_sound(openings, @show, @angles, gap)
+        are_sound(ended, @show, beat + 1) and all_are_sound(cuts, @show, @angles, gap)
       }
 
       invariant if is_complete and not @has_pruned {
-        every k, each in @angles {
-          are_all_open(openings[k], @show, each, gap, beat + Int(k < at))
-        }
+        every k, each in @angles { has_all_cuts(cuts[k], @show, each, gap, beat + Int(k < at)) }
       }
 
       invariant if is_complete and not @has_pruned {
@@ -248,8 +246,8 @@ fn Search.fill(edit self, gap: Span, take entering: List<Ranked>) -> List<Ranked
           and every each in @angles[..at] { are_complete_for(each, ended, @show, beat + 1) }
       }
 
-      if gap.end - beat >= @show.min_shot { openings[at].append(@open(angle, beat, gap, best)) }
-      ended.append(@close(angle, beat + 1, gap, edit openings[at]))
+      if gap.end - beat >= @show.min_shot { cuts[at].append(@cut_to(angle, beat, gap, best)) }
+      ended.append(@cut_away(angle, beat + 1, gap, edit cuts[at]))
     }
 
     proof angles_are_enough(@angles, ended, @show, beat + 1)
@@ -260,29 +258,29 @@ fn Search.fill(edit self, gap: Span, take entering: List<Ranked>) -> List<Ranked
 }
 
 // Cuts to an angle from the best drafts in which its camera has had time to reposition.
-fn Search.open(edit self, angle: Angle, start: Size, gap: Span, best: [Ranked]) -> List<Opening> {
+fn Search.cut_to(edit self, angle: Angle, start: Size, gap: Span, best: [Ranked]) -> List<Cut> {
   proved require pins.is_gap(@show, gap) and gap.start <= start <= gap.end - @show.min_shot
   claim if start == gap.start and has_empty_draft(best) { result.size > 0 }
   claim if are_sound(best, @show, start) {
-    every opening in result { opening.is_sound(@show, angle, gap) }
+    every cut in result { cut.is_sound(@show, angle, gap) }
   }
 
   claim if old @has_pruned { @has_pruned }
   claim if are_sound(best, @show, start) and are_complete(best, @show, start) and not @has_pruned {
-    are_open_at(start, result, @show, angle)
+    has_cuts_at(start, result, @show, angle)
   }
 
   proof tidy.last_steps(@show)
   shot = angle.shot(Span { start, end: start + @show.min_shot })
 
   // Many drafts leave the camera in the same place, and the crew's tool may be slow to answer.
-  var fits_after = Map<Shot, Bool>(), opened = List<Opening>()
+  var fits_after = Map<Shot, Bool>(), cuts = List<Cut>()
   var others = Variety(angle.camera, @beam.emphasis)
   for at, ranked in best {
     invariant if are_sound(best, @show, start) {
       every done in best[..at] {
         if may_cut_to(shot, done.draft.list(), @show, gap) {
-          has_opening(opened, done.draft.list(), start)
+          has_cut(cuts, done.draft.list(), start)
         }
       }
     }
@@ -292,7 +290,7 @@ fn Search.open(edit self, angle: Angle, start: Size, gap: Span, best: [Ranked]) 
     }
 
     invariant if are_sound(best, @show, start) {
-      every opening in opened { opening.is_sound(@show, angle, gap) }
+      every cut in cuts { cut.is_sound(@show, angle, gap) }
     }
 
     proof if are_sound(best, @show, start) {
@@ -312,112 +310,107 @@ fn Search.open(edit self, angle: Angle, start: Size, gap: Span, best: [Ranked]) 
       break
     }
 
-    opened.insert(others.add(ranked.draft.value), Opening { before: ranked.draft, start })
+    cuts.insert(others.add(ranked.draft.value), Cut { before: ranked.draft, start })
   }
 
-  if opened.size > @beam.breadth { @has_pruned = true }
-  opened.truncate(@beam.breadth)
-  opened
+  if cuts.size > @beam.breadth { @has_pruned = true }
+  cuts.truncate(@beam.breadth)
+  cuts
 }
 
-// Returns the best drafts that end with an angle at `end`, and drops the openings that have fallen
-// too far behind to be among the best later.
-fn Search.close(
+// Returns the best drafts that end with an angle at `end`, and drops the cuts to it that have
+// fallen too far behind to be among the best later.
+fn Search.cut_away(
   edit self,
   angle: Angle,
   end: Size,
   gap: Span,
-  edit openings: List<Opening>,
+  edit cuts: List<Cut>,
 ) -> List<Ranked> {
   proved require pins.is_gap(@show, gap) and gap.start < end <= gap.end
   proved require angle.camera < @show.cameras.size
     and angle.framing < @show.cameras[angle.camera].framings.size
-  claim every opening in openings { is_among(opening, old openings) }
-  claim if (old openings).size > 0 { openings.size > 0 }
-  claim if @pins.size == 0
-      and (old openings).any(opening => end - opening.start >= @show.min_shot) {
+  claim every cut in cuts { is_among(cut, old cuts) }
+  claim if (old cuts).size > 0 { cuts.size > 0 }
+  claim if @pins.size == 0 and (old cuts).any(cut => end - cut.start >= @show.min_shot) {
     result.size > 0
   }
 
-  claim if every opening in old openings { opening.is_sound(@show, angle, gap) } {
+  claim if every cut in old cuts { cut.is_sound(@show, angle, gap) } {
     are_sound(result, @show, end)
   }
 
   claim if old @has_pruned { @has_pruned }
-  claim @has_pruned or every opening in old openings { is_among(opening, openings) }
+  claim @has_pruned or every cut in old cuts { is_among(cut, cuts) }
   claim if @routes.are_complete(@show)
-      and are_all_open(old openings, @show, angle, gap, end)
+      and has_all_cuts(old cuts, @show, angle, gap, end)
       and not @has_pruned {
     are_complete_for(angle, result, @show, end)
   }
 
   proof tidy.last_steps(@show)
-  ripe = @varied_first(angle, @ripe_by_merit(angle, end, openings))
+  ripe = @varied_first(angle, @ripe_by_merit(angle, end, cuts))
   if ripe.size > @beam.breadth { @has_pruned = true }
-  openings.retain(opening => end - opening.start < @show.min_shot)
-  openings.append(@contenders(ripe, Span { start: end, end: gap.end }))
+  cuts.retain(cut => end - cut.start < @show.min_shot)
+  cuts.append(@contenders(ripe, Span { start: end, end: gap.end }))
 
   if ripe.is_empty() or not @routes.can_reach_next_pin(@show, angle.shot(ripe[0].until(end))) {
     return []
   }
 
   ripe.first_items(@beam.breadth)
-    .map(opening => @extend(opening.before.value, @scored(angle, opening.until(end))))
+    .map(cut => @extend(cut.before.value, @scored(angle, cut.until(end))))
 }
 
-// Returns the openings that are long enough to end at `end`, with the best first.
-fn Search.ripe_by_merit(self, angle: Angle, end: Size, openings: [Opening]) -> List<Opening> {
-  claim every opening in result {
-    is_among(opening, openings) and end - opening.start >= @show.min_shot
+// Returns the cuts whose shots are long enough to end at `end`, with the best first.
+fn Search.ripe_by_merit(self, angle: Angle, end: Size, cuts: [Cut]) -> List<Cut> {
+  claim every cut in result { is_among(cut, cuts) and end - cut.start >= @show.min_shot }
+
+  claim every cut in cuts {
+    if end - cut.start >= @show.min_shot { is_among(cut, result) }
   }
 
-  claim every opening in openings {
-    if end - opening.start >= @show.min_shot { is_among(opening, result) }
-  }
-
-  var ripe = List<(Score, Opening)>()
-  for at, opening in openings {
-    invariant every done in openings[..at] {
+  var ripe = List<(Score, Cut)>()
+  for at, cut in cuts {
+    invariant every done in cuts[..at] {
       if end - done.start >= @show.min_shot {
         any pair in ripe { identical(pair.1, done) }
       }
     }
 
-    if end - opening.start < @show.min_shot { continue }
-    next = @scored(angle, opening.until(end))
-    ripe.push((opening.before.merit_with(next, @show, @outlook), opening))
+    if end - cut.start < @show.min_shot { continue }
+    next = @scored(angle, cut.until(end))
+    ripe.push((cut.before.merit_with(next, @show, @outlook), cut))
   }
 
   ripe.sort_with((a, b) => a.0 > b.0)
-  ripe.map(((_, opening)) => opening)
+  ripe.map(((_, cut)) => cut)
 }
 
-fn Search.varied_first(self, angle: Angle, by_merit: [Opening]) -> List<Opening> {
-  claim every opening in result { is_among(opening, by_merit) }
-  claim every opening in by_merit { is_among(opening, result) }
+fn Search.varied_first(self, angle: Angle, by_merit: [Cut]) -> List<Cut> {
+  claim every cut in result { is_among(cut, by_merit) }
+  claim every cut in by_merit { is_among(cut, result) }
 
-  var varied = List<Opening>(), others = Variety(angle.camera, @beam.emphasis)
-  for opening in by_merit { varied.insert(others.add(opening.before.value), opening) }
+  var varied = List<Cut>(), others = Variety(angle.camera, @beam.emphasis)
+  for cut in by_merit { varied.insert(others.add(cut.before.value), cut) }
   varied
 }
 
-// Openings on one angle gain alike over the beats that are `left`, until they start to drag. So,
+// Cuts to one angle gain alike over the beats that are `left`, until their shots start to drag. So,
 // attention aside, one can only overtake another that will drag sooner. The ripe ones are in order
 // of preference, which puts variety before merit.
-fn Search.contenders(self, ripe: [Opening], left: Span) -> List<Opening> {
-  claim every opening in result { is_among(opening, ripe) }
+fn Search.contenders(self, ripe: [Cut], left: Span) -> List<Cut> {
+  claim every cut in result { is_among(cut, ripe) }
   claim if ripe.size > 0 { result.size > 0 }
   claim if ripe.size <= @beam.breadth { identical(result, ripe) }
 
-  var kept = List<Opening>(), rooms = List<Int>()
-  for opening in ripe {
-    room = left.overlap(Span {
-      start: opening.start,
-      end: opening.start + min(@wishes.longest_shot, left.end),
-    })
+  var kept = List<Cut>(), rooms = List<Int>()
+  for cut in ripe {
+    room =
+      left.overlap(Span { start: cut.start, end: cut.start + min(@wishes.longest_shot, left.end) })
 
     if rooms.count(other => other >= room) >= @beam.breadth { continue }
-    kept.push(opening)
+    kept.push(cut)
     rooms.push(room)
   }
 
@@ -443,7 +436,7 @@ fn Search.extend(self, draft: Draft, next: ScoredShot) -> Ranked {
   }
 }
 
-fn Opening.until(self, end: Size) -> Span { Span { start: @start, end } }
+fn Cut.until(self, end: Size) -> Span { Span { start: @start, end } }
 
 fn best_first(take ranked: List<Ranked>) -> List<Ranked> {
   ranked.sort_with((a, b) => a.merit > b.merit)

@@ -11,23 +11,23 @@ spec fn are_sound(best: [Ranked], show: Show, end: Int) -> Bool {
 }
 
 // The shots before it obey the rules, its camera is ready, and the gap has room for it.
-spec fn Opening.is_sound(self, show: Show, angle: Angle, gap: Span) -> Bool {
+spec fn Cut.is_sound(self, show: Show, angle: Angle, gap: Span) -> Bool {
   sequences.is_start(show, @before.list())
     and sequences.end_of(@before.list()) == @start
     and gap.start <= @start <= gap.end - show.min_shot
     and sequences.is_ready_after(show, @before.list(), angle.shot(@until(gap.end)))
 }
 
-spec fn all_are_sound(openings: [List<Opening>], show: Show, angles: [Angle], gap: Span) -> Bool {
-  openings.size == angles.size and every at, angle in angles {
-    every opening in openings[at] { opening.is_sound(show, angle, gap) }
+spec fn all_are_sound(cuts: [List<Cut>], show: Show, angles: [Angle], gap: Span) -> Bool {
+  cuts.size == angles.size and every at, angle in angles {
+    every cut in cuts[at] { cut.is_sound(show, angle, gap) }
   }
 }
 
 spec fn has_empty_draft(best: [Ranked]) -> Bool { best.size > 0 and best[0].draft.list().size == 0 }
 
-spec fn is_among(opening: Opening, openings: [Opening]) -> Bool {
-  any other in openings { identical(other, opening) }
+spec fn is_among(cut: Cut, cuts: [Cut]) -> Bool {
+  any other in cuts { identical(other, cut) }
 }
 
 // Every viable start that ends at this beat is among the drafts.
@@ -53,32 +53,32 @@ spec fn has_draft(best: [Ranked], shots: [Shot]) -> Bool {
   any ranked in best { ranked.draft.list() == shots }
 }
 
-// Every viable start whose last shot is on this angle, and begins at this beat, has its opening.
-spec fn are_open_at(beat: Int, openings: [Opening], show: Show, angle: Angle) -> Bool {
+// Every viable start whose last shot is on this angle, and begins at this beat, has its cut.
+spec fn has_cuts_at(beat: Int, cuts: [Cut], show: Show, angle: Angle) -> Bool {
   every start: List<Shot> {
     if tidy.is_viable(show, start)
         and start.last() is some(last)
         and angle.has(last)
         and last.beats.start == beat {
-      has_opening(openings, start[..start.size - 1], beat)
+      has_cut(cuts, start[..start.size - 1], beat)
     }
   }
 }
 
 // The same, for each of the gap's beats before `end` that leaves room for a shot.
-spec fn are_all_open(openings: [Opening], show: Show, angle: Angle, gap: Span, end: Int) -> Bool {
+spec fn has_all_cuts(cuts: [Cut], show: Show, angle: Angle, gap: Span, end: Int) -> Bool {
   every start: List<Shot> {
     if tidy.is_viable(show, start)
         and start.last() is some(last)
         and angle.has(last)
         and gap.start <= last.beats.start < min(end, gap.end - show.min_shot + 1) {
-      has_opening(openings, start[..start.size - 1], last.beats.start)
+      has_cut(cuts, start[..start.size - 1], last.beats.start)
     }
   }
 }
 
-spec fn has_opening(openings: [Opening], before: [Shot], start: Int) -> Bool {
-  any opening in openings { opening.start == start and opening.before.list() == before }
+spec fn has_cut(cuts: [Cut], before: [Shot], start: Int) -> Bool {
+  any cut in cuts { cut.start == start and cut.before.list() == before }
 }
 
 spec fn may_cut_to(shot: Shot, before: [Shot], show: Show, gap: Span) -> Bool {
