@@ -13,8 +13,9 @@ import ./mistakes { Mistake }
 import ./paperwork { Plan }
 import ./pins { Conflict }
 import ./planning
+import ./ranking
 import ./renumbering { LabelChange }
-import ./revising
+import ./revising { Reviser }
 import ./rules
 import ./show { Shot, Show, Span }
 import ./wishes { UnmetWish, Wishes }
@@ -120,16 +121,16 @@ export fn revise(
 
   // An earlier list that still obeys the rules is never refused, and is never made worse.
   claim if is_valid and rules.is_plan(show, earlier.shots) {
-    succeeds and revising.are_no_worse(result.plan.shots, earlier.shots, opened, show)
+    succeeds and ranking.are_no_worse(result.plan.shots, earlier.shots, opened, show)
   }
 
   // This is what `opening_does_no_harm` follows from.
   claim if is_valid {
-    if shots_with_nothing_opened(show, wishes, earlier, effort) is some(closed) {
+    if shots_with_nothing_opened(show, wishes, earlier, effort) is some(unopened) {
       succeeds
-        and (result.plan.shots == closed
+        and (result.plan.shots == unopened
           or (opened.size > 0
-            and revising.outranks(result.plan.shots, closed, show, wishes, earlier.shots, opened)))
+            and ranking.outranks(result.plan.shots, unopened, show, wishes, earlier.shots, opened)))
     } else if opened.size == 0 {
       fails
     }
@@ -158,9 +159,8 @@ export fn revise(
   mistakes.check(show) catch mistake { fail :mistake(mistake) }
   mistakes.check_revision(show, earlier, opened) catch mistake { fail :mistake(mistake) }
   ordered_pins = pins.in_order(show) catch conflict { fail :conflict(conflict) }
-  shots = revising.best_shots(
-    show, wishes, ordered_pins, effort, earlier.shots, opened,
-  ) catch dead_end {
+  reviser = Reviser(show, wishes, ordered_pins, effort, earlier.shots)
+  shots = reviser.best_shots(opened) catch dead_end {
     fail :unfilled(dead_ends.refusal_for(dead_end))
   }
 
@@ -240,11 +240,11 @@ pub proof fn opening_does_no_harm(
     is_accepted
   }
 
-  claim if revise(show, wishes, earlier, [], effort) returns closed
+  claim if revise(show, wishes, earlier, [], effort) returns unopened
       and revise(show, wishes, earlier, opened, effort) returns revision {
-    revision.plan.shots == closed.plan.shots
-      or revising.outranks(
-        revision.plan.shots, closed.plan.shots, show, wishes, earlier.shots, opened,
+    revision.plan.shots == unopened.plan.shots
+      or ranking.outranks(
+        revision.plan.shots, unopened.plan.shots, show, wishes, earlier.shots, opened,
       )
   }
 }

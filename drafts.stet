@@ -14,7 +14,7 @@ pub type Draft {
   // How many more beats each member should be featured for.
   owed: List<Int>,
   // This leaves out attention, which `owed` accounts for.
-  score: Score,
+  pub readonly score: Score,
 }
   claim every camera, shot in @latest {
     shot == listed(@history).last_where(each => each.camera == camera)
@@ -86,19 +86,6 @@ pub fn Draft.merit_with(self, next: ScoredShot, show: Show, outlook: Outlook) ->
 // Says how good a draft of the whole song is.
 pub fn Draft.final_merit(self, wishes: Wishes) -> Score {
   @score.plus(Score { points: -@owed.sum() * wishes.attention_weight })
-}
-
-// Returns the points that a whole running list earns.
-pub fn points_of(shots: [Shot], show: Show, wishes: Wishes) -> Int {
-  angles = scores.angles_of(show, wishes)
-  var draft = Draft.empty(show, wishes)
-  for shot in shots {
-    angle =
-      angles.first_where(angle => angle.shot(shot.beats) == shot) else panic("a shot has no angle")
-    draft = draft.followed_by(ScoredShot { shot, score: angle.score(shot.beats, wishes) }, show)
-  }
-
-  draft.final_merit(wishes).points
 }
 
 pub fn Draft.shots(self) -> List<Shot> {

@@ -9,6 +9,7 @@ import ./dead_ends { justifies_refusal }
 import ./drafts { Draft }
 import ./effort { Effort }
 import ./pins
+import ./ranking { ScoredList, better }
 import ./routes { Routes }
 import ./rules
 import ./scores
@@ -31,20 +32,20 @@ pub fn best_shots(
   angles = scores.angles_of(show, wishes, baseline)
   var search = Search(show, wishes, ordered_pins, Routes.direct(ordered_pins), angles)
   if not ordered_pins.all(pin => search.routes.can_leave_last_pin(show, pin)) {
-    return rescued_by_detours(search, effort, suspect: none).shots()
+    return rescued_by_detours(search, effort, suspect: none).shots
   }
 
-  direct = best_draft(edit search, effort) catch dead_end {
-    return rescued_by_detours(search, effort, suspect: dead_end.gap).shots()
+  direct = best_along(edit search, effort) catch dead_end {
+    return rescued_by_detours(search, effort, suspect: dead_end.gap).shots
   }
 
-  if not is_worth_detours(show, wishes, baseline, direct.shots()) { return direct.shots() }
-  improved_by_detours(direct, search, effort).shots()
+  if not is_worth_detours(show, wishes, baseline, direct.shots) { return direct.shots }
+  improved_by_detours(direct, search, effort).shots
 }
 
 // A quick sketch shows that there's a plan and who'll be seen anyway, which guides the full walk.
-fn best_draft(edit search: Search, effort: Effort) -> Frozen<Draft> fails DeadEnd {
-  claim if succeeds { rules.is_plan(search.show, result.list()) }
+fn best_along(edit search: Search, effort: Effort) -> ScoredList fails DeadEnd {
+  claim if succeeds { rules.is_plan(search.show, result.shots) }
   claim if fails DeadEnd(dead_end) { pins.is_gap(search.show, dead_end.gap) }
   claim if search.allows_detours() and fails DeadEnd(dead_end) {
     justifies_refusal(dead_end, search.show, effort)
@@ -53,19 +54,18 @@ fn best_draft(edit search: Search, effort: Effort) -> Frozen<Draft> fails DeadEn
   claim if pins.is_unconstrained(search.show) { succeeds }
 
   search.check_gaps()
-  sketch = dead_ends.run_probing(edit search, effort)
-  search.guide_by(sketch.shots())
+  sketch = finished(dead_ends.run_probing(edit search, effort).value, search.wishes)
+  search.guide_by(sketch.shots)
 
   // The sketch obeys every rule, so it will do if the wish for attention only leads to dead ends.
   full = dead_ends.widening(effort, beam => search.run(beam)) catch _ { return sketch }
-  better(full, sketch, search.wishes)
+  better(finished(full.value, search.wishes), sketch)
 }
 
 // Plans a show for which direct moves gave no plan. The suspect is any gap where they ran out.
-fn rescued_by_detours(search: Search, effort: Effort, suspect: Span?) -> Frozen<Draft>
-    fails DeadEnd {
+fn rescued_by_detours(search: Search, effort: Effort, suspect: Span?) -> ScoredList fails DeadEnd {
   proved require if suspect is some(gap) { pins.is_gap(search.show, gap) }
-  claim if succeeds { rules.is_plan(search.show, result.list()) }
+  claim if succeeds { rules.is_plan(search.show, result.shots) }
   claim if fails DeadEnd(dead_end) { justifies_refusal(dead_end, search.show, effort) }
 
   // Exact routes can take far longer to work out, and most refusals don't need them.
@@ -74,7 +74,7 @@ fn rescued_by_detours(search: Search, effort: Effort, suspect: Span?) -> Frozen<
   if suspect is some(gap) { dead_ends.probe_gap(rough, gap, effort) }
 
   var exact = search.along(Routes.with_detours(search.show, search.pins))
-  best_draft(edit exact, effort)
+  best_along(edit exact, effort)
 }
 
 // A search with detours can ask the crew's tool many times as many questions, and seldom gains many
@@ -95,17 +95,16 @@ fn is_worth_detours(show: Show, wishes: Wishes, baseline: Baseline, shots: [Shot
   })
 }
 
-fn improved_by_detours(direct: Frozen<Draft>, search: Search, effort: Effort) -> Frozen<Draft> {
-  claim if rules.is_plan(search.show, direct.list()) { rules.is_plan(search.show, result.list()) }
+fn improved_by_detours(direct: ScoredList, search: Search, effort: Effort) -> ScoredList {
+  claim if rules.is_plan(search.show, direct.shots) { rules.is_plan(search.show, result.shots) }
 
   // With a plan in hand, exact routes aren't worth their cost, and nor is a broader search.
   var rough = search.along(Routes.with_detours(search.show, search.pins, effort.patience()))
   no_wider = Effort { ..effort, max_breadth: effort.breadth }
-  with_detours = best_draft(edit rough, no_wider) catch _ { return direct }
-  better(direct, with_detours, search.wishes)
+  with_detours = best_along(edit rough, no_wider) catch _ { return direct }
+  better(direct, with_detours)
 }
 
-// Chooses between two drafts of the whole song. The first wins a tie.
-fn better(first: Frozen<Draft>, second: Frozen<Draft>, wishes: Wishes) -> Frozen<Draft> {
-  if second.final_merit(wishes) > first.final_merit(wishes) { second } else { first }
+fn finished(draft: Draft, wishes: Wishes) -> ScoredList {
+  ScoredList { shots: draft.shots(), score: draft.final_merit(wishes) }
 }

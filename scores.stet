@@ -1,4 +1,4 @@
-// Scores shots. Each view is looked up once here, and any shot's score is then the difference
+// Scores shots. A search looks up each view once here, and any shot's score is then the difference
 // between two running totals.
 
 import ./baseline { Baseline }
@@ -6,8 +6,8 @@ import ./crew { Aim, Crew }
 import ./show { Framing, Shot, Show, Span }
 import ./wishes { Wishes }
 
-// Scores are compared field by field, so no number of points can buy a blocked view, a repeat or a
-// change to a rehearsed plan.
+// More is better. Scores are compared field by field, so no number of points can buy a blocked
+// view, a repeat or a change to a rehearsed plan.
 pub data Score {
   clear_beats: Int = 0,
   // This falls by one for each shot that repeats the picture before it.
@@ -27,6 +27,8 @@ pub fn Score.plus(self, other: Score) -> Score {
     points: @points + other.points,
   }
 }
+
+pub fn Score.without_points(self) -> Score { Score { ..self, points: 0 } }
 
 fn Score.minus(self, other: Score) -> Score {
   Score {
@@ -74,12 +76,7 @@ pub fn angles_of(show: Show, wishes: Wishes, baseline: Baseline = Baseline.empty
       for beat, bonus in bonuses(show, wishes, framing) {
         aim = Aim { camera, framing: at, beat }
         steadiness = if baseline.is_changed_by(aim) { -1 } else { 0 }
-        gain = match Crew.view(show.models, aim) {
-          :blocked => Score { steadiness }
-          :clear(quality) => Score { clear_beats: 1, steadiness, points: quality + bonus }
-        }
-
-        totals.push(totals[beat].plus(gain))
+        totals.push(totals[beat].plus(Score { ..of_beat(aim, bonus, show), steadiness }))
       }
 
       angles.push(Angle { camera, framing: at, totals })
@@ -89,8 +86,23 @@ pub fn angles_of(show: Show, wishes: Wishes, baseline: Baseline = Baseline.empty
   angles
 }
 
+// Scores one beat of a first plan. The bonus is its framing's, at that beat.
+pub fn of_beat(aim: Aim, bonus: Int, show: Show) -> Score {
+  match Crew.view(show.models, aim) {
+    :blocked => Score {}
+    :clear(quality) => Score { clear_beats: 1, points: quality + bonus }
+  }
+}
+
+// Scores the cut into a shot, and any beats that it drags.
+pub fn of_pace(beats: Span, wishes: Wishes) -> Score {
+  drag = max(beats.length() - wishes.longest_shot, 0) * wishes.drag_weight
+  cut = if beats.start == 0 { 0 } else { wishes.cut_weight }
+  Score { points: -(drag + cut) }
+}
+
 // Returns what a framing earns at each beat by showing the singers and the key moves.
-fn bonuses(show: Show, wishes: Wishes, framing: Framing) -> List<Int> {
+pub fn bonuses(show: Show, wishes: Wishes, framing: Framing) -> List<Int> {
   var points = List.filled(show.beat_count(), 0)
   for line in show.lines {
     if framing.features.has(line.member) { award(edit points, line.beats, wishes.singer_weight) }
@@ -118,7 +130,5 @@ pub fn Angle.score_at(self, beat: Size) -> Score { @totals[beat + 1].minus(@tota
 
 // Scores a shot and the cut into it. That leaves out attention, which depends on the other shots.
 pub fn Angle.score(self, beats: Span, wishes: Wishes) -> Score {
-  drag = max(beats.length() - wishes.longest_shot, 0) * wishes.drag_weight
-  cut = if beats.start == 0 { 0 } else { wishes.cut_weight }
-  @totals[beats.end].minus(@totals[beats.start]).minus(Score { points: drag + cut })
+  @totals[beats.end].minus(@totals[beats.start]).plus(of_pace(beats, wishes))
 }

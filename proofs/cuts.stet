@@ -20,5 +20,6 @@ spec fn shots_with_nothing_opened(
 ) -> List<Shot>? {
   if not mistakes.is_plannable(show) or not baseline.is_unbroken(earlier.shots) { return none }
   ordered_pins = pins.in_order(show) catch _ { return none }
-  revising.closed_shots(show, wishes, ordered_pins, effort, earlier.shots)
+  reviser = Reviser(show, wishes, ordered_pins, effort, earlier.shots)
+  reviser.with_nothing_opened() catch _ { return none }
 }

@@ -59,7 +59,8 @@ pub proof fn whole_start_is_plan(show: Show, shots: [Shot]) {
 }
 
 pub proof fn plan_is_whole(show: Show, shots: [Shot]) {
-  require rules.is_plan(show, shots), show.beat_times.size >= 2
+  require rules.is_running_list(show, shots), rules.covers_every_beat_once(show, shots)
+  require show.beat_times.size >= 2
   claim shots.size > 0 and shots[0].beats.start == 0 and end_of(shots) == show.beat_times.size - 1
 }
 
