@@ -4,19 +4,35 @@
 #include <array>
 #include <memory>
 #include <new>
-#include <string_view>
 
+// C++ can hold values that the library's types can't, and the library would stop at one without
+// saying which it was. This first section deals with all of them, in one of three ways.
+//
+// Rejected, with a std::logic_error that names it, since it's a bug in the caller:
+//   - a count, position or beat time in the show, wishes, effort or opened spans
+//   - a position in an earlier plan's running list, except as below
+//   - a quality that isn't from 0 to 100, or a negative time to move, from the crew's models
+//
+// Replaced by a stand-in that the library treats as it would have treated the value:
+//   - a time to move that's too long, by the longest one, since no song has room for either
+//   - a label that isn't ASCII, by another that's malformed
+//   - a cue's position, shot or time, by one that no true cue has, since a damaged card should only
+//     be reprinted or refused
+//   - when renumbering, a negative beat in the running list, by a shot with no beats, which is the
+//     same mistake
+//
+// Put back afterward, since renumbering has to return them unchecked:
+//   - the stored times and moves, which may have had stand-ins, and the stored unmet wishes, which
+//     the library is never given
+namespace cuts::limits {
 namespace {
 
-// The library's longest time stands for any longer one, since no song has room for either.
-constexpr cuts::Time never{cuts_impossible_move};
-
+constexpr Time longest_time{cuts_impossible_move};
 constexpr int64_t largest_position = 1LL << 56;
 
 bool is_position(int64_t number) { return 0 <= number && number <= largest_position; }
 
-// The library stops at a number that its types can't hold, but can't say which it was. So they're
-// all checked here first, and named as the caller would write them.
+// The name is as the caller would write it.
 [[noreturn]] void reject(const std::string &name, int64_t number, int64_t least, int64_t most,
                          const std::string &remark = "") {
   throw std::logic_error(name + " is " + std::to_string(number) + ", but has to be from " +
@@ -28,45 +44,52 @@ void check(const std::string &name, int64_t number) {
 }
 
 // A negative time that the library can hold is refused there, as a mistake in the show.
-void check(const std::string &name, cuts::Time time) {
-  if (time < -never || time > never) reject(name, time.count(), 0, never.count(), " microseconds");
+void check(const std::string &name, Time time) {
+  if (time < -longest_time || time > longest_time) {
+    reject(name, time.count(), 0, longest_time.count(), " microseconds");
+  }
 }
 
 template <class Item>
 void check(const std::string &name, const std::vector<Item> &items);
 
-void check(const std::string &name, const cuts::Span &span) {
+void check(const std::string &name, const Span &span) {
   check(name + ".start", span.start);
   check(name + ".end", span.end);
 }
 
-void check(const std::string &name, const cuts::Line &line) {
+void check(const std::string &name, const Line &line) {
   check(name + ".member", line.member);
   check(name + ".beats", line.beats);
 }
 
-void check(const std::string &name, const cuts::Shot &shot) {
+void check(const std::string &name, const Shot &shot) {
   check(name + ".camera", shot.camera);
   check(name + ".framing", shot.framing);
   check(name + ".beats", shot.beats);
 }
 
-void check(const std::string &name, const cuts::Framing &framing) {
+void check(const std::string &name, const Framing &framing) {
   check(name + ".features", framing.features);
 }
 
-void check(const std::string &name, const cuts::Camera &camera) {
+void check(const std::string &name, const Camera &camera) {
   check(name + ".framings", camera.framings);
 }
 
 template <class Item>
 void check(const std::string &name, const std::vector<Item> &items) {
   for (size_t at = 0; at < items.size(); at++) {
-    check(name + "[" + std::to_string(at) + "]", items[at]);
+    // Spelling out names is slow, so an item only gets its own if it's rejected.
+    try {
+      check("", items[at]);
+    } catch (const std::logic_error &error) {
+      throw std::logic_error(name + "[" + std::to_string(at) + "]" + error.what());
+    }
   }
 }
 
-void check(const cuts::Show &show, const cuts::Wishes &wishes, const cuts::Effort &effort) {
+void check(const Show &show, const Wishes &wishes, const Effort &effort) {
   check("show.beat_times", show.beat_times);
   check("show.member_count", show.member_count);
   check("show.lines", show.lines);
@@ -81,23 +104,102 @@ void check(const cuts::Show &show, const cuts::Wishes &wishes, const cuts::Effor
   }
 
   if (effort.breadth < 1 || effort.breadth > effort.max_breadth) {
-    reject("effort.breadth", effort.breadth, 1, effort.max_breadth, ", which is effort.max_breadth");
+    reject("effort.breadth", effort.breadth, 1, effort.max_breadth,
+           ", which is effort.max_breadth");
   }
 }
 
-std::string text_of(const cuts::Aim &aim) {
+std::string text_of(const Aim &aim) {
   return "{" + std::to_string(aim.camera) + ", " + std::to_string(aim.framing) + ", " +
          std::to_string(aim.beat) + "}";
 }
 
-}  // namespace
-
-cuts_View cuts_Crew_view(cuts_Models models, const cuts_Aim *aim) {
-  const std::optional<int> quality = static_cast<const cuts::Crew *>(models)->view(*aim);
+std::optional<int> ask_view(const Crew &crew, const Aim &aim) {
+  const std::optional<int> quality = crew.view(aim);
   if (quality && (*quality < 0 || *quality > 100)) {
-    reject("crew.view(" + text_of(*aim) + ")", *quality, 0, 100);
+    reject("crew.view(" + text_of(aim) + ")", *quality, 0, 100);
   }
 
+  return quality;
+}
+
+Time ask_move_time(const Crew &crew, const Aim &from, const Aim &to) {
+  const Time time = crew.move_time(from, to);
+  if (time < Time(0)) {
+    reject("crew.move_time(" + text_of(from) + ", " + text_of(to) + ")", time.count(), 0,
+           Time::max().count(), " microseconds");
+  }
+
+  return std::min(time, longest_time);
+}
+
+void use_stand_in(std::string &label) {
+  if (std::ranges::any_of(label, [](unsigned char byte) { return byte >= 128; })) label = "?";
+}
+
+void use_stand_in(Time &time) {
+  if (time < Time(0) || time > longest_time) time = Time(-1);
+}
+
+void use_stand_ins(Cue &cue) {
+  const auto [camera, framing, beats] = cue.shot;
+  const std::array positions{camera, framing, beats.start, beats.end};
+  if (!std::ranges::all_of(positions, is_position)) cue.shot = {};
+  if (!is_position(cue.number)) cue.number = largest_position;
+  use_stand_in(cue.label);
+  use_stand_in(cue.on_air);
+  use_stand_in(cue.off_air);
+  if (cue.move) {
+    use_stand_in(cue.move->needed);
+    use_stand_in(cue.move->available);
+  }
+}
+
+void use_stand_ins(Plan &plan) {
+  for (std::string &label : plan.labels) use_stand_in(label);
+  for (std::string &label : plan.retired) use_stand_in(label);
+  for (CueCard &card : plan.cards) {
+    for (Cue &cue : card) use_stand_ins(cue);
+  }
+}
+
+Plan fit_for_revising(Plan earlier) {
+  check("earlier.shots", earlier.shots);
+  use_stand_ins(earlier);
+  return earlier;
+}
+
+Plan fit_for_renumbering(Plan stored) {
+  for (Shot &shot : stored.shots) {
+    if (shot.beats.start < 0 || shot.beats.end < 0) shot.beats = {};
+  }
+
+  check("stored.shots", stored.shots);
+  use_stand_ins(stored);
+  return stored;
+}
+
+// Any other stand-in would have got the plan refused.
+void put_back_unchecked(Plan &renumbered, const Plan &stored) {
+  renumbered.unmet = stored.unmet;
+  for (size_t camera = 0; camera < stored.cards.size(); camera++) {
+    for (size_t at = 0; at < stored.cards[camera].size(); at++) {
+      const Cue &was = stored.cards[camera][at];
+      Cue &cue = renumbered.cards[camera][at];
+      cue.on_air = was.on_air;
+      cue.off_air = was.off_air;
+      cue.move = was.move;
+    }
+  }
+}
+
+}  // namespace
+}  // namespace cuts::limits
+
+// The rest only converts between the library's types and C++'s, and makes the calls.
+
+cuts_View cuts_Crew_view(cuts_Models models, const cuts_Aim *aim) {
+  const auto quality = cuts::limits::ask_view(*static_cast<const cuts::Crew *>(models), *aim);
   cuts_View view{};
   view.kind = quality ? cuts_View_clear : cuts_View_blocked;
   if (quality) view.clear = *quality;
@@ -105,13 +207,7 @@ cuts_View cuts_Crew_view(cuts_Models models, const cuts_Aim *aim) {
 }
 
 cuts_Duration cuts_Crew_move_time(cuts_Models models, const cuts_Aim *from, const cuts_Aim *to) {
-  const cuts::Time time = static_cast<const cuts::Crew *>(models)->move_time(*from, *to);
-  if (time < cuts::Time(0)) {
-    reject("crew.move_time(" + text_of(*from) + ", " + text_of(*to) + ")", time.count(), 0,
-           cuts::Time::max().count(), " microseconds");
-  }
-
-  return std::min(time, never).count();
+  return cuts::limits::ask_move_time(*static_cast<const cuts::Crew *>(models), *from, *to).count();
 }
 
 namespace cuts {
@@ -165,38 +261,23 @@ class Loan {
 
   cuts_Camera lend(const Camera &camera) { return {lend_each<cuts_FramingList>(camera.framings)}; }
 
-  // The library stops at text that isn't UTF-8. Only a malformed label has anything but ASCII, so
-  // another malformed one stands in for it.
   cuts_Text lend(const std::string &label) {
-    const bool is_ascii = std::ranges::all_of(label, [](unsigned char byte) { return byte < 128; });
-    const std::string_view text = is_ascii ? std::string_view(label) : "?";
-    return {const_cast<char *>(text.data()), text.size(), 0};
+    return {const_cast<char *>(label.data()), label.size(), 0};
   }
 
-  // The library also stops at a number that's out of range, but a damaged card should only be
-  // reprinted or refused. So a shot, position or time that no true cue has stands in for such a one.
   cuts_Cue lend(const Cue &cue) {
-    const auto lend_time = [](Time time) {
-      return Time(0) <= time && time <= never ? time.count() : -1;
-    };
-
     const Move move = cue.move.value_or(Move{});
     return {
-        .number = is_position(cue.number) ? cue.number : largest_position,
+        .number = cue.number,
         .label = lend(cue.label),
-        .shot = is_in_range(cue.shot) ? cue.shot : Shot{},
-        .on_air = lend_time(cue.on_air),
-        .off_air = lend_time(cue.off_air),
-        .move = {cue.move.has_value(), {lend_time(move.needed), lend_time(move.available)}},
+        .shot = cue.shot,
+        .on_air = lend(cue.on_air),
+        .off_air = lend(cue.off_air),
+        .move = {cue.move.has_value(), {lend(move.needed), lend(move.available)}},
     };
   }
 
   cuts_CueCard lend(const CueCard &card) { return {lend_each<cuts_CueList>(card)}; }
-
-  static bool is_in_range(const Shot &shot) {
-    const std::array positions{shot.camera, shot.framing, shot.beats.start, shot.beats.end};
-    return std::ranges::all_of(positions, is_position);
-  }
 
   template <class List, class Item>
   static List lend_all(const std::vector<Item> &items) {
@@ -207,6 +288,7 @@ class Loan {
   template <class List, class Item>
   List lend_each(const std::vector<Item> &items) {
     const auto lent = std::make_shared<std::vector<decltype(lend(items[0]))>>();
+    lent->reserve(items.size());
     for (const Item &item : items) lent->push_back(lend(item));
     converted.push_back(lent);
     return lend_all<List>(*lent);
@@ -219,12 +301,14 @@ std::string copy_text(const cuts_Text &text) { return {text.data, text.size}; }
 
 std::vector<std::string> copy_labels(const cuts_TextList &labels) {
   std::vector<std::string> copy;
+  copy.reserve(labels.size);
   for (size_t at = 0; at < labels.size; at++) copy.push_back(copy_text(labels.data[at]));
   return copy;
 }
 
 CueCard copy_card(const cuts_CueList &cues) {
   CueCard card;
+  card.reserve(cues.size);
   for (size_t at = 0; at < cues.size; at++) {
     const cuts_Cue &cue = cues.data[at];
     std::optional<Move> move;
@@ -266,20 +350,9 @@ Revision copy_revision(const cuts_Revision &made) {
   return copy;
 }
 
-// Only the labels are taken from the library's plan. The stored times, moves and unmet wishes have
-// to come back unchecked, even those that the library's types can't hold.
-Renumbering copy_renumbering(const cuts_Renumbering &made, const Plan &stored) {
+Renumbering copy_renumbering(const cuts_Renumbering &made) {
   Renumbering copy;
-  copy.plan = stored;
-  copy.plan.labels = copy_labels(made.plan.labels);
-  copy.plan.retired = copy_labels(made.plan.retired);
-  for (size_t camera = 0; camera < made.plan.cards.size; camera++) {
-    const cuts_CueList &cues = made.plan.cards.data[camera].cues;
-    for (size_t at = 0; at < cues.size; at++) {
-      copy.plan.cards[camera][at].label = copy_text(cues.data[at].label);
-    }
-  }
-
+  copy.plan = copy_plan(made.plan);
   copy.reprints.assign(made.reprints.data, made.reprints.data + made.reprints.size);
   for (size_t at = 0; at < made.changes.size; at++) {
     const cuts_LabelChange &change = made.changes.data[at];
@@ -298,7 +371,7 @@ NoPlan refusal(Heap &heap, const cuts_NoPlan &reason) {
 }  // namespace
 
 Plan plan(const Show &show, const Crew &crew, const Wishes &wishes, const Effort &effort) {
-  check(show, wishes, effort);
+  limits::check(show, wishes, effort);
   Loan loan;
   const cuts_Show lent = loan.lend(show, crew);
   Heap heap;
@@ -310,12 +383,12 @@ Plan plan(const Show &show, const Crew &crew, const Wishes &wishes, const Effort
 
 Revision revise(const Show &show, const Crew &crew, const Plan &earlier,
                 const std::vector<Span> &opened, const Wishes &wishes, const Effort &effort) {
-  check(show, wishes, effort);
-  check("earlier.shots", earlier.shots);
-  check("opened", opened);
+  limits::check(show, wishes, effort);
+  const Plan in_range = limits::fit_for_revising(earlier);
+  limits::check("opened", opened);
   Loan loan;
   const cuts_Show lent = loan.lend(show, crew);
-  const cuts_Plan lent_plan = loan.lend(earlier);
+  const cuts_Plan lent_plan = loan.lend(in_range);
   Heap heap;
   cuts_RevisionOrNoPlan result;
   throw_if_stopped(cuts_try_revise(&heap, &lent, &wishes, &lent_plan,
@@ -325,21 +398,16 @@ Revision revise(const Show &show, const Crew &crew, const Plan &earlier,
 }
 
 Renumbering renumber(const Plan &stored, int64_t first) {
-  // A negative beat is a mistake in the list, but the library would stop at it. So a shot with no
-  // beats, which is the same mistake, stands in for such a one.
-  Plan in_range = stored;
-  for (Shot &shot : in_range.shots) {
-    if (shot.beats.start < 0 || shot.beats.end < 0) shot.beats = {};
-  }
-
-  check("stored.shots", in_range.shots);
+  const Plan in_range = limits::fit_for_renumbering(stored);
   Loan loan;
   const cuts_Plan lent = loan.lend(in_range);
   Heap heap;
   cuts_RenumberingOrNoPlan result;
   throw_if_stopped(cuts_try_renumber(&heap, &lent, first, &result));
   if (result.kind != cuts_RenumberingOrNoPlan_ok) throw refusal(heap, result.failed);
-  return copy_renumbering(result.ok, stored);
+  Renumbering renumbering = copy_renumbering(result.ok);
+  limits::put_back_unchecked(renumbering.plan, stored);
+  return renumbering;
 }
 
 }  // namespace cuts
