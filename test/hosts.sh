@@ -2,15 +2,12 @@
 set -e
 # Runs the C++ tests and the demo.
 
-out=tmp/hosts
-. hosts/cpp/build_for_tests.sh
+. test/cpp/build.sh
 
-build tests
-$out/tests
+run sanitized test/cpp/boundary.cpp
 
 # The demo keeps its two pins, and owns up to the blocked view in the second.
-build demo
-$out/demo > $out/demo.txt
+run sanitized hosts/cpp/demo.cpp > $out/demo.txt
 grep -q 'beats  1-4   camera 1  wide' $out/demo.txt
 grep -q 'beats 61-64  camera 2  Yerin' $out/demo.txt
 grep -q 'is blocked for 2 beats' $out/demo.txt

@@ -2,8 +2,5 @@
 set -e
 # Replaces every shot of a very long song, from C++.
 
-out=tmp/long_revision
-. hosts/cpp/build_for_tests.sh
-
-build full_size
-$out/full_size long_revision
+. test/cpp/build.sh
+run sanitized test/cpp/full_size.cpp long_revision

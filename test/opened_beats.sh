@@ -2,9 +2,5 @@
 set -e
 # Revises long songs with some of their beats opened, from C++.
 
-out=tmp/opened_beats
-flags=-O2
-. hosts/cpp/build_for_tests.sh
-
-build opened
-$out/opened
+. test/cpp/build.sh
+run optimized test/cpp/opened.cpp

@@ -2,8 +2,5 @@
 set -e
 # Renumbers plans of real size and beyond, from C++.
 
-out=tmp/renumbering
-. hosts/cpp/build_for_tests.sh
-
-build full_size
-$out/full_size renumbering
+. test/cpp/build.sh
+run sanitized test/cpp/full_size.cpp renumbering

@@ -2,8 +2,5 @@
 set -e
 # Plans full-size shows with pins and very slow cameras, from C++.
 
-out=tmp/slow_cameras
-. hosts/cpp/build_for_tests.sh
-
-build full_size
-$out/full_size slow_cameras
+. test/cpp/build.sh
+run sanitized test/cpp/full_size.cpp slow_cameras
