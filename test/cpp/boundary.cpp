@@ -1,27 +1,17 @@
 // Tests what only a C++ caller can see: how values, errors and exceptions cross the boundary.
 #include <climits>
 #include <cstdio>
-#include <cstdlib>
 #include <future>
 #include <map>
-#include <typeinfo>
 
-#include "cuts.hpp"
-#include "rehearsal.hpp"
+#include "checks.hpp"
 
-using namespace std::chrono_literals;
-
-#define CHECK(...) check((__VA_ARGS__), #__VA_ARGS__, __LINE__)
+using namespace std::literals;
 
 namespace {
 
 using Labels = std::vector<std::string>;
-
-void check(bool holds, const char *text, int line) {
-  if (holds) return;
-  std::fprintf(stderr, "tests.cpp:%d: failed: %s\n", line, text);
-  std::exit(1);
-}
+using Bug = std::logic_error;
 
 // Each camera is only good at the framing that has its own number.
 struct FakeCrew : cuts::Crew {
@@ -52,62 +42,49 @@ bool same(const cuts::Shot &a, const cuts::Shot &b) {
          a.beats.end == b.beats.end;
 }
 
-template <class Error>
-std::optional<Error> thrown(const cuts::Show &show, const cuts::Crew &crew,
-                            const cuts::Effort &effort = {}) {
-  try {
-    cuts::plan(show, crew, {}, effort);
-  } catch (const Error &error) {
-    return error;
-  }
-
-  return std::nullopt;
-}
-
 void a_plan_has_shots_cards_and_unmet_wishes() {
   const cuts::Plan plan = cuts::plan(solo(), FakeCrew());
-  CHECK(plan.shots.size() == 3);
-  CHECK(same(plan.shots[0], {0, 0, {0, 4}}));
-  CHECK(same(plan.shots[1], {1, 1, {4, 8}}));
-  CHECK(same(plan.shots[2], {0, 0, {8, 12}}));
-  CHECK(plan.labels == Labels{"0", "1", "2"} && plan.retired.empty());
+  check(plan.shots.size() == 3);
+  check(same(plan.shots[0], {0, 0, {0, 4}}));
+  check(same(plan.shots[1], {1, 1, {4, 8}}));
+  check(same(plan.shots[2], {0, 0, {8, 12}}));
+  check(plan.labels == Labels{"0", "1", "2"} && plan.retired.empty());
 
-  CHECK(plan.cards.size() == 2 && plan.cards[0].size() == 2 && !plan.cards[0][0].move);
+  check(plan.cards.size() == 2 && plan.cards[0].size() == 2 && !plan.cards[0][0].move);
   const cuts::Cue &cue = plan.cards[0][1];
-  CHECK(cue.number == 2 && same(cue.shot, plan.shots[2]) && cue.on_air == 4s && cue.off_air == 6s);
-  CHECK(cue.label == "2");
-  CHECK(cue.move && cue.move->needed == 750ms && cue.move->available == 2s);
+  check(cue.number == 2 && same(cue.shot, plan.shots[2]) && cue.on_air == 4s && cue.off_air == 6s);
+  check(cue.label == "2");
+  check(cue.move && cue.move->needed == 750ms && cue.move->available == 2s);
 
-  CHECK(plan.unmet.size() == 2);
-  CHECK(plan.unmet[0].kind == cuts_WishKind_singer && plan.unmet[0].beats == 4);
-  CHECK(plan.unmet[1].kind == cuts_WishKind_attention && plan.unmet[1].beats == 4);
+  check(plan.unmet.size() == 2);
+  check(plan.unmet[0].kind == cuts_WishKind_singer && plan.unmet[0].beats == 4);
+  check(plan.unmet[1].kind == cuts_WishKind_attention && plan.unmet[1].beats == 4);
 }
 
 void the_callers_wishes_are_used() {
   cuts::Wishes wishes;
   wishes.key_move_weight = 0;
   wishes.longest_shot = 12;
-  CHECK(same(cuts::plan(solo(), FakeCrew(), wishes).shots[0], {0, 0, {0, 12}}));
+  check(same(cuts::plan(solo(), FakeCrew(), wishes).shots[0], {0, 0, {0, 12}}));
 }
 
 void a_refusal_has_a_reason_and_a_message() {
   cuts::Show show = solo();
   show.pins = {{0, 0, {3, 6}}, {1, 1, {0, 4}}};
-  auto refusal = thrown<cuts::NoPlan>(show, FakeCrew());
-  CHECK(refusal && std::string(refusal->what()) == "pins 1 and 0 overlap");
-  CHECK(refusal->reason.kind == cuts_NoPlan_conflict);
-  CHECK(refusal->reason.conflict.overlap.earlier == 1);
+  auto refusal = thrown<cuts::NoPlan>([&] { cuts::plan(show, FakeCrew()); });
+  check(refusal.what() == "pins 1 and 0 overlap"s);
+  check(refusal.reason.kind == cuts_NoPlan_conflict);
+  check(refusal.reason.conflict.overlap.earlier == 1);
 
   FakeCrew slow;
   slow.time = cuts::Time(1h);
   show.pins = {{0, 0, {0, 4}}, {1, 1, {8, 12}}};
-  refusal = thrown<cuts::NoPlan>(show, slow);
-  CHECK(refusal && std::string(refusal->what()) ==
-                       "the cameras can't reposition in time for every pin, "
-                       "because of the gap between beats 4 and 8 or an earlier one");
+  refusal = thrown<cuts::NoPlan>([&] { cuts::plan(show, slow); });
+  check(refusal.what() == "the cameras can't reposition in time for every pin, "
+                          "because of the gap between beats 4 and 8 or an earlier one"s);
 
-  refusal = thrown<cuts::NoPlan>(cuts::Show(), FakeCrew());
-  CHECK(refusal && std::string(refusal->what()) == "the song has no beats");
+  refusal = thrown<cuts::NoPlan>([] { cuts::plan(cuts::Show(), FakeCrew()); });
+  check(refusal.what() == "the song has no beats"s);
 }
 
 void a_move_can_be_impossible() {
@@ -115,39 +92,12 @@ void a_move_can_be_impossible() {
   stuck.time = cuts::Time::max();
 
   // The singer's camera could never come back after the key move, so it stays on air.
-  CHECK(same(cuts::plan(solo(), stuck).shots[0], {0, 0, {0, 12}}));
+  check(same(cuts::plan(solo(), stuck).shots[0], {0, 0, {0, 12}}));
 
   cuts::Show show = solo();
   show.pins = {{0, 0, {0, 4}}, {0, 0, {8, 12}}};
-  const auto refusal = thrown<cuts::NoPlan>(show, stuck);
-  CHECK(refusal && std::string(refusal->what()) == "the camera can't get from pin 0 to pin 1 at all");
-}
-
-void a_number_out_of_range_is_an_exception() {
-  cuts::Show show = solo();
-  show.pins = {{-1, 0, {0, 4}}};
-  CHECK(thrown<std::logic_error>(show, FakeCrew()).has_value());
-
-  cuts::Effort none;
-  none.breadth = 0;
-  CHECK(thrown<std::logic_error>(solo(), FakeCrew(), none).has_value());
-
-  FakeCrew too_good, too_quick;
-  too_good.quality = 101;
-  too_quick.time = -1us;
-  CHECK(thrown<std::logic_error>(solo(), too_good).has_value());
-  CHECK(thrown<std::logic_error>(solo(), too_quick).has_value());
-}
-
-// Returns the message of the plain std::logic_error that a call throws, or nothing if it returns.
-std::string error_from(auto call) {
-  try {
-    call();
-    return "";
-  } catch (const std::logic_error &error) {
-    CHECK(typeid(error) == typeid(std::logic_error));
-    return error.what();
-  }
+  check(thrown<cuts::NoPlan>([&] { cuts::plan(show, stuck); }).what() ==
+        "the camera can't get from pin 0 to pin 1 at all"s);
 }
 
 const std::string size_range = ", but has to be from 0 to 72057594037927936";
@@ -156,28 +106,28 @@ void an_error_says_which_number_is_wrong() {
   const Rehearsal demo(64, 5, 4);
   cuts::Wishes endless;
   endless.longest_shot = INT64_MAX;
-  CHECK(error_from([&] { cuts::plan(demo.show, demo, endless); }) ==
+  check(thrown<Bug>([&] { cuts::plan(demo.show, demo, endless); }).what() ==
         "wishes.longest_shot is 9223372036854775807" + size_range);
 
   cuts::Show show = demo.show;
   show.lines[2].beats.start = -1;
-  CHECK(error_from([&] { cuts::plan(show, demo); }) ==
+  check(thrown<Bug>([&] { cuts::plan(show, demo); }).what() ==
         "show.lines[2].beats.start is -1" + size_range);
 
   cuts::Plan plan = cuts::plan(demo.show, demo);
-  CHECK(error_from([&] { cuts::revise(demo.show, demo, plan, {{-4, 8}}); }) ==
+  check(thrown<Bug>([&] { cuts::revise(demo.show, demo, plan, {{-4, 8}}); }).what() ==
         "opened[0].start is -4" + size_range);
 
   plan.shots[3].camera = -1;
-  CHECK(error_from([&] { cuts::revise(demo.show, demo, plan); }) ==
+  check(thrown<Bug>([&] { cuts::revise(demo.show, demo, plan); }).what() ==
         "earlier.shots[3].camera is -1" + size_range);
-  CHECK(error_from([&] { cuts::renumber(plan, 100); }) ==
+  check(thrown<Bug>([&] { cuts::renumber(plan, 100); }).what() ==
         "stored.shots[3].camera is -1" + size_range);
 
   // A weight is unsigned, so this is the largest one.
   cuts::Wishes no_cuts;
   no_cuts.cut_weight = -1;
-  CHECK(!cuts::plan(demo.show, demo, no_cuts).shots.empty());
+  check(!cuts::plan(demo.show, demo, no_cuts).shots.empty());
 }
 
 // All that a revision takes.
@@ -190,8 +140,14 @@ struct Input {
 
   Input() { show.pins = {earlier.shots[0], earlier.shots[2]}; }
 
-  std::string error() const {
-    return error_from([&] { cuts::revise(show, FakeCrew(), earlier, opened, wishes, effort); });
+  void plan() const { cuts::plan(show, FakeCrew(), wishes, effort); }
+  void revise() const { cuts::revise(show, FakeCrew(), earlier, opened, wishes, effort); }
+
+  // Checks that revising rejects it, and that planning does too if it takes the named field.
+  void check_rejection(const std::string &message) const {
+    check(thrown<Bug>([&] { revise(); }).what() == message, message.c_str());
+    if (message.starts_with("earlier") || message.starts_with("opened")) return;
+    check(thrown<Bug>([&] { plan(); }).what() == message, message.c_str());
   }
 
   // Every count and position, by the name that a C++ caller knows it by.
@@ -241,14 +197,11 @@ void every_count_and_position_out_of_range_is_named() {
       Input input;
       *input.sizes().at(name) = number;
       const std::string message = name + " is " + std::to_string(number) + size_range;
-      CHECK(input.error() == message);
-
-      const auto plan = [&] { cuts::plan(input.show, FakeCrew(), input.wishes); };
-      if (name.starts_with("show") || name.starts_with("wishes")) CHECK(error_from(plan) == message);
+      input.check_rejection(message);
 
       // To renumbering, a negative beat is a mistake in the list.
       if (name.starts_with("earlier") && (number > 0 || name.find("beats") == std::string::npos)) {
-        CHECK(error_from([&] { cuts::renumber(input.earlier, 100); }) ==
+        check(thrown<Bug>([&] { cuts::renumber(input.earlier, 100); }).what() ==
               "stored" + message.substr(message.find('.')));
       }
     }
@@ -258,29 +211,29 @@ void every_count_and_position_out_of_range_is_named() {
   largest.wishes.attention = largest.wishes.longest_shot = largest.effort.max_breadth = 1L << 56;
   largest.earlier.shots[1].camera = 1L << 56;
   largest.show.beat_times.back() = cuts::Time(1L << 60);
-  CHECK(largest.error() == "");
+  largest.revise();
 }
 
 void every_other_number_out_of_range_is_named() {
   for (int64_t number : {INT64_MIN, -(1L << 60) - 1, (1L << 60) + 1, INT64_MAX}) {
     Input input;
     input.show.beat_times[5] = cuts::Time(number);
-    CHECK(input.error() == "show.beat_times[5] is " + std::to_string(number) +
-                               ", but has to be from 0 to 1152921504606846976 microseconds");
+    input.check_rejection("show.beat_times[5] is " + std::to_string(number) +
+                          ", but has to be from 0 to 1152921504606846976 microseconds");
   }
 
   for (int64_t number : {INT64_MIN, 0L, 129L, INT64_MAX}) {
     Input input;
     input.effort.breadth = number;
-    CHECK(input.error() == "effort.breadth is " + std::to_string(number) +
-                               ", but has to be from 1 to 128, which is effort.max_breadth");
+    input.check_rejection("effort.breadth is " + std::to_string(number) +
+                          ", but has to be from 1 to 128, which is effort.max_breadth");
   }
 
   for (int64_t number : {INT64_MIN, 0L, (1L << 56) + 1}) {
     Input input;
     input.effort.max_breadth = number;
-    CHECK(input.error() == "effort.max_breadth is " + std::to_string(number) +
-                               ", but has to be from 1 to 72057594037927936");
+    input.check_rejection("effort.max_breadth is " + std::to_string(number) +
+                          ", but has to be from 1 to 72057594037927936");
   }
 
   FakeCrew too_good, too_quick;
@@ -288,11 +241,11 @@ void every_other_number_out_of_range_is_named() {
   too_quick.time = -1us;
   cuts::Show show = solo();
   show.pins = {{0, 0, {0, 4}}, {0, 1, {8, 12}}};
-  CHECK(error_from([&] { cuts::plan(show, too_good); }) ==
-        "crew.view({0, 0, 0}) is 101, but has to be from 0 to 100");
-  CHECK(error_from([&] { cuts::plan(show, too_quick); }) ==
+  check(thrown<Bug>([&] { cuts::plan(show, too_good); }).what() ==
+        "crew.view({0, 0, 0}) is 101, but has to be from 0 to 100"s);
+  check(thrown<Bug>([&] { cuts::plan(show, too_quick); }).what() ==
         "crew.move_time({0, 0, 3}, {0, 1, 8}) is -1, "
-        "but has to be from 0 to 9223372036854775807 microseconds");
+        "but has to be from 0 to 9223372036854775807 microseconds"s);
 }
 
 void the_crews_exception_reaches_the_caller() {
@@ -300,8 +253,11 @@ void the_crews_exception_reaches_the_caller() {
     cuts::Time move_time(const cuts::Aim &, const cuts::Aim &) const override { throw 7; }
   };
 
-  for (int attempt = 0; attempt < 100; attempt++) CHECK(thrown<int>(solo(), Broken()) == 7);
-  CHECK(cuts::plan(solo(), FakeCrew()).shots.size() == 3);
+  for (int attempt = 0; attempt < 100; attempt++) {
+    check(thrown<int>([] { cuts::plan(solo(), Broken()); }) == 7);
+  }
+
+  check(cuts::plan(solo(), FakeCrew()).shots.size() == 3);
 }
 
 // The proofs assume steady answers, so the last check is all that stands in this crew's way.
@@ -320,12 +276,12 @@ void a_crew_that_changes_its_answers_gets_no_plan() {
 
   // After the search, the plan's one move is asked about by the check and then by its card.
   fickle.steady_for = steady.asked - 2;
-  const auto error = thrown<std::logic_error>(solo(), fickle);
-  CHECK(error && std::string(error->what()).find("the plan breaks a rule") != std::string::npos);
+  const std::string message = thrown<Bug>([&] { cuts::plan(solo(), fickle); }).what();
+  check(message.find("the plan breaks a rule") != std::string::npos);
 
   Fickle at_the_card;
   at_the_card.steady_for = steady.asked - 1;
-  CHECK(thrown<std::logic_error>(solo(), at_the_card).has_value());
+  thrown<Bug>([&] { cuts::plan(solo(), at_the_card); });
 
   // Whenever the answers change, no card that comes back is rushed.
   for (int questions = 0; questions <= steady.asked; questions++) {
@@ -334,10 +290,10 @@ void a_crew_that_changes_its_answers_gets_no_plan() {
     try {
       const cuts::Plan plan = cuts::plan(solo(), crew);
       for (const cuts::CueCard &card : plan.cards) {
-        for (const cuts::Cue &cue : card) CHECK(!cue.move || cue.move->needed <= cue.move->available);
+        for (const cuts::Cue &cue : card) check(!cue.move || cue.move->needed <= cue.move->available);
       }
-    } catch (const std::logic_error &stop) {
-      CHECK(std::string(stop.what()).find("the plan breaks a rule") != std::string::npos);
+    } catch (const Bug &stop) {
+      check(std::string(stop.what()).find("the plan breaks a rule") != std::string::npos);
     }
   }
 }
@@ -350,8 +306,8 @@ void threads_plan_different_shows_at_once() {
       crew.time = end * 1ms;
       for (int round = 0; round < 200; round++) {
         const cuts::Plan plan = cuts::plan(solo(end), crew);
-        CHECK(same(plan.shots.at(1), {1, 1, {4, end}}));
-        CHECK(plan.cards[0].at(1).move.value().needed == crew.time);
+        check(same(plan.shots.at(1), {1, 1, {4, end}}));
+        check(plan.cards[0].at(1).move.value().needed == crew.time);
       }
     }));
   }
@@ -364,37 +320,33 @@ void a_revision_has_a_plan_changes_and_cards_to_reprint() {
   cuts::Show show = solo();
   show.pins = {{0, 0, {0, 8}}, {1, 1, {8, 10}}};
   const cuts::Revision revision = cuts::revise(show, FakeCrew(), first);
-  CHECK(revision.plan.labels == Labels{"0", "0A", "2"} && revision.plan.retired == Labels{"1"});
-  CHECK(revision.plan.cards[1].at(0).label == "0A");
-  CHECK(revision.reprints == std::vector<int64_t>{0, 1});
+  check(revision.plan.labels == Labels{"0", "0A", "2"} && revision.plan.retired == Labels{"1"});
+  check(revision.plan.cards[1].at(0).label == "0A");
+  check(revision.reprints == std::vector<int64_t>{0, 1});
 
   const std::vector<cuts::Change> &changes = revision.changes;
-  CHECK(changes.size() == 4);
-  CHECK(changes[0].kind == cuts_ChangeKind_retimed && changes[0].label == "0");
-  CHECK(same(changes[0].before.value(), {0, 0, {0, 4}}) && same(*changes[0].after, show.pins[0]));
-  CHECK(changes[1].kind == cuts_ChangeKind_dropped && changes[1].before && !changes[1].after);
-  CHECK(changes[2].kind == cuts_ChangeKind_new && !changes[2].before && changes[2].after);
+  check(changes.size() == 4);
+  check(changes[0].kind == cuts_ChangeKind_retimed && changes[0].label == "0");
+  check(same(changes[0].before.value(), {0, 0, {0, 4}}) && same(*changes[0].after, show.pins[0]));
+  check(changes[1].kind == cuts_ChangeKind_dropped && changes[1].before && !changes[1].after);
+  check(changes[2].kind == cuts_ChangeKind_new && !changes[2].before && changes[2].after);
 
   // A revision can be revised in turn. With every beat opened, the first plan's shots come back.
   const cuts::Revision same_again = cuts::revise(solo(), FakeCrew(), revision.plan);
-  CHECK(same_again.changes.empty() && same_again.reprints.empty());
+  check(same_again.changes.empty() && same_again.reprints.empty());
   const cuts::Plan reopened = cuts::revise(solo(), FakeCrew(), revision.plan, {{0, 12}}).plan;
-  CHECK(reopened.labels == Labels{"0", "0B", "2"} && reopened.retired == Labels{"1", "0A"});
-  CHECK(same(reopened.shots[1], first.shots[1]));
+  check(reopened.labels == Labels{"0", "0B", "2"} && reopened.retired == Labels{"1", "0A"});
+  check(same(reopened.shots[1], first.shots[1]));
 }
 
 void a_damaged_label_is_refused() {
   for (const std::string &label : Labels{"1a", "\xff", std::string("1\0", 2)}) {
     cuts::Plan earlier = cuts::plan(solo(), FakeCrew());
     earlier.labels[1] = label;
-    try {
-      cuts::revise(solo(), FakeCrew(), earlier);
-      CHECK(false);
-    } catch (const cuts::NoPlan &refusal) {
-      CHECK(refusal.reason.kind == cuts_NoPlan_mistake);
-      CHECK(refusal.reason.mistake.kind == cuts_Mistake_malformed_label);
-      CHECK(refusal.reason.mistake.malformed_label.position == 1);
-    }
+    const auto refusal = thrown<cuts::NoPlan>([&] { cuts::revise(solo(), FakeCrew(), earlier); });
+    check(refusal.reason.kind == cuts_NoPlan_mistake);
+    check(refusal.reason.mistake.kind == cuts_Mistake_malformed_label);
+    check(refusal.reason.mistake.malformed_label.position == 1);
   }
 }
 
@@ -406,12 +358,12 @@ void a_damaged_card_is_only_reprinted() {
   };
 
   const std::vector<int64_t> first_card{0};
-  CHECK(reprints_if([](cuts::Cue &cue) { cue.number = -1; }).empty());
-  CHECK(reprints_if([](cuts::Cue &cue) { cue.label = "\xff"; }) == first_card);
-  CHECK(reprints_if([](cuts::Cue &cue) { cue.move.reset(); }) == first_card);
+  check(reprints_if([](cuts::Cue &cue) { cue.number = -1; }).empty());
+  check(reprints_if([](cuts::Cue &cue) { cue.label = "\xff"; }) == first_card);
+  check(reprints_if([](cuts::Cue &cue) { cue.move.reset(); }) == first_card);
   for (int64_t number : {INT64_MIN, -1L, 1L << 56, (1L << 56) + 1, 1L << 60, INT64_MAX}) {
-    CHECK(reprints_if([&](cuts::Cue &cue) { cue.shot.framing = number; }) == first_card);
-    CHECK(reprints_if([&](cuts::Cue &cue) { cue.move->needed = cuts::Time(number); }) == first_card);
+    check(reprints_if([&](cuts::Cue &cue) { cue.shot.framing = number; }) == first_card);
+    check(reprints_if([&](cuts::Cue &cue) { cue.move->needed = cuts::Time(number); }) == first_card);
   }
 }
 
@@ -420,16 +372,16 @@ void a_renumbering_has_a_plan_changes_and_cards_to_reprint() {
   show.pins = {{0, 0, {0, 8}}, {1, 1, {8, 10}}};
   const cuts::Plan stored = cuts::revise(show, FakeCrew(), cuts::plan(solo(), FakeCrew())).plan;
   const auto [plan, changes, reprints] = cuts::renumber(stored, 9);
-  CHECK(plan.labels == Labels{"9", "10", "11"} && plan.retired == Labels{"1", "0", "0A", "2"});
-  CHECK(changes.size() == 3 && changes[1].before == "0A" && changes[1].after == "10");
-  CHECK(reprints == std::vector<int64_t>{0, 1});
-  CHECK(plan.cards[0].at(1).label == "11" && plan.cards[0][1].number == 2);
-  CHECK(!plan.unmet.empty() && plan.unmet.size() == stored.unmet.size());
+  check(plan.labels == Labels{"9", "10", "11"} && plan.retired == Labels{"1", "0", "0A", "2"});
+  check(changes.size() == 3 && changes[1].before == "0A" && changes[1].after == "10");
+  check(reprints == std::vector<int64_t>{0, 1});
+  check(plan.cards[0].at(1).label == "11" && plan.cards[0][1].number == 2);
+  check(!plan.unmet.empty() && plan.unmet.size() == stored.unmet.size());
 
   // It can be revised and renumbered in turn.
-  CHECK(cuts::revise(show, FakeCrew(), plan).reprints.empty());
-  CHECK(cuts::renumber(plan, 9).changes.empty());
-  CHECK(cuts::renumber(plan, INT64_MAX).plan.labels[1] == "9223372036854775808");
+  check(cuts::revise(show, FakeCrew(), plan).reprints.empty());
+  check(cuts::renumber(plan, 9).changes.empty());
+  check(cuts::renumber(plan, INT64_MAX).plan.labels[1] == "9223372036854775808");
 }
 
 void renumbering_copies_times_moves_and_unmet_wishes_unchecked() {
@@ -442,11 +394,11 @@ void renumbering_copies_times_moves_and_unmet_wishes_unchecked() {
 
     const cuts::Plan plan = cuts::renumber(stored, 100).plan;
     const cuts::Cue &cue = plan.cards[1].at(0);
-    CHECK(cue.label == "101" && cue.on_air == time && cue.off_air == time);
-    CHECK(cue.move && cue.move->needed == time && cue.move->available == time);
-    CHECK(plan.unmet.size() == 1 && plan.unmet[0].kind == 99);
-    CHECK(plan.unmet[0].subject == number && plan.unmet[0].beats == number);
-    CHECK(cuts::renumber(stored, 0).reprints.empty());
+    check(cue.label == "101" && cue.on_air == time && cue.off_air == time);
+    check(cue.move && cue.move->needed == time && cue.move->available == time);
+    check(plan.unmet.size() == 1 && plan.unmet[0].kind == 99);
+    check(plan.unmet[0].subject == number && plan.unmet[0].beats == number);
+    check(cuts::renumber(stored, 0).reprints.empty());
   }
 }
 
@@ -454,22 +406,18 @@ void renumbering_names_each_mistake() {
   const auto refusal_if = [](auto damage, int64_t first = 100) -> std::string {
     cuts::Plan stored = cuts::plan(solo(), FakeCrew());
     damage(stored);
-    try {
-      cuts::renumber(stored, first);
-      return "";
-    } catch (const cuts::NoPlan &refusal) {
-      CHECK(refusal.reason.kind == cuts_NoPlan_mistake);
-      return refusal.what();
-    }
+    const auto refusal = thrown<cuts::NoPlan>([&] { cuts::renumber(stored, first); });
+    check(refusal.reason.kind == cuts_NoPlan_mistake);
+    return refusal.what();
   };
 
-  CHECK(refusal_if([](cuts::Plan &plan) { plan = {}; }) == "the earlier plan has no shots");
-  CHECK(refusal_if([](cuts::Plan &plan) { plan.cards.pop_back(); }) ==
+  check(refusal_if([](cuts::Plan &plan) { plan = {}; }) == "the earlier plan has no shots");
+  check(refusal_if([](cuts::Plan &plan) { plan.cards.pop_back(); }) ==
         "the earlier plan's shot at position 1 isn't on its camera's card");
-  CHECK(refusal_if([](cuts::Plan &) {}, -1) == "the first number is negative");
-  CHECK(refusal_if([](cuts::Plan &plan) { plan.retired = {"102"}; }) ==
+  check(refusal_if([](cuts::Plan &) {}, -1) == "the first number is negative");
+  check(refusal_if([](cuts::Plan &plan) { plan.retired = {"102"}; }) ==
         "label 102 is retired, so choose another first number");
-  CHECK(refusal_if([](cuts::Plan &) {}, 1) ==
+  check(refusal_if([](cuts::Plan &) {}, 1) ==
         "label 1 would pass to another camera or framing, so choose another first number");
 
   // The library's types can't hold any of this damage.
@@ -478,14 +426,14 @@ void renumbering_names_each_mistake() {
       "or isn't one of that camera's shots with its position and label";
   const std::string wrong_shot =
       "the earlier plan's shot at position 0 has no beats, or leaves a gap or an overlap before it";
-  CHECK(refusal_if([](cuts::Plan &plan) { plan.cards[0][0].label = "\xff"; }) == wrong_cue);
+  check(refusal_if([](cuts::Plan &plan) { plan.cards[0][0].label = "\xff"; }) == wrong_cue);
   for (int64_t number : {INT64_MIN, -1L, INT64_MAX}) {
-    CHECK(refusal_if([&](cuts::Plan &plan) { plan.cards[0][0].number = number; }) == wrong_cue);
-    CHECK(refusal_if([&](cuts::Plan &plan) { plan.cards[0][0].shot.camera = number; }) == wrong_cue);
+    check(refusal_if([&](cuts::Plan &plan) { plan.cards[0][0].number = number; }) == wrong_cue);
+    check(refusal_if([&](cuts::Plan &plan) { plan.cards[0][0].shot.camera = number; }) == wrong_cue);
   }
 
-  CHECK(refusal_if([](cuts::Plan &plan) { plan.shots[0].beats.start = -1; }) == wrong_shot);
-  CHECK(refusal_if([](cuts::Plan &plan) { plan.shots[0].beats.end = -1; }) == wrong_shot);
+  check(refusal_if([](cuts::Plan &plan) { plan.shots[0].beats.start = -1; }) == wrong_shot);
+  check(refusal_if([](cuts::Plan &plan) { plan.shots[0].beats.end = -1; }) == wrong_shot);
 }
 
 }  // namespace
@@ -499,7 +447,6 @@ int main() {
   an_error_says_which_number_is_wrong();
   the_crews_exception_reaches_the_caller();
   a_move_can_be_impossible();
-  a_number_out_of_range_is_an_exception();
   a_crew_that_changes_its_answers_gets_no_plan();
   threads_plan_different_shows_at_once();
   a_revision_has_a_plan_changes_and_cards_to_reprint();

@@ -1,37 +1,69 @@
-// What the full-size tests share.
+// What the C++ tests share.
 #pragma once
 
+#include <ctime>
 #include <map>
+#include <source_location>
+#include <typeinfo>
 
 #include "cuts.hpp"
 #include "rehearsal.hpp"
 
-inline void require(bool holds, const char *rule) {
-  if (!holds) throw std::logic_error(rule);
+// No error of the library's has this type, so a test can't mistake one for the other.
+struct FailedCheck : std::runtime_error {
+  using std::runtime_error::runtime_error;
+};
+
+inline void check(bool holds, const char *fault = "a wrong answer",
+                  std::source_location where = std::source_location::current()) {
+  if (holds) return;
+  throw FailedCheck(where.file_name() + (":" + std::to_string(where.line())) + ": " + fault);
+}
+
+// Returns what a call throws, which has to be of exactly this type.
+template <class Error>
+Error thrown(auto call, std::source_location where = std::source_location::current()) {
+  std::optional<Error> caught;
+  try {
+    call();
+  } catch (const Error &error) {
+    check(typeid(error) == typeid(Error), "the wrong type of exception", where);
+    caught = error;
+  }
+
+  check(caught.has_value(), "no exception", where);
+  return *caught;
+}
+
+// The time is the processor's, so that other work on the machine doesn't count.
+inline double seconds_for(auto call) {
+  const std::clock_t start = std::clock();
+  call();
+  return double(std::clock() - start) / CLOCKS_PER_SEC;
 }
 
 inline void check_rules(const cuts::Show &show, const cuts::Crew &crew, const cuts::Plan &plan) {
   std::map<int64_t, cuts::Shot> by_camera, by_start;
   int64_t covered = 0;
   for (const cuts::Shot &shot : plan.shots) {
-    require(shot.beats.start == covered, "a gap or an overlap");
-    require(shot.beats.end - covered >= show.min_shot, "a short shot");
+    check(shot.beats.start == covered, "a gap or an overlap");
+    check(shot.beats.end - covered >= show.min_shot, "a short shot");
     if (by_camera.contains(shot.camera)) {
       const cuts::Shot &last = by_camera[shot.camera];
       const cuts::Time needed = crew.move_time({last.camera, last.framing, last.beats.end - 1},
                                                {shot.camera, shot.framing, covered});
-      require(show.beat_times[last.beats.end] + needed <= show.beat_times[covered], "a late camera");
+      check(show.beat_times[last.beats.end] + needed <= show.beat_times[covered], "a late camera");
     }
 
     by_camera[shot.camera] = by_start[covered] = shot;
     covered = shot.beats.end;
   }
 
-  require(covered + 1 == std::ssize(show.beat_times), "an early end");
+  check(covered + 1 == std::ssize(show.beat_times), "an early end");
   for (const cuts::Shot &pin : show.pins) {
     const cuts::Shot &shot = by_start.at(pin.beats.start);
-    require(shot.camera == pin.camera && shot.framing == pin.framing, "a changed pin");
-    require(shot.beats.end == pin.beats.end, "a pin of the wrong length");
+    check(shot.camera == pin.camera && shot.framing == pin.framing, "a changed pin");
+    check(shot.beats.end == pin.beats.end, "a pin of the wrong length");
   }
 }
 

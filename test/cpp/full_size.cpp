@@ -12,14 +12,13 @@ namespace {
 
 void time_plan(int beats, int members, int cameras) {
   const Rehearsal rehearsal(beats, members, cameras);
-  const auto start = std::chrono::steady_clock::now();
-  const cuts::Plan plan = checked_plan(rehearsal.show, rehearsal);
-  const std::chrono::duration<double> taken = std::chrono::steady_clock::now() - start;
+  cuts::Plan plan;
+  const double taken = seconds_for([&] { plan = checked_plan(rehearsal.show, rehearsal); });
   std::printf("%d beats, %d members, %d cameras: %zu shots in %.2f s\n", beats, members, cameras,
-              plan.shots.size(), taken.count());
+              plan.shots.size(), taken);
   for (const cuts::UnmetWish &wish : plan.unmet) {
-    require(wish.kind != cuts_WishKind_clear_view, "a blocked view");
-    require(wish.kind != cuts_WishKind_attention, "a neglected member");
+    check(wish.kind != cuts_WishKind_clear_view, "a blocked view");
+    check(wish.kind != cuts_WishKind_attention, "a neglected member");
   }
 }
 
@@ -92,7 +91,7 @@ void keep_pins_that_mislead_a_probe() {
 bool is_flawless(const Rehearsal &rehearsal, const cuts::Plan &plan) {
   try {
     check_rules(rehearsal.show, rehearsal, plan);
-  } catch (const std::logic_error &) {
+  } catch (const FailedCheck &) {
     return false;
   }
 
@@ -114,7 +113,7 @@ void swap_shots(const Rehearsal &rehearsal, int swaps) {
   std::mt19937 random(0);
   const cuts::Plan earlier = checked_plan(rehearsal.show, rehearsal);
   for (int attempt = 0; swaps > 0; attempt++) {
-    require(attempt < 100'000, "too few shots can be swapped");
+    check(attempt < 100'000, "too few shots can be swapped");
     cuts::Show show = rehearsal.show;
     cuts::Plan swapped = earlier;
     const size_t at = random() % earlier.shots.size();
@@ -126,13 +125,13 @@ void swap_shots(const Rehearsal &rehearsal, int swaps) {
 
     show.pins = {pin};
     const auto [plan, changes, reprints] = checked_revision(show, rehearsal, earlier);
-    require(changes.size() == 2, "a needless change");
-    require(changes[0].kind == cuts_ChangeKind_dropped && changes[0].label == earlier.labels[at],
-            "the wrong shot dropped");
-    require(changes[1].kind == cuts_ChangeKind_new && changes[1].label == plan.labels[at],
-            "the wrong shot added");
+    check(changes.size() == 2, "a needless change");
+    check(changes[0].kind == cuts_ChangeKind_dropped && changes[0].label == earlier.labels[at],
+          "the wrong shot dropped");
+    check(changes[1].kind == cuts_ChangeKind_new && changes[1].label == plan.labels[at],
+          "the wrong shot added");
     const auto [first, second] = std::minmax(old_camera, pin.camera);
-    require(reprints == std::vector{first, second}, "the wrong cards reprinted");
+    check(reprints == std::vector{first, second}, "the wrong cards reprinted");
     swaps--;
   }
 }
@@ -146,12 +145,12 @@ void replace_every_shot(int beats) {
     earlier.labels.push_back(std::to_string(beat));
   }
 
-  const auto start = std::chrono::steady_clock::now();
-  const cuts::Revision revision = checked_revision(rehearsal.show, rehearsal, earlier);
-  const std::chrono::duration<double> taken = std::chrono::steady_clock::now() - start;
-  std::printf("%d beats: %zu changes in %.2f s\n", beats, revision.changes.size(), taken.count());
-  require(revision.plan.retired == earlier.labels, "a label that wasn't retired");
-  require(revision.plan.labels.at(702) == "0AAA", "a label out of sequence");
+  cuts::Revision revision;
+  const double taken =
+      seconds_for([&] { revision = checked_revision(rehearsal.show, rehearsal, earlier); });
+  std::printf("%d beats: %zu changes in %.2f s\n", beats, revision.changes.size(), taken);
+  check(revision.plan.retired == earlier.labels, "a label that wasn't retired");
+  check(revision.plan.labels.at(702) == "0AAA", "a label out of sequence");
 }
 
 // Lists every number in a plan, which is all of it but the labels.
@@ -177,18 +176,17 @@ std::vector<int64_t> numbers_in(const cuts::Plan &plan) {
 }
 
 void time_renumbering(const cuts::Plan &stored, int64_t first) {
-  const auto start = std::chrono::steady_clock::now();
-  const cuts::Plan plan = cuts::renumber(stored, first).plan;
-  const std::chrono::duration<double> taken = std::chrono::steady_clock::now() - start;
-  std::printf("%zu shots renumbered in %.2f s\n", plan.shots.size(), taken.count());
-  require(numbers_in(plan) == numbers_in(stored), "a change to more than the labels");
-  require(plan.retired == stored.labels, "a label that wasn't retired");
+  cuts::Plan plan;
+  const double taken = seconds_for([&] { plan = cuts::renumber(stored, first).plan; });
+  std::printf("%zu shots renumbered in %.2f s\n", plan.shots.size(), taken);
+  check(numbers_in(plan) == numbers_in(stored), "a change to more than the labels");
+  check(plan.retired == stored.labels, "a label that wasn't retired");
   for (size_t at = 0; at < plan.shots.size(); at++) {
-    require(plan.labels.at(at) == std::to_string(first + at), "a label out of sequence");
+    check(plan.labels.at(at) == std::to_string(first + at), "a label out of sequence");
   }
 
   for (const cuts::CueCard &card : plan.cards) {
-    for (const cuts::Cue &cue : card) require(cue.label == plan.labels[cue.number], "a stale cue");
+    for (const cuts::Cue &cue : card) check(cue.label == plan.labels[cue.number], "a stale cue");
   }
 }
 

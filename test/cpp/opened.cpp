@@ -62,9 +62,9 @@ void open_beats_far_from_a_new_pin() {
   crew.show.pins = {{4, 0, {384, 392}}};
   const cuts::Plan closed = checked_revision(crew.show, crew, earlier).plan;
   const cuts::Plan opened = checked_revision(crew.show, crew, earlier, {{8, 16}}).plan;
-  require(changed_beats(closed, earlier, {{384, 392}}) == 0, "a change that the pin doesn't need");
-  require(changed_beats(opened, earlier, {{8, 16}, {384, 392}}) == 0, "a needless change");
-  require(tally(crew, opened).points >= tally(crew, closed).points, "points lost by opening");
+  check(changed_beats(closed, earlier, {{384, 392}}) == 0, "a change that the pin doesn't need");
+  check(changed_beats(opened, earlier, {{8, 16}, {384, 392}}) == 0, "a needless change");
+  check(tally(crew, opened).points >= tally(crew, closed).points, "points lost by opening");
 }
 
 void open_five_reassigned_lines() {
@@ -75,9 +75,9 @@ void open_five_reassigned_lines() {
   }
 
   const cuts::Plan plan = checked_revision(crew.show, crew, earlier, {{112, 152}}).plan;
-  require(changed_beats(plan, earlier, {{112, 152}}) == 0, "a needless change");
-  require(tally(crew, plan).blocked == 0, "a blocked view");
-  require(tally(crew, plan).points >= tally(crew, earlier).points + 1500, "the old singers kept");
+  check(changed_beats(plan, earlier, {{112, 152}}) == 0, "a needless change");
+  check(tally(crew, plan).blocked == 0, "a blocked view");
+  check(tally(crew, plan).points >= tally(crew, earlier).points + 1500, "the old singers kept");
 }
 
 // A director gains nothing by pinning every shot that isn't wholly inside the opened spans.
@@ -110,7 +110,7 @@ void compare_with_pinning_by_hand(unsigned seed) {
   };
 
   const cuts::Plan plan = checked_revision(crew.show, crew, earlier, opened).plan;
-  require(rank(plan) <= rank(checked_plan(by_hand, crew)), "a revision that pins would improve");
+  check(rank(plan) <= rank(checked_plan(by_hand, crew)), "a revision that pins would improve");
 }
 
 // A dead end in one span mustn't leave the others untouched.
@@ -131,7 +131,7 @@ void open_many_spans(int cameras) {
   };
 
   const cuts::Plan at_once = checked_revision(crew.show, crew, earlier, opened).plan;
-  require(gain(in_turn) > 0 && 2 * gain(at_once) >= gain(in_turn), "spans that spoil each other");
+  check(gain(in_turn) > 0 && 2 * gain(at_once) >= gain(in_turn), "spans that spoil each other");
 }
 
 }  // namespace

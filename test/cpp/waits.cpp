@@ -1,7 +1,6 @@
 // Tests that the rehearsal isn't kept waiting. Most of a wait goes on questions about moves, and a
 // count of those is the same on any machine.
 #include <cstdio>
-#include <ctime>
 #include <random>
 #include <utility>
 
@@ -51,7 +50,7 @@ cuts::Plan quick_revision(const Lenses &crew, const cuts::Plan &earlier) {
   const int64_t afresh = std::exchange(crew.questions, 0);
   const cuts::Plan plan = checked_revision(crew.show, crew, earlier).plan;
   std::printf("%ld questions to revise, and %ld to plan afresh\n", crew.questions, afresh);
-  require(crew.questions <= 5 * afresh, "a revision with too many questions");
+  check(crew.questions <= 5 * afresh, "a revision with too many questions");
   return plan;
 }
 
@@ -61,7 +60,7 @@ void retime_the_last_shot() {
   const cuts::Plan earlier = checked_plan(crew.show, crew);
   const cuts::Shot last = earlier.shots.back();
   crew.show.pins.push_back({last.camera, last.framing, {296, 300}});
-  require(changed_beats(quick_revision(crew, earlier), earlier) <= 2, "a needless change");
+  check(changed_beats(quick_revision(crew, earlier), earlier) <= 2, "a needless change");
 }
 
 // Any camera may be pinned anywhere. If the lenses aren't pinned at the start, the new pin may need
@@ -97,7 +96,7 @@ void plan_through_a_blackout() {
     return crew.questions;
   };
 
-  require(questions_for(800) <= 6 * questions_for(200), "questions that grow faster than the song");
+  check(questions_for(800) <= 6 * questions_for(200), "questions that grow faster than the song");
 }
 
 // Every move takes some time, even to the same framing.
@@ -112,20 +111,13 @@ struct Sluggish : Rehearsal {
   }
 };
 
-// The time is the processor's, so that other work on the machine doesn't count.
 cuts::NoPlan quick_refusal(auto call) {
-  const std::clock_t start = std::clock();
-  try {
-    call();
-  } catch (const cuts::NoPlan &refusal) {
-    const double taken = double(std::clock() - start) / CLOCKS_PER_SEC;
-    std::printf("%.2f s: %s\n", taken, refusal.what());
-    require(taken <= 5, "a slow refusal");
-    require(refusal.reason.kind == cuts_NoPlan_unfilled, "the wrong kind of refusal");
-    return refusal;
-  }
-
-  throw std::logic_error("a plan for impossible pins");
+  std::optional<cuts::NoPlan> refusal;
+  const double taken = seconds_for([&] { refusal = thrown<cuts::NoPlan>(call); });
+  std::printf("%.2f s: %s\n", taken, refusal->what());
+  check(taken <= 5, "a slow refusal");
+  check(refusal->reason.kind == cuts_NoPlan_unfilled, "the wrong kind of refusal");
+  return *refusal;
 }
 
 // Some of the rehearsed shots may be pinned as well, long before the pins that are at fault.
@@ -145,7 +137,7 @@ std::vector<cuts::NoPlan> refuse(Sluggish crew, const std::vector<cuts::Shot> &p
       quick_refusal([&] { cuts::revise(crew.show, crew, earlier, {{8, 16}}); }),
   };
   for (const cuts::NoPlan &refusal : refusals) {
-    require(refusal.reason.unfilled.beats.start >= pins[0].beats.end, "a gap that isn't to blame");
+    check(refusal.reason.unfilled.beats.start >= pins[0].beats.end, "a gap that isn't to blame");
   }
 
   return refusals;
@@ -157,7 +149,7 @@ void refuse_late_pins() {
       "because of the gap between beats 492 and 494 or an earlier one";
   for (const cuts::NoPlan &refusal :
        refuse({500, 13, 4, 4s}, {{0, 0, {490, 492}}, {1, 1, {494, 496}}, {2, 2, {498, 500}}})) {
-    require(refusal.what() == message, "the wrong message");
+    check(refusal.what() == message, "the wrong message");
   }
 
   refuse({500, 13, 3, 0s},
