@@ -13,10 +13,10 @@ fn tempting_show() -> Show {
   }
 }
 
-// A camera that needs time after every shot, as a crane does to swing back.
-type CraneCrew {}
+// Only camera 0 can come back at once to the same framing. Any other move takes 10 s.
+type OneQuickCameraCrew {}
 
-CraneCrew is Crew {
+OneQuickCameraCrew is Crew {
   forward view
 
   fn move_time(self, _models: Models, from: Aim, to: Aim) -> MoveTime {
@@ -24,7 +24,7 @@ CraneCrew is Crew {
   }
 }
 
-test "a search that meets a dead end tries again, more broadly" with Crew = CraneCrew {} {
+test "a search that meets a dead end tries again, more broadly" with Crew = OneQuickCameraCrew {} {
   show = tempting_show()
   expect best_shots(show, Wishes {}, show.pins, Effort {
     breadth: 1,
@@ -49,7 +49,8 @@ test "a gap that the pins rule out is certain, however late in the song it comes
   }
 }
 
-test "a long gap is ruled out if every camera has to leave it for a pin" with Crew = CraneCrew {} {
+test "a long gap is ruled out if every camera has to leave it for a pin"
+    with Crew = OneQuickCameraCrew {} {
   var show = Show { ..duo(108, 3), pins: [shot(1, mina, 100, 104), shot(2, mina, 104, 108)] }
   show.cameras[0].framings.clear()
   expect best_shots(show, Wishes {}, show.pins, Effort {}) fails DeadEnd {

@@ -1,65 +1,14 @@
 // Compares the planner's refusals with a model that only looks for any plan, on small shows with
 // many pins and a crew whose times follow no pattern. Random pins would mostly just overlap.
 
-import random
-import /crew { Aim, Crew, Models, MoveTime, View }
+import /crew { Crew }
 import /cuts
 import /effort { Effort }
 import /show { Shot, Show, Span }
-import /studio { duo, shot }
+import /studio { shot }
 import /wishes { Wishes }
-
-// A third of all moves are instant, so many detours are quicker than the direct move.
-pub data JumpyCrew { seed: u32 }
-
-fn JumpyCrew.roll(self, aims: [Aim], sides: Int) -> Int {
-  var key = Int(@seed)
-  for aim in aims {
-    key = key * 10_000 + aim.beat * 100 + aim.camera * 10 + aim.framing
-  }
-
-  var rng = random.new(key)
-  rng.below(sides)
-}
-
-pub JumpyCrew is Crew {
-  fn view(self, _models: Models, aim: Aim) -> View {
-    roll = @roll([aim], 120)
-    if roll > 100 { :blocked } else { :clear(roll) }
-  }
-
-  fn move_time(self, _models: Models, from: Aim, to: Aim) -> MoveTime {
-    if from.camera != to.camera or from.beat >= to.beat { panic("no camera makes this move") }
-    [0s, 1.5s, 1h][@roll([from, to], 3)]
-  }
-}
-
-// Cuts the song into shots that are long enough, and pins about half of them.
-pub fn pinned_show(seed: u32) -> Show {
-  var rng = random.new(seed)
-  min_shot = 1 + rng.below(3)
-  var show = Show { ..duo(0, 1 + rng.below(3)), min_shot }, start = 0
-  for edit camera in show.cameras { camera.framings.truncate(1 + rng.below(3)) }
-  for _ in 0..3 + rng.below(3) {
-    end = start + min_shot + rng.below(2)
-    camera = rng.below(show.cameras.size)
-    pin = shot(camera, rng.below(show.cameras[camera].framings.size), start, end)
-    if rng.below(2) == 0 or start - (show.pins.last()?.beats.end else 0) > 2 * min_shot {
-      show.pins.push(pin)
-    }
-
-    start = end
-  }
-
-  rng.shuffle(edit show.pins)
-  Show { ..show, beat_times: duo(start, 0).beat_times }
-}
-
-fn can_move(show: Show, earlier: Shot, later: Shot) -> Bool {
-  from = Aim { camera: earlier.camera, framing: earlier.framing, beat: earlier.beats.end - 1 }
-  to = Aim { camera: later.camera, framing: later.framing, beat: later.beats.start }
-  Crew.move_time(show.models, from, to) <= (later.beats.start - earlier.beats.end) * 500ms
-}
+import ./helpers/random_shows { JumpyCrew, pinned_show }
+import ./helpers/slow_planner { has_detour, may_follow }
 
 // Whether any plan begins with these shots.
 fn has_plan(show: Show, shots: List<Shot>) -> Bool {
@@ -69,28 +18,12 @@ fn has_plan(show: Show, shots: List<Shot>) -> Bool {
     for framing in 0..show.cameras[camera].framings.size {
       for end in start + show.min_shot..show.beat_times.size {
         next = shot(camera, framing, start, end)
-        if shots.last_where(other => other.camera == camera) is some(last)
-            and not can_move(show, last, next) {
-          continue
-        }
-
-        if has_plan(show, shots + [next]) { return true }
+        if may_follow(show, shots, next) and has_plan(show, shots + [next]) { return true }
       }
     }
   }
 
   start == show.beat_times.size - 1
-}
-
-// Whether a camera has a shot from which it couldn't go straight to its next pin.
-pub fn has_detour(show: Show, shots: [Shot]) -> Bool {
-  for at, from in shots {
-    pin = shots[at + 1..].first_where(to => to.camera == from.camera and show.pins.has(to))
-      else continue
-    if not can_move(show, from, pin) { return true }
-  }
-
-  false
 }
 
 // Whether these are all of the beats between two neighboring pins, or a pin and the song's edge.

@@ -1,4 +1,4 @@
-// Renumbers the short song of revisions.tests in the ways that a director might.
+// Renumbers the short song in the ways that a director might.
 
 import /crew { Crew }
 import /cuts { Renumbering, renumber }
@@ -7,7 +7,7 @@ import /paperwork { Plan }
 import /show { Show }
 import /studio { line, shot, span }
 import /wishes { UnmetWish }
-import ./revisions { StageCrew, changes_in, no_attention, rehearsed, revise, song }
+import ./helpers/short_song { StageCrew, changes_in, no_attention, rehearsed, revise, song }
 
 with Crew = StageCrew {}
 

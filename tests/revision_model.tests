@@ -1,21 +1,19 @@
-// Compares revisions of small random shows with a model that's written from the ticket's words. The
-// model uses the library's types, but none of its functions.
+// Compares revisions of small random shows with a model that's written from the rules in README.md
+// and NOTES.md. The model uses the library's types, but none of its functions.
 
 import random
-import /cards { Cue }
-import /changes { Change }
 import /crew { Crew }
-import /cuts { Renumbering, Revision }
+import /cuts { Revision }
 import /effort { Effort }
 import /paperwork { Plan }
-import /renumbering { LabelChange }
 import /show { Shot, Show, Span }
-import /studio { listing }
 import /wishes { Wishes }
-import ./model {
-  RandomCrew, all_plans, badness, may_follow, random_show, random_span, random_wishes,
+import ./helpers/paperwork_model { check_paperwork, rows_of }
+import ./helpers/random_shows {
+  JumpyCrew, RandomCrew, pinned_show, random_listing, random_show, random_span, random_spans,
+  random_wishes,
 }
-import ./refusals { JumpyCrew, has_detour, pinned_show }
+import ./helpers/slow_planner { all_plans, badness, has_detour, may_follow }
 
 const broadest = Effort { breadth: 100_000, max_breadth: 100_000 }
 const narrowest = Effort { breadth: 1, max_breadth: 1 }
@@ -54,22 +52,6 @@ fn obeys_rules(show: Show, shots: [Shot]) -> Bool {
   }
 
   show.pins.all(pin => shots.has(pin))
-}
-
-fn random_spans(edit rng: random.Rng, show: Show) -> List<Span> {
-  List.filled_by(rng.below(2) * rng.below(4), _ => random_span(edit rng, show.beat_times.size - 1))
-}
-
-// Covers the song with no thought of the rules, or even of which cameras there are.
-fn random_listing(edit rng: random.Rng, show: Show) -> Plan {
-  var labeled = List<(Text, Shot)>(), start = 0
-  while start < show.beat_times.size - 1 {
-    beats = Span { start, end: min(start + 1 + rng.below(4), show.beat_times.size - 1) }
-    labeled.push(("{start}", Shot { camera: rng.below(3), framing: rng.below(2), beats }))
-    start = beats.end
-  }
-
-  listing(labeled)
 }
 
 test "a broad search finds the best revision, and refuses only if there's no plan" (seed: u32) {
@@ -165,76 +147,6 @@ test "opening beats never makes a revision worse, or causes a refusal" {
   }
 }
 
-fn all_letters() -> List<Text> {
-  alphabet = "ABCDEFGHIJKLMNOPQRSTUVWXYZ".char_list().map(letter => "{letter}")
-  alphabet + alphabet.flat_map(first => alphabet.map(second => first + second))
-}
-
-fn expected_labels(earlier: Plan, shots: [Shot]) -> List<Text> {
-  var given = List<Text>()
-  for shot in shots {
-    var candidates = List<Text>()
-    for at, other in earlier.shots {
-      shares_a_beat = other.beats.start < shot.beats.end and shot.beats.start < other.beats.end
-      if shares_a_beat and (other.camera, other.framing) == (shot.camera, shot.framing) {
-        candidates.push(earlier.labels[at])
-      }
-    }
-
-    number = (given.last() else "0").bytes.filter(byte => byte.is_digit()).utf8_lossy() + ""
-    fresh = all_letters().map(letters => number + letters)
-    candidates.append(
-      fresh.filter(label => not earlier.labels.has(label) and not earlier.retired.has(label))
-    )
-    given.push(candidates.first_where(label => not given.has(label)) else panic("no label is left"))
-  }
-
-  given
-}
-
-// Corrects a running list by hand, as the crew would.
-fn corrected(earlier: Plan, changes: [Change]) -> List<(Text, Shot)> {
-  var rows = rows_of(earlier)
-  for change in changes {
-    expect change.before != change.after
-    expect (change.kind is :new) == (change.before is none)
-    expect (change.kind is :dropped) == (change.after is none)
-    if change.before is some(before) {
-      _ = rows.remove(rows.find((change.label, before)) else panic("there's no such row"))
-    }
-
-    if change.after is some(after) { rows.push((change.label, after)) }
-  }
-
-  rows.sorted_by(row => row.1.beats.start)
-}
-
-fn rows_of(plan: Plan) -> List<(Text, Shot)> {
-  List.filled_by(plan.shots.size, at => (plan.labels[at], plan.shots[at]))
-}
-
-fn printed_card(plan: Plan, camera: Int) -> List<Cue> {
-  card = plan.cards.get(camera) else return []
-  card.cues.map(cue => Cue { ..cue, number: 0 })
-}
-
-fn check_paperwork(earlier: Plan, revision: Revision) {
-  Revision { plan, changes, reprints } = revision
-  expect plan.labels == expected_labels(earlier, plan.shots)
-  expect plan.retired
-    == earlier.retired + earlier.labels.filter(label => not plan.labels.has(label))
-  expect corrected(earlier, changes) == rows_of(plan)
-  expect Set.of(changes.map(change => change.label)).size == changes.size
-  expect changes
-    .map(
-      change => ((change.after else change.before)?.beats.start else 0, change.kind is not :dropped)
-    )
-    .is_sorted()
-  cameras = List.filled_by(plan.cards.size, camera => Size(camera))
-  expect reprints
-    == cameras.filter(camera => printed_card(plan, camera) != printed_card(earlier, camera))
-}
-
 test "over a chain of revisions, labels keep their meanings and the paperwork is right" (
   seed: u32,
 ) {
@@ -264,63 +176,4 @@ test "over a chain of revisions, labels keep their meanings and the paperwork is
       plan = revision.plan
     }
   }
-}
-
-// Renumbers by hand, with no thought of what the new labels used to mean.
-fn expected_renumbering(stored: Plan, first: Int) -> Renumbering {
-  var plan = stored, changes = List<LabelChange>(), reprints = List<Size>()
-  for at, shot in stored.shots {
-    (before, after) = (stored.labels[at], "{first + at}")
-    if before == after { continue }
-    plan.labels[at] = after
-    for edit cue in plan.cards[shot.camera].cues {
-      if cue.shot == shot { cue.label = after }
-    }
-
-    changes.push(LabelChange { before, after })
-    reprints.push_unique(shot.camera)
-  }
-
-  plan.retired += stored.labels.filter(label => not plan.labels.has(label))
-  Renumbering { plan, changes, reprints: reprints.sorted() }
-}
-
-test "in a chain of revisions, renumbering is refused just when the crew would be misled" (
-  seed: u32,
-) {
-  var rng = random.new(seed), show = Show { ..random_show(edit rng, 12, 2), pins: [] }
-  var pictures = Map<Text, (Size, Size)>(), gone = Set<Text>(), first = 0
-  with Crew = RandomCrew { seed } {
-    var plan = cuts.plan(show, Wishes {}, narrowest)
-    for _ in 0..16 {
-      for (label, shot) in rows_of(plan) { pictures[label] = (shot.camera, shot.framing) }
-      next = if rng.below(3) == 0 {
-        opened = [random_span(edit rng, 12)]
-        revision = cuts.revise(show, random_wishes(edit rng), plan, opened, narrowest)
-        check_paperwork(plan, revision)
-        revision.plan
-      } else {
-        first = max(first + rng.below(8) - 3, 0)
-        expected = expected_renumbering(plan, first)
-        renumbering = cuts.renumber(plan, first) catch refusal {
-          expect refusal is :mistake(:retired_number(_) | :taken_number(_))
-          expect is_misleading(expected.plan, pictures, gone)
-          continue
-        }
-
-        expect renumbering == expected
-        renumbering.plan
-      }
-
-      expect not is_misleading(next, pictures, gone)
-      gone.extend(plan.labels.filter(label => not next.labels.has(label)))
-      plan = next
-    }
-  }
-}
-
-fn is_misleading(plan: Plan, pictures: Map<Text, (Size, Size)>, gone: Set<Text>) -> Bool {
-  rows_of(plan).any(((label, shot)) => {
-    gone.has(label) or (pictures.get(label) is some(known) and known != (shot.camera, shot.framing))
-  })
 }

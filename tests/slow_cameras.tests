@@ -7,6 +7,7 @@ import /cuts
 import /show { Shot, Show }
 import /studio { duo, mina, shot, wide }
 import /wishes { Wishes }
+import ./helpers/slow_planner { may_follow }
 
 const crane = 2
 
@@ -54,20 +55,13 @@ SlowCrew is Crew {
   }
 }
 
-fn is_ready(show: Show, shots: [Shot], next: Shot) -> Bool {
-  last = shots.last_where(each => each.camera == next.camera) else return true
-  from = Aim { camera: last.camera, framing: last.framing, beat: last.beats.end - 1 }
-  to = Aim { camera: next.camera, framing: next.framing, beat: next.beats.start }
-  Crew.move_time(show.models, from, to) <= (next.beats.start - last.beats.end) * 500ms
-}
-
 // Cuts at random to cameras that are ready, and pins some of those shots. So there's a plan.
 fn show_with_a_plan(seed: u32, beats: Size, cameras: Size) -> Show {
   var rng = random.new(seed), shots: List<Shot> = [shot(0, wide, 0, 2)]
   show = duo(beats, cameras)
   for start in 2..beats by 2 {
     next = shot(rng.below(cameras), rng.below(3), start, start + 2)
-    if is_ready(show, shots, next) {
+    if may_follow(show, shots, next) {
       shots.push(next)
     } else {
       shots[shots.size - 1].beats.end += 2
