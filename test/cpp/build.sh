@@ -7,7 +7,7 @@ mkdir -p $out
 sources=$({
   stet --version
   c++ --version
-  cat ./*.stet proofs/*.stet hosts/cpp/* test/cpp/*
+  cat ./*.stet proofs/*.stet hosts/cpp/* test/cpp/* README.md
 } | cksum)
 
 # once NAME COMMAND... runs the command, unless a script already has for these sources.
