@@ -81,8 +81,10 @@ export fn default_effort() -> Effort { Effort {} }
 export fn plan(show: Show, wishes: Wishes, effort: Effort = Effort {}) -> Plan fails NoPlan {
   claim if succeeds { is_right_plan(result, show, wishes) }
   claim if fails NoPlan(refusal) { is_true_of_pins(refusal, show) }
-  claim before dead_ends.refusal_for(dead_end) {
-    dead_ends.justifies_refusal(dead_end, show, effort)
+  claim if fails :unfilled(unfilled) {
+    any dead_ends.refusal_for(dead_end) returned refusal {
+      refusal == unfilled and dead_ends.justifies_refusal(dead_end, show, effort)
+    }
   }
 
   // A show is refused for a mistake just when it has one, and that's the one that's named.
@@ -115,8 +117,10 @@ export fn revise(
 
   claim if succeeds { is_right_plan(result.plan, show, wishes) }
   claim if fails NoPlan(refusal) { is_true_of_pins(refusal, show) }
-  claim before dead_ends.refusal_for(dead_end) {
-    dead_ends.justifies_refusal(dead_end, show, effort)
+  claim if fails :unfilled(unfilled) {
+    any dead_ends.refusal_for(dead_end) returned refusal {
+      refusal == unfilled and dead_ends.justifies_refusal(dead_end, show, effort)
+    }
   }
 
   // An earlier list that still obeys the rules is never refused, and is never made worse.

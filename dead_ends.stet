@@ -31,6 +31,8 @@ Unfilled is Shown {
 }
 
 pub fn refusal_for(dead_end: DeadEnd) -> Unfilled {
+  claim result.beats == dead_end.gap and result.is_certain == (dead_end.pruned_at is none)
+
   Unfilled { beats: dead_end.gap, is_certain: dead_end.is_certain() }
 }
 
@@ -52,6 +54,8 @@ fn is_final(dead_end: DeadEnd, effort: Effort) -> Bool {
 
 // Walks with ever broader beams, until a walk gets through or meets a dead end that's final.
 pub fn widening<T>(effort: Effort, walk: fn(Beam) -> T fails DeadEnd) -> T fails DeadEnd {
+  claim if fails DeadEnd(dead_end) { is_final(dead_end, effort) }
+
   var beam = Beam { breadth: effort.breadth }
   loop {
     decreases effort.max_breadth - beam.breadth

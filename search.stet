@@ -53,9 +53,10 @@ pub spec fn Search.allows_detours(self) -> Bool {
   not @routes.are_direct and @routes.are_complete(@show)
 }
 
-// Either this beam was too narrow to tell, or no plan goes along the search's routes.
+// Either the latest walk pruned at this beam's breadth, or else the show has no plan, so long as
+// the routes rule none out.
 pub spec fn Search.bears_out(self, dead_end: DeadEnd, beam: Beam) -> Bool {
-  if dead_end.pruned_at is some(breadth) { return breadth == beam.breadth }
+  if dead_end.pruned_at is some(breadth) { return @has_pruned and breadth == beam.breadth }
   if @routes.are_complete(@show) { rules.has_no_plan(@show) }
 }
 
