@@ -82,8 +82,9 @@ pub fn for_revision(earlier: Plan, shots: [Shot]) -> List<Text> {
   var taken = Set.of(earlier.all_labels()), tries = Map<Text, Size>()
   var is_passed_on = List.filled(earlier.shots.size, false), labels = List<Text>()
   for done, shot in shots {
-    // An earlier label is only given by inheritance, and only once. Any other has never been taken.
     invariant keep_their_pictures(earlier, shots[..done], labels)
+
+    // An earlier label is only given by inheritance, and only once. Any other has never been taken.
     invariant labels.all_distinct(label => label)
     invariant every label in labels { taken.has(label) and not earlier.retired.has(label) }
     invariant every label in earlier.labels { taken.has(label) }

@@ -102,10 +102,6 @@ pub fn in_order(show: Show) -> List<Shot> fails Conflict {
     }
 
     if pins[..at].last_where(other => other.camera == pin.camera) is some(earlier) {
-      prove every other in show.pins {
-        other.camera != pin.camera or not earlier.beats.end <= other.beats.start < pin.beats.start
-      }
-
       move = rules.move_between(show, earlier, pin)
       if not move.fits() and not Reach.with_detours(show, earlier, :after).allows(show, pin) {
         fail :rushed(RushedMove { pins: pair_of(show, earlier, pin), move })

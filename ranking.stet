@@ -146,8 +146,6 @@ fn scored_shot(shot: Shot, bonuses: [Int], show: Show, wishes: Wishes) -> Scored
 
   var score = scores.of_pace(shot.beats, wishes)
   for beat in shot.beats.start..shot.beats.end {
-    invariant score.clear_beats == beat - shot.beats.start - blocked_until(beat, shot, show)
-
     score = score.plus(scores.of_beat(shot.aim_at(beat), bonuses[beat], show))
   }
 

@@ -59,8 +59,9 @@ pub fn Reach.with_detours(show: Show, pin: Shot, side: Side, patience: Patience 
   var wasted = 0
   room = side.room(show, pin)
   for step in 0..room {
-    // Each shot that a plan could fit in so far has its stop, so any that starts here is found too.
     invariant reach.side == side and reach.horizon is none
+
+    // Each shot that a plan could fit in so far has its stop, so any that starts here is found too.
     invariant reach.has_stops_within(step, show, pin)
 
     beat = if side is :after { pin.beats.end + step } else { pin.beats.start - 1 - step }

@@ -222,8 +222,9 @@ fn Search.fill(edit self, gap: Span, take entering: List<Ranked>) -> List<Ranked
     }
 
     invariant if has_room_for_one_shot and beat == gap.start { has_empty_draft(best) }
-    invariant if has_room_for_one_shot and beat > gap.start { cuts[0].size > 0 }
     invariant if has_room_for_one_shot and beat == gap.end { best.size > 0 }
+
+    // Until the walk prunes, it has every draft and every cut that could lead to a plan.
     invariant if is_complete and not @has_pruned {
       are_complete(best, @show, beat)
         and every k, each in @angles { has_all_cuts(cuts[k], @show, each, gap, beat) }

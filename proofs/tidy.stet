@@ -130,8 +130,6 @@ proof fn joining_keeps_rules(show: Show, shots: [Shot], at: Int) {
   claim rules.is_plan(show, joined_at(shots, at))
 
   fewer = joined_at(shots, at)
-  rules.shots_are_in_order(show, shots)
-  prove rules.has_no_short_shot(show, fewer)
   prove every later in 0..fewer.size {
     every earlier in 0..later {
       if rules.is_next_on_camera(fewer, earlier, later) {
